@@ -61,6 +61,14 @@ pub fn bounds(cells: [Cell]) -> (Cell, Cell) {
   (Cell(xs.min() else 0, ys.min() else 0), Cell(xs.max() else 0, ys.max() else 0))
 }
 
+pub fn has_repeats(cells: [Cell]) -> Bool {
+  for index, cell in cells {
+    if cells[..index].has(cell) { return true }
+  }
+
+  false
+}
+
 // Whether one could be laid exactly on the other, by sliding it, turning it or flipping it over.
 pub fn are_alike(first: [Cell], second: [Cell]) -> Bool {
   turns_onto(first, second) or turns_onto(first.map(cell => Cell(-cell.x, cell.y)), second)

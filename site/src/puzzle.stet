@@ -1,0 +1,28 @@
+// What makes a kit a fair puzzle.
+import ./grid { Pose }
+import ./kit { Kit, Placement }
+
+// A kit, with the placement that it was built from.
+pub type Puzzle { pub readonly kit: Kit, pub readonly solution: Placement }
+  claim is_solution(@kit, @solution)
+  claim @kit.adds_up(:left) and @kit.adds_up(:right)
+  claim every pair in @kit.pairs { not grid.are_alike(pair.piece, pair.partner) }
+  claim not grid.are_alike(@kit.left, @kit.right)
+
+// This is the only way to make a Puzzle. It returns none for one that would break a rule.
+pub fn Puzzle.checked(take kit: Kit, take solution: Placement) -> Puzzle? {
+  if kit.pairs.any(pair => grid.are_alike(pair.piece, pair.partner)) { return none }
+  if grid.are_alike(kit.left, kit.right) { return none }
+  if not (kit.adds_up(:left) and kit.adds_up(:right) and is_solution(kit, solution)) { return none }
+  Puzzle { kit, solution }
+}
+
+// Whether every pair is set down where it fits, and both trays are full.
+fn is_solution(kit: Kit, placement: [Pose?]) -> Bool {
+  if placement.size != kit.pairs.size { return false }
+  for pair, place in placement {
+    if not (place is some(pose) and kit.fits(placement, pair, pose)) { return false }
+  }
+
+  kit.is_full(placement, :left) and kit.is_full(placement, :right)
+}
