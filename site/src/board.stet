@@ -1,0 +1,61 @@
+// The pairs that have been set down. Only this file can change them.
+import ./grid { Cell, Pose }
+import ./kit { Placement, Side }
+import ./puzzle { Puzzle }
+
+pub type Board { pub readonly puzzle: Puzzle, pub readonly placement: Placement }
+  claim @placement.size == @puzzle.kit.pairs.size
+  // Nothing that's set down sticks out of its tray.
+  claim every side: Side { is_inside(@puzzle.kit, @placement, side) }
+  // No square ever has two pieces on it.
+  claim every side: Side { is_apart(@puzzle.kit, @placement, side) }
+
+pub spec fn is_inside(parts: kit.Kit, placement: [Pose?], side: Side) -> Bool {
+  every pair, place in placement {
+    every cell: Cell {
+      if parts.covers(pair, side, place, cell) { parts.tray(side).has(cell) }
+    }
+  }
+}
+
+pub spec fn is_apart(parts: kit.Kit, placement: [Pose?], side: Side) -> Bool {
+  every pair, place in placement {
+    every other in 0..pair {
+      every cell: Cell {
+        not (parts.covers(pair, side, place, cell)
+          and parts.covers(other, side, placement[other], cell))
+      }
+    }
+  }
+}
+
+pub fn Board.new(take puzzle: Puzzle) -> Board {
+  placement: Placement = List.filled(puzzle.kit.pairs.size, none)
+  Board { puzzle, placement }
+}
+
+pub fn Board.fits(self, pair: Int, pose: Pose) -> Bool { @puzzle.kit.fits(@placement, pair, pose) }
+
+// Sets a pair down, or moves one that's down already. Returns false unless both halves fit.
+pub fn Board.set_down(edit self, pair: Int, pose: Pose) -> Bool {
+  claim result == every side: Side { @puzzle.kit.half_fits(old @placement, pair, side, pose) }
+  claim if result {
+    @placement == (old @placement).with_item_at(pair, some(pose))
+  }
+
+  claim if not result { identical(self, old self) }
+
+  if not @fits(pair, pose) { return false }
+  @placement[pair] = pose
+  true
+}
+
+pub fn Board.shelve(edit self, pair: Int) { @placement[pair] = none }
+
+pub fn Board.pair_on(self, side: Side, cell: Cell) -> Int? {
+  @puzzle.kit.pair_on(@placement, side, cell)
+}
+
+pub fn Board.is_full(self, side: Side) -> Bool { @puzzle.kit.is_full(@placement, side) }
+
+pub fn Board.is_solved(self) -> Bool { @is_full(:left) and @is_full(:right) }
