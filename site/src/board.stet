@@ -5,10 +5,18 @@ import ./puzzle { Puzzle }
 
 pub type Board { pub readonly puzzle: Puzzle, pub readonly placement: Placement }
   claim @placement.size == @puzzle.kit.pairs.size
+  // The squares of a pair that's down can always be worked out, which together.stet relies on.
+  claim every side: Side { is_measurable(@puzzle.kit, @placement, side) }
   // Nothing that's set down sticks out of its tray.
   claim every side: Side { is_inside(@puzzle.kit, @placement, side) }
   // No square ever has two pieces on it.
   claim every side: Side { is_apart(@puzzle.kit, @placement, side) }
+
+pub spec fn is_measurable(parts: kit.Kit, placement: [Pose?], side: Side) -> Bool {
+  every pair, place in placement {
+    if place is some(pose) { parts.cells(pair, side, pose) returns _ }
+  }
+}
 
 pub spec fn is_inside(parts: kit.Kit, placement: [Pose?], side: Side) -> Bool {
   every pair, place in placement {

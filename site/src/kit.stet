@@ -54,6 +54,9 @@ pub fn Kit.fits(self, placement: [Pose?], pair: Int, pose: Pose) -> Bool {
 
 // The pair that's on a square.
 pub fn Kit.pair_on(self, placement: [Pose?], side: Side, cell: Cell) -> Int? {
+  claim (result is none) == every pair, place in placement { not @covers(pair, side, place, cell) }
+  claim if result is some(pair) { @covers(pair, side, placement[pair], cell) }
+
   for pair, place in placement {
     if @covers(pair, side, place, cell) { return pair }
   }
@@ -62,6 +65,10 @@ pub fn Kit.pair_on(self, placement: [Pose?], side: Side, cell: Cell) -> Int? {
 }
 
 pub fn Kit.is_full(self, placement: [Pose?], side: Side) -> Bool {
+  claim result == every cell in @tray(side) {
+    any pair, place in placement { @covers(pair, side, place, cell) }
+  }
+
   @tray(side).all(cell => @pair_on(placement, side, cell) is not none)
 }
 
