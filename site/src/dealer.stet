@@ -13,27 +13,23 @@ const most_squares = 6
 // No square is further than this from its pin, so that a piece stays near its tray as it turns.
 const longest_reach = 2
 
-// There's a pair for each tie. The solver has to need from `easiest` to `hardest` tries.
-pub data Recipe {
-  size: Int,
-  left: List<Cell>,
-  right: List<Cell>,
-  ties: List<Tie>,
-  easiest: Int,
-  hardest: Int,
-}
+// There's a pair for each tie.
+pub data Recipe { size: Int, left: List<Cell>, right: List<Cell>, ties: List<Tie> }
 
-// Returns a puzzle that has just one answer, or none if that many attempts didn't find one.
+// Returns none if that many attempts didn't find a puzzle that's worth playing.
 pub fn deal(recipe: Recipe, edit rng: Rng, attempts: Int) -> Puzzle? {
   for _ in 0..attempts {
-    candidate = cut(recipe, edit rng) else continue
-    survey = solver.survey(candidate.kit)
-    if survey.solutions == 1 and recipe.easiest <= survey.tries <= recipe.hardest {
+    if cut(recipe, edit rng) is some(candidate) and is_worth_playing(candidate.kit) {
       return candidate
     }
   }
 
   none
+}
+
+// There's just one answer, and neither tray gives it away by itself.
+fn is_worth_playing(parts: Kit) -> Bool {
+  solver.count_answers(parts) == 1 and kit.Side.all.all(side => solver.has_false_trail(parts, side))
 }
 
 fn cut(recipe: Recipe, edit rng: Rng) -> Puzzle? {

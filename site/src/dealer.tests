@@ -8,7 +8,7 @@ fn recipe() -> Recipe {
     Tie { slide: :shadow, spin: :orbiting },
   ]
   left = grid.drawn(".##. #### #### .##.")
-  Recipe { size: 4, left, right: grid.drawn("###. #### #### .###"), ties, easiest: 4, hardest: 9 }
+  Recipe { size: 4, left, right: grid.drawn("###. #### #### .###"), ties }
 }
 
 // Counts the answers by trying every pose of every pair on a real board.
@@ -28,7 +28,7 @@ test "a dealt puzzle follows its recipe, and has just one answer" {
   var rng = random.new(each(0..12))
   dealt = deal(recipe(), edit rng, 2000) else panic("nothing was dealt")
   expect dealt.kit.pairs.map(pair => pair.tie) == recipe().ties
-  expect 4 <= solver.survey(dealt.kit).tries <= 9
+  expect solver.has_false_trail(dealt.kit, :left) and solver.has_false_trail(dealt.kit, :right)
   for shape in Side.all.flat_map(side => dealt.kit.pairs.map(pair => pair.shape(side))) {
     expect 3 <= shape.size <= 6 and shape.all(cell => cell.x.abs() <= 2 and cell.y.abs() <= 2)
   }
@@ -42,7 +42,7 @@ test "the solver counts as many answers as trying everything does" {
   for _ in 0..300 {
     var played = Board(cut(recipe(), edit rng) else continue)
     answers = count_answers(edit played)
-    expect solver.survey(played.puzzle.kit).solutions == answers
+    expect solver.count_answers(played.puzzle.kit) == min(answers, 2)
     counts.add(answers)
   }
 

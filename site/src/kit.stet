@@ -26,6 +26,13 @@ pub fn Kit.half_pose(self, pair: Int, side: Side, pose: Pose) -> Pose {
   if side == :left { pose } else { @pairs[pair].tie.follow(pose, @size) }
 }
 
+// The pose that a pair needs for one of its halves to be at `half`.
+pub fn Kit.pair_pose(self, pair: Int, side: Side, half: Pose) -> Pose {
+  claim @half_pose(pair, side, result) == half
+
+  if side == :left { half } else { @pairs[pair].tie.lead(half, @size) }
+}
+
 // The squares that one half of a pair covers.
 pub fn Kit.cells(self, pair: Int, side: Side, pose: Pose) -> List<Cell> {
   @half_pose(pair, side, pose).footprint(@pairs[pair].shape(side))

@@ -1,30 +1,37 @@
-// Solves a kit as a careful person would, always filling the most awkward square next. The dealer
-// uses this to pick puzzles that have one answer, and are as hard as they're meant to be.
+// Counts the ways to pack a kit, so that the dealer can pick the puzzles that are worth playing.
 import ./grid { Cell, Pose }
 import ./kit { Kit, Side }
-
-// `tries` counts the pairs that were set down on the way, so it measures how hard the kit is.
-pub data Survey { solutions: Int = 0, tries: Int = 0 }
 
 // A way to set a pair down. The squares of both trays are numbered in one series.
 data Move { pair: Int, squares: List<Int> }
 
-pub fn survey(parts: Kit) -> Survey {
-  var found = Survey {}
-  squares = numbered(parts, :left, parts.left) + numbered(parts, :right, parts.right)
-  search(squares, opening_moves(parts), edit found)
-  found
+// The number of placements that fill both trays. It stops counting at two.
+pub fn count_answers(parts: Kit) -> Int {
+  squares = Side.all.flat_map(side => numbered(parts, side, parts.tray(side)))
+  count_packings(squares, opening_moves(parts, Side.all))
 }
 
-fn opening_moves(parts: Kit) -> List<Move> {
+// Whether one tray could be packed in more than one way, if the other didn't matter.
+pub fn has_false_trail(parts: Kit, side: Side) -> Bool {
+  var moves = List<Move>()
+
+  // A piece that covers the same squares in two poses doesn't make a second way.
+  for move in opening_moves(parts, [side]) {
+    if not moves.has(move) { moves.push(move) }
+  }
+
+  count_packings(numbered(parts, side, parts.tray(side)), moves) > 1
+}
+
+fn opening_moves(parts: Kit, sides: [Side]) -> List<Move> {
   var moves = List<Move>()
   for pair in 0..parts.pairs.size {
-    for pin in parts.left {
+    for pin in parts.tray(sides[0]) {
       for turn in 0..4 {
-        pose = Pose { pin, turn }
-        if not parts.fits([], pair, pose) { continue }
-        squares = Side.all.flat_map(side => numbered(parts, side, parts.cells(pair, side, pose)))
-        moves.push(Move { pair, squares })
+        pose = parts.pair_pose(pair, sides[0], Pose { pin, turn })
+        if not sides.all(side => parts.half_fits([], pair, side, pose)) { continue }
+        squares = sides.flat_map(side => numbered(parts, side, parts.cells(pair, side, pose)))
+        moves.push(Move { pair, squares: squares.sorted() })
       }
     }
   }
@@ -36,18 +43,18 @@ fn numbered(parts: Kit, side: Side, cells: [Cell]) -> List<Int> {
   cells.map(cell => (Int(side) * parts.size + cell.y) * parts.size + cell.x)
 }
 
-fn search(empty: [Int], moves: [Move], edit found: Survey) {
-  tightest = empty.min_by(square => moves.count(move => move.squares.has(square))) else {
-    found.solutions += 1
-    return
+// Always fills the most awkward square next, which keeps the search small.
+fn count_packings(empty: [Int], moves: [Move]) -> Int {
+  awkward = empty.min_by(square => moves.count(move => move.squares.has(square))) else return 1
+  var packings = 0
+  for move in moves {
+    if not move.squares.has(awkward) { continue }
+    still_empty = empty.filter(square => not move.squares.has(square))
+    packings += count_packings(still_empty, moves.filter(other => move.leaves_room_for(other)))
+    if packings >= 2 { return 2 }
   }
 
-  for move in moves {
-    if not move.squares.has(tightest) { continue }
-    found.tries += 1
-    still_empty = empty.filter(square => not move.squares.has(square))
-    search(still_empty, moves.filter(other => move.leaves_room_for(other)), edit found)
-  }
+  packings
 }
 
 fn Move.leaves_room_for(self, other: Move) -> Bool {

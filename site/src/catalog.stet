@@ -1,0 +1,98 @@
+// Names every puzzle there is. The same name always deals the same puzzle, so it can be shared.
+import random { Rng }
+import time
+import ./course { lessons }
+import ./dealer { Recipe }
+import ./puzzle { Puzzle }
+import ./ties { Slide, Spin, Tie }
+import ./trays { Tray }
+
+// Some trays and ties go badly together, so a recipe that keeps failing is traded for another.
+const attempts_per_recipe = 200
+const most_recipes = 200
+
+pub table Level | title: Str | size: Int | pairs: Int {
+  gentle        | "Gentle"   | 4         | 3
+  tricky        | "Tricky"   | 5         | 4
+  fiendish      | "Fiendish" | 6         | 6
+}
+
+// Lessons are numbered from 1.
+pub type LessonNumber = Int where 1 <= it <= lessons.size
+
+pub type Name = lesson(LessonNumber) | daily(time.Date) | surprise(level: Level, seed: u32)
+
+// How a name is written in the page's address, and in what's saved.
+pub fn Name.code(self) -> Text {
+  match self {
+    :lesson(number) => "{number}"
+    :daily(date) => "{date}"
+    :surprise(level, seed) => "{level.name}-{seed}"
+  }
+}
+
+pub fn Name.parse(code: Str) -> Name? {
+  if code.to_int() is some(number) { return :lesson(try LessonNumber.of(number)) }
+  if time.Date.parse(code) is some(date) { return :daily(date) }
+  (level, some(seed)) = code.cut('-') else return none
+  :surprise(try Level.from_name(level), try u32.of(try seed.to_int()))
+}
+
+pub fn Name.title(self) -> Text {
+  match self {
+    :lesson(number) => "{number}. {lessons[number - 1].title}"
+    :daily(date) => "Daily puzzle, {date}"
+    :surprise(level, seed) => "{level.title} no. {seed}"
+  }
+}
+
+pub fn Name.puzzle(self) -> Puzzle {
+  var rng = random.new(@seed())
+  for _ in 0..most_recipes {
+    recipe = @recipe(edit rng)
+    if dealer.deal(recipe, edit rng, attempts_per_recipe) is some(dealt) { return dealt }
+  }
+
+  panic("no recipe gave a puzzle")
+}
+
+fn Name.seed(self) -> Int {
+  match self {
+    :lesson(number) => number
+    // It's negative so that no surprise is the same as a daily puzzle.
+    :daily(date) => -(Int(date.year) * 10_000 + Int(date.month) * 100 + Int(date.day))
+    :surprise(_, seed) => seed
+  }
+}
+
+fn Name.recipe(self, edit rng: Rng) -> Recipe {
+  match self {
+    :lesson(number) => lesson_recipe(lessons[number - 1])
+    :daily(_) => random_recipe(:tricky, edit rng)
+    :surprise(level, _) => random_recipe(level, edit rng)
+  }
+}
+
+fn lesson_recipe(lesson: course.Lesson) -> Recipe {
+  (left, right) = lesson.trays
+  Recipe { size: left.size(), left: left.cells(), right: right.cells(), ties: lesson.ties }
+}
+
+fn random_recipe(level: Level, edit rng: Rng) -> Recipe {
+  chosen = rng.sample(Tray.all.filter(tray => tray.size() == level.size), 2)
+  links = rng.sample(ties_for(level), level.pairs)
+  Recipe { size: level.size, left: chosen[0].cells(), right: chosen[1].cells(), ties: links }
+}
+
+// A gentle puzzle has no partner that tumbles or swings.
+fn ties_for(level: Level) -> List<Tie> {
+  var allowed = List<Tie>()
+  for slide in Slide.all {
+    for spin in Spin.all {
+      if level == :gentle and spin is :rolling | :orbiting { continue }
+      if slide != :shadow or spin != :along { allowed.push(Tie { slide, spin }) }
+    }
+  }
+
+  allowed
+}
