@@ -1,0 +1,120 @@
+// A game is a board, and the pair that the player is holding over it.
+import extra/undo
+import ./board { Board }
+import ./grid { Cell, Pose }
+import ./kit { Kit, Side }
+import ./puzzle { Puzzle }
+
+// `side` is the half that's being steered. Whichever that is, `pose` is the left half's.
+pub data Hand { pair: Int, side: Side, pose: Pose }
+
+// The board doesn't change while a pair is in the hand, so the pair can always be put back.
+pub type Game {
+  pub readonly board: Board,
+  pub readonly hand: Hand? = none,
+  history: undo.History<Board> = undo.History<Board>.new(),
+}
+
+pub fn Game.new(take puzzle: Puzzle) -> Game { Game { board: Board(puzzle) } }
+
+pub fn Game.kit(self) -> read Kit { @board.puzzle.kit }
+
+pub fn Game.is_holding(self, pair: Int) -> Bool { @hand?.pair == pair }
+
+// Where a pair is to be seen, or none if it's on the shelf.
+pub fn Game.pose_of(self, pair: Int) -> Pose? {
+  if @is_holding(pair) { @hand?.pose } else { @board.placement[pair] }
+}
+
+// The pair that's seen on a square. The one in the hand is above the others.
+pub fn Game.pair_at(self, side: Side, cell: Cell) -> Int? {
+  if @hand is some(held) and @kit().covers(held.pair, side, held.pose, cell) { return held.pair }
+  @resting_on(side, cell)
+}
+
+fn Game.resting_on(self, side: Side, cell: Cell) -> Int? {
+  pair = try @board.pair_on(side, cell)
+  if @is_holding(pair) { none } else { pair }
+}
+
+// How many of a tray's squares are filled.
+pub fn Game.filled(self, side: Side) -> Int {
+  @kit().tray(side).count(cell => @resting_on(side, cell) is not none)
+}
+
+// The squares of the held pair that stick out of a tray, or lie on another piece.
+pub fn Game.clashes(self, side: Side) -> List<Cell> {
+  held = @hand else return []
+  cells = @kit().cells(held.pair, side, held.pose)
+  cells.filter(cell => not @kit().is_free(@board.placement, held.pair, side, cell))
+}
+
+// Takes a pair by one of its halves. A pair from the shelf starts over the middle of the tray. Any
+// other pair that's in the hand is set down if it fits, and shelved if it doesn't.
+pub fn Game.pick_up(edit self, pair: Int, side: Side) {
+  if not @is_holding(pair) and not @set_down() { @shelve() }
+  if @board.is_solved() { return }
+  middle = (@kit().size - 1) / 2
+  pose = @pose_of(pair) else @kit().pair_pose(pair, side, Pose { pin: Cell(middle, middle) })
+  @hand = Hand { pair, side, pose }
+}
+
+// The pose of the half that's being steered.
+pub fn Game.steered(self) -> Pose? {
+  held = try @hand
+  @kit().half_pose(held.pair, held.side, held.pose)
+}
+
+// Moves the steered half's pin as near to `pin` as the grid allows.
+pub fn Game.move_to(edit self, pin: Cell) {
+  half = @steered() else return
+  last = @kit().size - 1
+  @steer(Pose { pin: Cell(pin.x.clamp(0, last), pin.y.clamp(0, last)), turn: half.turn })
+}
+
+pub fn Game.step(edit self, step: Cell) {
+  if @steered() is some(half) { @move_to(half.pin.plus(step)) }
+}
+
+pub fn Game.turn(edit self, quarters: Int) {
+  if @steered() is some(half) { @steer(half.turned(quarters)) }
+}
+
+fn Game.steer(edit self, half: Pose) {
+  held = @hand else return
+  @hand = Hand { ..held, pose: @kit().pair_pose(held.pair, held.side, half) }
+}
+
+// If either half doesn't fit, this returns false and the pair stays in the hand.
+pub fn Game.set_down(edit self) -> Bool {
+  held = @hand else return false
+  var next = @board
+  if not next.set_down(held.pair, held.pose) { return false }
+  @advance_to(next)
+  true
+}
+
+pub fn Game.shelve(edit self) {
+  held = @hand else return
+  var next = @board
+  next.shelve(held.pair)
+  @advance_to(next)
+}
+
+// Returns the held pair to wherever it was picked up from.
+pub fn Game.put_back(edit self) { @hand = none }
+
+pub fn Game.clear(edit self) { @advance_to(Board(@board.puzzle)) }
+
+pub fn Game.can_undo(self) -> Bool { @hand is not none or @history.can_undo() }
+
+// Picking a pair up is the first thing to be undone.
+pub fn Game.undo(edit self) {
+  if @hand is none { @history.undo(edit @board) } else { @put_back() }
+}
+
+// Empties the hand, and makes a step that can be undone.
+fn Game.advance_to(edit self, take next: Board) {
+  if next.placement != @board.placement { @history.record(replace(edit @board, next)) }
+  @hand = none
+}
