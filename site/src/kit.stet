@@ -2,7 +2,11 @@
 import ./grid { Cell, Pose, Shape }
 import ./ties { Tie }
 
-pub type Side = left | right
+// `noun` is what the half of a pair on that side is called.
+pub table Side | noun: Str {
+  left         | "piece"
+  right        | "partner"
+}
 
 pub data Pair { piece: Shape, partner: Shape, tie: Tie }
 

@@ -1,0 +1,22 @@
+.turning { transition: rotate 0.2s ease-out; }
+
+.thickness {
+  fill: color-mix(in oklab, currentColor 62%, #2a1020);
+  translate: 0 0.07px;
+}
+
+.face { fill: currentColor; }
+.square { fill: rgb(255 255 255 / 0.22); }
+
+.pin {
+  fill: #fffaf0;
+  stroke: color-mix(in oklab, currentColor 55%, #2a1020);
+  stroke-width: 0.04;
+}
+
+.initial {
+  fill: #33232b;
+  font-size: 14px;
+  font-weight: 700;
+  text-anchor: middle;
+}

@@ -1,0 +1,35 @@
+// The shelf has a card for each pair.
+import ./grid
+import ./kit { Side }
+import ./paints
+import ./piece { Piece }
+import ./play
+
+pub view Shelf() {
+  <ul class="shelf" aria-label="Shelf">
+    for pair in 0..play.current.kit().pairs.size { <Card pair={pair}/> }
+  </ul>
+}
+
+view Card(pair: Int) {
+  <li class="pair-card" style.--paint={paints.of(pair).color}>
+    <div class="halves">
+      for side in Side.all { <Half pair={pair} side={side}/> }
+    </div>
+  </li>
+}
+
+view Half(pair: Int, side: Side) {
+  shape = play.current.kit().pairs[pair].shape(side)
+  (first, last) = grid.bounds(shape)
+
+  // All but the longest pieces are drawn to the same scale.
+  span = F64(max(3, max(last.x - first.x, last.y - first.y))) + 1.2
+  (left, top) = ((F64(first.x + last.x) - span) / 2.0, (F64(first.y + last.y) - span) / 2.0)
+
+  <button class="plain" aria-label="{paints.of(pair).title} {side.noun}">
+    <svg viewBox="{left} {top} {span} {span}" aria-hidden="true">
+      <Piece pair={pair} shape={shape}/>
+    </svg>
+  </button>
+}

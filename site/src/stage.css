@@ -1,0 +1,21 @@
+/* The stage is as large as will fit, and always fills its element, as the pointer's sums need. */
+.table-top {
+  container-type: size;
+  display: grid;
+  place-items: center;
+  z-index: 1;
+}
+
+#stage {
+  width: min(100cqw, 100cqh * var(--aspect));
+  overflow: visible;
+  outline: none;
+}
+
+.tray-left { --felt: var(--left-felt); }
+.tray-right { --felt: var(--right-felt); }
+.base { fill: light-dark(#a9733f, #5f3f24); translate: 0 0.12px; }
+.rim { fill: light-dark(#e0b27a, #9c7045); }
+#stage:focus-visible .rim { stroke: var(--foreground); stroke-width: 0.02; }
+.felt { fill: color-mix(in oklab, var(--felt) 80%, black); }
+.socket { fill: var(--felt); }
