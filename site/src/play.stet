@@ -4,3 +4,24 @@ import ./game { Game }
 
 pub var name = Name.lesson(1)
 pub var current = Game(@name.puzzle())
+
+// The pair that was handled last, which is drawn above the others.
+pub var front_pair = 0
+
+// Every move in the game goes through here.
+pub fn change(make_move: fn(edit Game)) {
+  make_move(edit @current)
+  if @current.hand is some(held) { @front_pair = held.pair }
+}
+
+pub fn set_down() {
+  change(it => _ = it.set_down())
+  if @current.hand is not none { refuse() }
+}
+
+// The held pair shakes for as long as this runs.
+pub action refuse() {
+  restart if running
+
+  await sleep(350ms)
+}

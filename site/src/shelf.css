@@ -21,3 +21,6 @@
 .halves { display: grid; grid-template-columns: 1fr 1fr; }
 .halves button { display: block; height: auto; padding: 0; border-radius: 0.6rem; }
 .halves svg { display: block; width: 100%; height: auto; }
+
+.in-hand { border-color: var(--paint); box-shadow: 0 0 0 2px var(--paint); }
+.away svg { opacity: 0.3; }

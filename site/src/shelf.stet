@@ -1,4 +1,5 @@
 // The shelf has a card for each pair.
+import ./commands
 import ./grid
 import ./kit { Side }
 import ./paints
@@ -12,7 +13,12 @@ pub view Shelf() {
 }
 
 view Card(pair: Int) {
-  <li class="pair-card" style.--paint={paints.of(pair).color}>
+  <li
+    class="pair-card"
+    class.away={play.current.pose_of(pair) is not none}
+    class.in-hand={play.current.is_holding(pair)}
+    style.--paint={paints.of(pair).color}
+  >
     <div class="halves">
       for side in Side.all { <Half pair={pair} side={side}/> }
     </div>
@@ -27,7 +33,11 @@ view Half(pair: Int, side: Side) {
   span = F64(max(3, max(last.x - first.x, last.y - first.y))) + 1.2
   (left, top) = ((F64(first.x + last.x) - span) / 2.0, (F64(first.y + last.y) - span) / 2.0)
 
-  <button class="plain" aria-label="{paints.of(pair).title} {side.noun}">
+  <button
+    class="plain"
+    aria-label="{paints.of(pair).title} {side.noun}"
+    on.click={commands.run(:pick_up(pair, side))}
+  >
     <svg viewBox="{left} {top} {span} {span}" aria-hidden="true">
       <Piece pair={pair} shape={shape}/>
     </svg>

@@ -7,7 +7,7 @@
 }
 
 #stage {
-  width: min(100cqw, 100cqh * var(--aspect));
+  width: min(100cqw, 100cqh * var(--aspect), 6rem * var(--squares));
   overflow: visible;
   outline: none;
 }
@@ -16,6 +16,6 @@
 .tray-right { --felt: var(--right-felt); }
 .base { fill: light-dark(#a9733f, #5f3f24); translate: 0 0.12px; }
 .rim { fill: light-dark(#e0b27a, #9c7045); }
-#stage:focus-visible .rim { stroke: var(--foreground); stroke-width: 0.02; }
+#stage:focus-visible .rim { stroke: light-dark(#a9733f, #e0b27a); stroke-width: 0.03; }
 .felt { fill: color-mix(in oklab, var(--felt) 80%, black); }
 .socket { fill: var(--felt); }

@@ -3,6 +3,7 @@ import ./grid
 import ./kit { Side }
 import ./layout
 import ./outline
+import ./pairs { Pairs }
 import ./play
 
 live parts = play.current.kit()
@@ -15,11 +16,13 @@ pub view Stage() {
       id="stage"
       viewBox="{layout.corner} {layout.corner} {width} {height}"
       style.--aspect={width / height}
+      style.--squares={width}
       role="application"
       aria-label="The two trays"
       tabindex="0"
     >
       for side in Side.all { <Tray side={side}/> }
+      <Pairs/>
     </svg>
   </div>
 }

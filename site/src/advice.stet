@@ -1,0 +1,25 @@
+// What the page says about how the game stands.
+import ./game { Game }
+import ./paints
+
+pub fn about(current: Game) -> Text {
+  if current.hand is some(held) {
+    fit = verdict(current.clashes(:left).is_empty(), current.clashes(:right).is_empty())
+    return "{paints.of(held.pair).title}: {fit}"
+  }
+
+  if current.board.is_solved() { return "Both trays are full!" }
+  waiting = current.board.placement.count(place => place is none)
+  if waiting == current.board.placement.size {
+    return "Drag a piece into the left tray, and watch its partner."
+  }
+
+  "{waiting.with_noun("pair", "pairs")} to go."
+}
+
+table verdict(piece_fits: Bool, partner_fits: Bool) -> Str {
+  true  | true  => "both halves fit."
+  true  | false => "the piece fits, but its partner doesn’t."
+  false | true  => "the partner fits, but its piece doesn’t."
+  false | false => "neither half fits yet. Move it or turn it."
+}

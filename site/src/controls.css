@@ -1,0 +1,39 @@
+.standing {
+  display: grid;
+  grid-template-columns: 1fr minmax(0, 31rem) 1fr;
+  align-items: center;
+  gap: 0.5rem 1.5rem;
+}
+
+.advice {
+  position: relative;
+  z-index: 2;
+  display: grid;
+  place-items: center;
+  margin: 0;
+  padding: 0.5rem 1rem;
+  border-radius: 1.25rem;
+  background: var(--card);
+  box-shadow: 0 1px 6px rgb(60 30 10 / 0.14);
+  text-align: center;
+  pointer-events: none;
+}
+
+.gauge {
+  display: flex;
+  align-items: center;
+  gap: 0.6rem;
+  color: var(--muted-foreground);
+  font-variant-numeric: tabular-nums;
+  white-space: nowrap;
+}
+
+.gauge-left { --fill: light-dark(#22615f, #6cc7c0); justify-content: end; }
+.gauge-right { --fill: light-dark(#8a3a70, #e9a3d0); flex-direction: row-reverse; justify-content: start; }
+
+.tube { flex: 0 1 7rem; height: 0.6rem; border-radius: 1rem; background: rgb(128 110 100 / 0.25); }
+.tube div { height: 100%; border-radius: inherit; background: var(--fill); transition: width 0.3s; }
+.gauge-right .tube div { margin-left: auto; }
+
+.controls { display: flex; flex-wrap: wrap; justify-content: center; gap: 0.4rem 2rem; }
+.cluster { display: flex; align-items: center; justify-content: center; gap: 0.4rem; }

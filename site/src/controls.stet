@@ -1,0 +1,66 @@
+// The line that says how the game stands, and the buttons.
+import icons { Icon }
+import ./advice
+import ./commands { Order }
+import ./kit { Side }
+import ./play
+
+pub view Standing() {
+  <div class="standing">
+    <Gauge side={:left}/>
+    <p class="advice" role="status">{advice.about(play.current)}</p>
+    <Gauge side={:right}/>
+  </div>
+}
+
+view Gauge(side: Side) {
+  (filled, total) = (play.current.filled(side), play.current.kit().tray(side).size)
+
+  <div class="gauge gauge-{side.name}">
+    <div class="tube"><div style.width="{filled * 100 / total}%"></div></div>
+    <span>
+      "{filled} of {total}" <span class="sr-only">" squares filled on the {side.name}"</span>
+    </span>
+  </div>
+}
+
+pub view Controls() {
+  is_empty_handed = play.current.hand is none
+  is_untouched = is_empty_handed and play.current.filled(:left) == 0
+
+  <div class="controls">
+    <div class="cluster" role="group" aria-label="The pair in your hand">
+      <Control order={:turn(-1)} disabled={is_empty_handed}>
+        <Icon name={icons.rotate_ccw}/>"Turn left"
+      </Control>
+      <Control order={:turn(1)} disabled={is_empty_handed}>
+        <Icon name={icons.rotate_cw}/>"Turn right"
+      </Control>
+      <Control order={:set_down} disabled={is_empty_handed}>
+        <Icon name={icons.check}/>"Set down"
+      </Control>
+      <Control order={:shelve} disabled={is_empty_handed}>
+        <Icon name={icons.arrow_down_to_line}/>"Shelve"
+      </Control>
+    </div>
+    <div class="cluster" role="group" aria-label="The puzzle">
+      <Control class="ghost" order={:undo} disabled={not play.current.can_undo()}>
+        <Icon name={icons.undo_2}/>"Undo"
+      </Control>
+      <Control class="ghost" order={:start_over} disabled={is_untouched}>
+        <Icon name={icons.eraser}/>"Start over"
+      </Control>
+    </div>
+  </div>
+}
+
+view Control(order: Order, children: view(), ...button) {
+  fn press(event: PointerEvent) {
+    commands.run(order)
+
+    // After a click, Enter should set the pair down, and not press this button again.
+    if event.click_count > 0 { Window.focus("stage") }
+  }
+
+  <button type="button" on.click={press(event)} ...>children()</button>
+}

@@ -1,0 +1,60 @@
+import test_tabs { css, open_tab }
+import ./playing { gauges, picture, press_keys }
+
+with test_tabs
+
+test "the keys solve a puzzle, and the trays show the answer" {
+  tab = open_tab("/")
+  press_keys(tab, "a left up r enter")
+  expect gauges(tab) == "4 of 7, 3 of 8" and playing.advice(tab) == "1 pair to go."
+  press_keys(tab, "b left down r enter")
+  expect gauges(tab) == "7 of 7, 8 of 8" and playing.advice(tab) == "Both trays are full!"
+  expect picture(tab, "left") == "aaa bba b.." and picture(tab, "right") == ".aa bab bbb"
+}
+
+test "the partner ends up in the same place, whatever path is taken" {
+  tab = open_tab("/")
+  press_keys(
+    tab,
+    each("a left up r", "a shift+r down down right shift+r up up up left shift+r left left"),
+  )
+  expect picture(tab, "left") == "aaa --a -.." and picture(tab, "right") == ".aa -a- ---"
+}
+
+test "a pair is refused until both halves fit, and the page says which doesn't" {
+  tab = open_tab("/")
+  tab.click("Blue piece")
+  expect playing.advice(tab) == "Blue: the piece fits, but its partner doesn’t."
+  expect tab.count(css(".half-left .clash")) == 0 and tab.count(css(".half-right .clash")) == 2
+  tab.click("Set down")
+  expect gauges(tab) == "0 of 7, 0 of 8" and tab.count(css(".held.refused")) == 1
+  tab.press("down")
+  expect playing.advice(tab) == "Blue: the partner fits, but its piece doesn’t."
+  tab.click("Turn right")
+  expect playing.advice(tab) == "Blue: neither half fits yet. Move it or turn it."
+  tab.press("left")
+  expect playing.advice(tab) == "Blue: both halves fit."
+  tab.press("enter")
+  expect gauges(tab) == "3 of 7, 5 of 8"
+}
+
+test "a pair that's picked up by its partner is steered from that side" {
+  tab = open_tab("/")
+  tab.click("Amber partner")
+  press_keys(tab, "right up")
+  tab.press_in("Turn left", "enter")
+  tab.click("Set down")
+  expect gauges(tab) == "4 of 7, 3 of 8"
+}
+
+test "Escape puts a pair back, and shelving and starting over can be undone" {
+  tab = open_tab("/")
+  expect tab.is_disabled("Undo") and tab.is_disabled("Start over") and tab.is_disabled("Shelve")
+  press_keys(tab, "a left up r enter a down escape")
+  expect gauges(tab) == "4 of 7, 3 of 8"
+  tab.press("a")
+  tab.click(each("Shelve", "Start over"))
+  expect gauges(tab) == "0 of 7, 0 of 8" and tab.count(css(".pair")) == 0
+  tab.click("Undo")
+  expect gauges(tab) == "4 of 7, 3 of 8"
+}

@@ -1,0 +1,45 @@
+// Steps and questions that the page tests share. Most of them play lesson 1, where both partners
+// mirror their piece and turn against it. This is its answer, with capitals for the pins.
+//
+//     A a a     . a A
+//     b b a     b a b
+//     B . .     b b B
+import test_tabs { BrowserTab, css, role, wait }
+
+pub fn press_keys(tab: BrowserTab, keys: Str) {
+  for key in keys.words() { tab.press(key) }
+}
+
+pub fn solve_first_lesson(tab: BrowserTab) {
+  press_keys(tab, "a left up r enter b left down r enter")
+}
+
+pub fn advice(tab: BrowserTab) -> Text { tab.texts(css(".advice")).join("") }
+
+// The two gauges, as in "4 of 7, 3 of 8".
+pub fn gauges(tab: BrowserTab) -> Text {
+  tab.texts(css(".gauge")).map(text => text.cut_text(" squares").0).join(", ")
+}
+
+// What one tray looks like on the screen, with a word for each row. A square has the initial of the
+// piece that's drawn over it, or `-` if there's none, and `.` isn't part of the tray.
+pub fn picture(tab: BrowserTab, side: Str, size: Int = 3) -> Text {
+  wait(1s)
+  sockets = tab.bounding_boxes(css(".tray-{side} .socket"))
+  left = sockets.map(box => box.x).min() else 0.0
+  pitch = sockets[0].width / 0.9
+  var rows = List.filled(size, List.filled(size, "."))
+  for socket in sockets {
+    x = ((socket.x - left) / pitch).round().to_int_clamped(0, 99)
+    y = ((socket.y - sockets[0].y) / pitch).round().to_int_clamped(0, 99)
+    rows[y][x] = "-"
+    for paint in ["amber", "blue", "coral", "dusk"] {
+      squares = css(".pair-{paint} .half-{side} .square")
+      if tab.count(squares) > 0 and tab.bounding_boxes(squares).any(box => box.overlaps(socket)) {
+        rows[y][x] = paint.first_bytes(1)
+      }
+    }
+  }
+
+  rows.map(row => row.join("")).join(" ")
+}
