@@ -49,10 +49,7 @@ pub fn press(event: KeyEvent) {
 
 pub fn run(order: Order) {
   match order {
-    :pick_up(pair, side) => {
-      play.change(it => it.pick_up(pair, side))
-      Window.focus("stage")
-    }
+    :pick_up(pair, side) => play.pick_up(pair, side)
     :step(step) => play.change(it => it.step(step))
     :turn(quarters) => play.change(it => it.turn(quarters))
     :set_down => play.set_down()

@@ -2,13 +2,20 @@
 import icons { Icon }
 import ./advice
 import ./commands { Order }
+import ./gestures
 import ./kit { Side }
 import ./play
+
+live message = if gestures.is_off_tray {
+  "Let go here to leave this pair on the shelf."
+} else {
+  advice.about(play.current)
+}
 
 pub view Standing() {
   <div class="standing">
     <Gauge side={:left}/>
-    <p class="advice" role="status">{advice.about(play.current)}</p>
+    <p class="advice" role="status">{@message}</p>
     <Gauge side={:right}/>
   </div>
 }

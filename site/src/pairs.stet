@@ -1,4 +1,5 @@
 // Draws the pairs that are in the trays or over them.
+import ./gestures
 import ./grid { Pose }
 import ./kit { Side }
 import ./layout { Point }
@@ -18,7 +19,7 @@ pub view Pairs() {
 
 // Where one half's pin is drawn.
 fn pin_point(pair: Int, side: Side, pose: Pose) -> Point {
-  layout.center(@parts.size, side, @parts.half_pose(pair, side, pose).pin)
+  layout.pin(@parts, pair, side, pose).plus(gestures.offset(pair, side))
 }
 
 view Pair(pair: Int, pose: Pose) {

@@ -1,6 +1,7 @@
 // The game that's being played.
 import ./catalog { Name }
 import ./game { Game }
+import ./kit { Side }
 
 pub var name = Name.lesson(1)
 pub var current = Game(@name.puzzle())
@@ -12,6 +13,11 @@ pub var front_pair = 0
 pub fn change(make_move: fn(edit Game)) {
   make_move(edit @current)
   if @current.hand is some(held) { @front_pair = held.pair }
+}
+
+pub fn pick_up(pair: Int, side: Side) {
+  change(it => it.pick_up(pair, side))
+  Window.focus("stage")
 }
 
 pub fn set_down() {

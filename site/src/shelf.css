@@ -19,7 +19,7 @@
 }
 
 .halves { display: grid; grid-template-columns: 1fr 1fr; }
-.halves button { display: block; height: auto; padding: 0; border-radius: 0.6rem; }
+.halves button { display: block; height: auto; padding: 0; cursor: grab; touch-action: none; }
 .halves svg { display: block; width: 100%; height: auto; }
 
 .in-hand { border-color: var(--paint); box-shadow: 0 0 0 2px var(--paint); }

@@ -1,5 +1,5 @@
 // The shelf has a card for each pair.
-import ./commands
+import ./gestures
 import ./grid
 import ./kit { Side }
 import ./paints
@@ -36,7 +36,11 @@ view Half(pair: Int, side: Side) {
   <button
     class="plain"
     aria-label="{paints.of(pair).title} {side.noun}"
-    on.click={commands.run(:pick_up(pair, side))}
+    on.click={if event.click_count == 0 or not gestures.was_dragged { play.pick_up(pair, side) }}
+    on.pointerdown={gestures.press_card(event, pair, side)}
+    on.pointermove={gestures.move(event)}
+    on.pointerup={gestures.release(event)}
+    on.pointercancel={gestures.cancel(event)}
   >
     <svg viewBox="{left} {top} {span} {span}" aria-hidden="true">
       <Piece pair={pair} shape={shape}/>

@@ -10,6 +10,7 @@
   width: min(100cqw, 100cqh * var(--aspect), 6rem * var(--squares));
   overflow: visible;
   outline: none;
+  touch-action: none;
 }
 
 .tray-left { --felt: var(--left-felt); }

@@ -1,4 +1,5 @@
 // The drawing of both trays, and of the pairs that are in them or over them.
+import ./gestures
 import ./grid
 import ./kit { Side }
 import ./layout
@@ -20,6 +21,10 @@ pub view Stage() {
       role="application"
       aria-label="The two trays"
       tabindex="0"
+      on.pointerdown={gestures.press_stage(event)}
+      on.pointermove={gestures.move(event)}
+      on.pointerup={gestures.release(event)}
+      on.pointercancel={gestures.cancel(event)}
     >
       for side in Side.all { <Tray side={side}/> }
       <Pairs/>
