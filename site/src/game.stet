@@ -1,6 +1,7 @@
 // A game is a board, and the pair that the player is holding over it.
 import extra/undo
 import ./board { Board }
+import ./discovery { Motion }
 import ./grid { Cell, Pose }
 import ./kit { Kit, Side }
 import ./puzzle { Puzzle }
@@ -8,10 +9,14 @@ import ./puzzle { Puzzle }
 // `side` is the half that's being steered. Whichever that is, `pose` is the left half's.
 pub data Hand { pair: Int, side: Side, pose: Pose }
 
+// A motion that a pair has been put through. Undo and starting over don't forget these.
+pub data Trial { pair: Int, motion: Motion }
+
 // The board doesn't change while a pair is in the hand, so the pair can always be put back.
 pub type Game {
   pub readonly board: Board,
   pub readonly hand: Hand? = none,
+  pub readonly tried: List<Trial> = [],
   history: undo.History<Board> = undo.History<Board>.new(),
 }
 
@@ -67,9 +72,11 @@ pub fn Game.steered(self) -> Pose? {
 
 // Moves the steered half's pin as near to `pin` as the grid allows.
 pub fn Game.move_to(edit self, pin: Cell) {
-  half = @steered() else return
+  (some(held), some(half)) = (@hand, @steered()) else return
   last = @kit().size - 1
   @steer(Pose { pin: Cell(pin.x.clamp(0, last), pin.y.clamp(0, last)), turn: half.turn })
+  moved = @pose_of(held.pair) else return
+  for motion in discovery.steps_between(held.pose.pin, moved.pin) { @note(motion) }
 }
 
 pub fn Game.step(edit self, step: Cell) {
@@ -78,6 +85,16 @@ pub fn Game.step(edit self, step: Cell) {
 
 pub fn Game.turn(edit self, quarters: Int) {
   if @steered() is some(half) { @steer(half.turned(quarters)) }
+  @note(:turn)
+}
+
+pub fn Game.has_tried(self, pair: Int, motion: Motion) -> Bool {
+  @tried.has(Trial { pair, motion })
+}
+
+fn Game.note(edit self, motion: Motion) {
+  pair = @hand?.pair else return
+  if not @has_tried(pair, motion) { @tried.push(Trial { pair, motion }) }
 }
 
 fn Game.steer(edit self, half: Pose) {

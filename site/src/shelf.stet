@@ -2,6 +2,7 @@
 import ./gestures
 import ./grid
 import ./kit { Side }
+import ./notes { Notes }
 import ./paints
 import ./piece { Piece }
 import ./play
@@ -22,6 +23,7 @@ view Card(pair: Int) {
     <div class="halves">
       for side in Side.all { <Half pair={pair} side={side}/> }
     </div>
+    <Notes pair={pair}/>
   </li>
 }
 

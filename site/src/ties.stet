@@ -3,21 +3,21 @@
 import ./grid { Cell, Pose, to_turn }
 
 // How the partner answers a step.
-pub table Slide | title: Str | meaning: Str {
-  shadow        | "Shadow"   | "copies every step"
-  mirror        | "Mirror"   | "trades left for right"
-  seesaw        | "Seesaw"   | "trades up for down"
-  rebel         | "Rebel"    | "takes every step backward"
-  swap          | "Swap"     | "swaps across for down"
-  crab          | "Crab"     | "veers clockwise of every step"
+pub table Slide | meaning: Str {
+  shadow        | "Copies every step"
+  mirror        | "Trades left for right"
+  seesaw        | "Trades up for down"
+  rebel         | "Reverses every step"
+  swap          | "Swaps across for down"
+  crab          | "Veers to its right"
 }
 
 // How the partner turns.
 pub table Spin | meaning: Str {
   along        | "turns the same way"
-  against      | "turns the opposite way"
-  rolling      | "tumbles as its piece moves across"
-  orbiting     | "swings round its tray as its piece turns"
+  against      | "turns the other way"
+  rolling      | "tumbles as it goes"
+  orbiting     | "swings round its tray"
 }
 
 // A partner that copied both steps and turns wouldn't be contrary, so there's no such tie.
