@@ -7,6 +7,8 @@
   --font-heading: "Iowan Old Style", "Palatino Linotype", Palatino, Georgia, serif;
   --left-felt: #22615f;
   --right-felt: #693659;
+  --left-ink: light-dark(#22615f, #6cc7c0);
+  --right-ink: light-dark(#8a3a70, #e9a3d0);
   --paper: light-dark(#f8efdf, #1f1a1c);
 }
 
@@ -37,9 +39,10 @@ body {
   gap: 0.25rem 1rem;
 }
 
-.masthead h1 { margin: 0; font-size: 1.45rem; color: var(--primary-text); white-space: nowrap; }
-.masthead em { color: light-dark(#8a3a70, #e9a3d0); }
+.masthead h1 { margin: 0; font-size: 1.45rem; color: var(--left-ink); white-space: nowrap; }
+.masthead em { color: var(--right-ink); }
 .masthead h2 { margin: 0; font-size: 1.15rem; text-align: center; }
+.masthead .menu { display: flex; justify-content: end; }
 
 @media (prefers-reduced-motion: reduce) {
   *, ::before, ::after { animation: none !important; transition: none !important; }

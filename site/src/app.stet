@@ -1,6 +1,9 @@
+import icons { Icon }
 import site
+import widgets/toasts
 import ./commands
 import ./controls { Controls, Standing }
+import ./picker { Picker }
 import ./play
 import ./shelf { Shelf }
 import ./stage { Stage }
@@ -9,13 +12,26 @@ const config = site.Config { base: "./" }
 
 view Page() {
   <main class="workshop" on.keydown={commands.press(event)}>
-    <header class="masthead">
-      <h1>"Two Trays " <em>"at Once"</em></h1>
-      <h2>{play.name.title()}</h2>
-    </header>
-    <Stage/>
+    <Masthead/>
+    <Stage key={play.name.code()}/>
     <Standing/>
-    <Shelf/>
+    <Shelf key={play.name.code()}/>
     <Controls/>
+    <toasts.ToastList/>
   </main>
+}
+
+view Masthead() {
+  var is_choosing = false
+
+  <header class="masthead">
+    <h1>"Two Trays " <em>"at Once"</em></h1>
+    <h2>{play.name.title()}</h2>
+    <div class="menu">
+      <button class="ghost" on.click={@is_choosing = true}>
+        <Icon name={icons.layout_grid}/>"Puzzles"
+      </button>
+    </div>
+  </header>
+  if @is_choosing { <Picker on.close={@is_choosing = false}/> }
 }

@@ -28,8 +28,8 @@
   white-space: nowrap;
 }
 
-.gauge-left { --fill: light-dark(#22615f, #6cc7c0); justify-content: end; }
-.gauge-right { --fill: light-dark(#8a3a70, #e9a3d0); flex-direction: row-reverse; justify-content: start; }
+.gauge-left { --fill: var(--left-ink); justify-content: end; }
+.gauge-right { --fill: var(--right-ink); flex-direction: row-reverse; justify-content: start; }
 
 .tube { flex: 0 1 7rem; height: 0.6rem; border-radius: 1rem; background: rgb(128 110 100 / 0.25); }
 .tube div { height: 100%; border-radius: inherit; background: var(--fill); transition: width 0.3s; }
@@ -37,3 +37,4 @@
 
 .controls { display: flex; flex-wrap: wrap; justify-content: center; gap: 0.4rem 2rem; }
 .cluster { display: flex; align-items: center; justify-content: center; gap: 0.4rem; }
+.next { min-width: 14rem; }

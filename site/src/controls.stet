@@ -4,6 +4,7 @@ import ./advice
 import ./commands { Order }
 import ./gestures
 import ./kit { Side }
+import ./navigation
 import ./play
 
 live message = if gestures.is_off_tray {
@@ -32,24 +33,16 @@ view Gauge(side: Side) {
 }
 
 pub view Controls() {
-  is_empty_handed = play.current.hand is none
-  is_untouched = is_empty_handed and play.current.filled(:left) == 0
+  is_untouched = play.current.hand is none and play.current.filled(:left) == 0
 
   <div class="controls">
-    <div class="cluster" role="group" aria-label="The pair in your hand">
-      <Control order={:turn(-1)} disabled={is_empty_handed}>
-        <Icon name={icons.rotate_ccw}/>"Turn left"
-      </Control>
-      <Control order={:turn(1)} disabled={is_empty_handed}>
-        <Icon name={icons.rotate_cw}/>"Turn right"
-      </Control>
-      <Control order={:set_down} disabled={is_empty_handed}>
-        <Icon name={icons.check}/>"Set down"
-      </Control>
-      <Control order={:shelve} disabled={is_empty_handed}>
-        <Icon name={icons.arrow_down_to_line}/>"Shelve"
-      </Control>
-    </div>
+    if play.current.board.is_solved() {
+      <button class="primary next" autofocus on.click={navigation.open_next()}>
+        "Next puzzle"<Icon name={icons.arrow_right}/>
+      </button>
+    } else {
+      <HandControls/>
+    }
     <div class="cluster" role="group" aria-label="The puzzle">
       <Control class="ghost" order={:undo} disabled={not play.current.can_undo()}>
         <Icon name={icons.undo_2}/>"Undo"
@@ -58,6 +51,25 @@ pub view Controls() {
         <Icon name={icons.eraser}/>"Start over"
       </Control>
     </div>
+  </div>
+}
+
+view HandControls() {
+  is_empty_handed = play.current.hand is none
+
+  <div class="cluster" role="group" aria-label="The pair in your hand">
+    <Control order={:turn(-1)} disabled={is_empty_handed}>
+      <Icon name={icons.rotate_ccw}/>"Turn left"
+    </Control>
+    <Control order={:turn(1)} disabled={is_empty_handed}>
+      <Icon name={icons.rotate_cw}/>"Turn right"
+    </Control>
+    <Control order={:set_down} disabled={is_empty_handed}>
+      <Icon name={icons.check}/>"Set down"
+    </Control>
+    <Control order={:shelve} disabled={is_empty_handed}>
+      <Icon name={icons.arrow_down_to_line}/>"Shelve"
+    </Control>
   </div>
 }
 

@@ -9,6 +9,11 @@ pub var current = Game(@name.puzzle())
 // The pair that was handled last, which is drawn above the others.
 pub var front_pair = 0
 
+pub fn open(chosen: Name) {
+  @name = chosen
+  @current = Game(chosen.puzzle())
+}
+
 // Every move in the game goes through here.
 pub fn change(make_move: fn(edit Game)) {
   make_move(edit @current)

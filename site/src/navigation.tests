@@ -1,0 +1,43 @@
+import test_tabs { BrowserTab, css, open_tab, role }
+import ./playing { gauges, press_keys, solve_first_lesson }
+
+with test_tabs
+
+fn heading(tab: BrowserTab) -> Text { tab.texts(css(".masthead h2")).join("") }
+
+test "a solved puzzle leads to the next" {
+  tab = open_tab("/")
+  expect not tab.is_visible("Next puzzle")
+  solve_first_lesson(tab)
+  tab.click("Next puzzle")
+  expect heading(tab) == "2. Ups and Downs" and tab.address() == "/?puzzle=2"
+  expect gauges(tab) == "0 of 8, 0 of 9"
+}
+
+test "Back leaves a larger puzzle, even with its last pair in the hand" {
+  tab = open_tab("/")
+  tab.click("Puzzles")
+  tab.click("6. Heart and Home")
+  expect tab.count(role(:dialog)) == 0 and tab.count(css(".pair-card")) == 4
+  press_keys(tab, "d r")
+  tab.back()
+  expect heading(tab) == "1. Looking Glass" and tab.count(css(".pair")) == 0
+}
+
+test "today's puzzle and a surprise each have an address to share" {
+  tab = open_tab("/")
+  tab.click("Puzzles")
+  tab.click("Today’s puzzle")
+  expect tab.address() == "/?puzzle=2027-03-01" and heading(tab) == "Daily puzzle, 2027-03-01"
+  tab.click("Puzzles")
+  tab.click("Gentle, 3 pairs")
+  expect tab.count(css(".pair-card")) == 3
+  friend = open_tab(tab.address(), browser: "friend")
+  expect heading(friend) == heading(tab) and gauges(friend) == gauges(tab)
+}
+
+test "a broken link says so, and opens a puzzle anyway" {
+  tab = open_tab("/?puzzle=99")
+  expect heading(tab) == "1. Looking Glass"
+  expect tab.has_text(css(".toast"), "That link doesn’t name a puzzle")
+}

@@ -1,0 +1,27 @@
+.picker { width: min(46rem, 100vw - 1.5rem); max-width: none; }
+
+.lessons, .others { display: grid; grid-template-columns: repeat(4, 1fr); gap: 0.5rem; }
+
+.lesson {
+  position: relative;
+  display: grid;
+  justify-items: center;
+  gap: 0.45rem;
+  padding: 0.9rem 0.25rem 0.5rem;
+  border: 2px solid transparent;
+  border-radius: 0.8rem;
+  background: var(--paper);
+  color: inherit;
+  text-align: center;
+  text-decoration: none;
+}
+
+.lesson:hover, .lesson[aria-current] { border-color: var(--left-ink); }
+.lesson > svg { width: auto; height: 2.5rem; }
+.left { fill: var(--left-ink); }
+.right { fill: var(--right-ink); }
+
+@media (width < 44rem) {
+  .lessons, .others { grid-template-columns: 1fr 1fr; }
+  .lesson > svg { height: 1.7rem; }
+}

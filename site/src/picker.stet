@@ -1,0 +1,63 @@
+// The dialog for choosing a puzzle.
+import icons { Icon }
+import locale
+import widgets/dialog
+import ./catalog { Level, Name }
+import ./course { lessons }
+import ./navigation
+import ./outline
+import ./play
+
+pub view Picker(on.close) {
+  var today = locale.local_date(Clock.now())
+
+  <dialog.Dialog class="picker" aria-label="Choose a puzzle" on.close={on.close()}>
+    <h2>"The course"</h2>
+    <div class="lessons">
+      for number in 1..=lessons.size { <LessonLink number={number} on.click={on.close()}/> }
+    </div>
+    <h2>"Something new"</h2>
+    <div class="others">
+      if @today is some(date) {
+        <a class="button" href={navigation.address_of(:daily(date))} on.click={on.close()}>
+          <Icon name={icons.calendar}/>"Today’s puzzle"
+        </a>
+      }
+      for level in Level.all {
+        <button
+          type="button"
+          on.click={
+            navigation.open_surprise(level)
+            on.close()
+          }
+        >
+          <Icon name={icons.dices}/>"{level.title}, {level.pairs} pairs"
+        </button>
+      }
+    </div>
+    <footer><button type="button" on.click={on.close()}>"Close"</button></footer>
+  </dialog.Dialog>
+}
+
+view LessonLink(number: catalog.LessonNumber, ...a) {
+  name = Name.lesson(number)
+  (left, right) = lessons[number - 1].trays
+  size = left.size()
+
+  <a
+    class="lesson"
+    href={navigation.address_of(name)}
+    aria-current={if name == play.name { "page" }}
+    ...
+  >
+    <svg viewBox="-0.5 -0.5 {2 * size + 1} {size}" aria-hidden="true">
+      <path class="left" d={outline.path(left.cells(), 0.0, 0.3)}/>
+      <path
+        class="right"
+        d={outline.path(right.cells(), 0.0, 0.3)}
+        transform="translate({size + 1})"
+      />
+    </svg>
+    <span>{name.title()}</span>
+  </a>
+}
