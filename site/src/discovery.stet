@@ -41,6 +41,13 @@ pub fn answers(tie: Tie, motion: Motion, pose: Pose, size: Int) -> List<Answer> 
   found
 }
 
+// A tie in two lines of words. A partner that swings has no fixed answer to a step, so none is
+// given.
+pub fn summary(tie: Tie) -> (Str, Str) {
+  steps = if tie.spin == :orbiting { "Changes its steps" } else { tie.slide.meaning }
+  (steps, tie.spin.meaning)
+}
+
 fn Motion.apply(self, pose: Pose) -> Pose {
   match self {
     :across => pose.moved(grid.east)

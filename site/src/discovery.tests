@@ -15,3 +15,6 @@ expect signs(:swap, :rolling) == "↓↻ → ↻"
 expect signs(:crab, :along) == "↓ ← ↻"
 expect signs(:shadow, :orbiting) == "→ ↓ ↺◎"
 expect signs(:shadow, :orbiting, turn: 1) == "↑ → ↺◎"
+
+expect summary(Tie { slide: :mirror, spin: :orbiting })
+  == ("Changes its steps", "swings round its tray")

@@ -2,7 +2,7 @@
 
 .note {
   display: flex;
-  flex: 0 1 3.4rem;
+  flex: 1 1 auto;
   overflow: hidden;
   border-radius: 0.45rem;
   background: var(--muted);
@@ -14,7 +14,7 @@
   white-space: nowrap;
 }
 
-.note span { flex: 1; }
+.note span { flex: 1 1 auto; }
 
 /* Each half of a note has the color of the tray that it's about. */
 .note.known { color: white; animation: discover 0.5s; }

@@ -4,14 +4,14 @@ import ./grid { Pose }
 import ./play
 
 pub view Notes(pair: Int) {
-  tie = play.current.kit().pairs[pair].tie
+  (steps, turns) = discovery.summary(play.current.kit().pairs[pair].tie)
 
   <div class="notes">
     for motion in Motion.all { <Note pair={pair} motion={motion}/> }
   </div>
   if Motion.all.all(motion => play.current.has_tried(pair, motion)) {
     <p class="summary known">
-      <span>"{tie.slide.meaning}, "</span><span>"{tie.spin.meaning}."</span>
+      <span>"{steps}, "</span><span>"{turns}."</span>
     </p>
   } else {
     <p class="summary"><span>"Move it and turn it "</span><span>"to find its tie."</span></p>
