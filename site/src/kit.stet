@@ -32,7 +32,7 @@ pub fn Kit.half_pose(self, pair: Int, side: Side, pose: Pose) -> Pose {
 
 // The pose that a pair needs for one of its halves to be at `half`.
 pub fn Kit.pair_pose(self, pair: Int, side: Side, half: Pose) -> Pose {
-  claim @half_pose(pair, side, result) == half
+  claim if @half_pose(pair, side, result) returns reached { reached == half }
 
   if side == :left { half } else { @pairs[pair].tie.lead(half, @size) }
 }
