@@ -1,20 +1,34 @@
 // What the page says about how the game stands.
 import ./game { Game }
+import ./hints { Hint }
 import ./paints
 
-pub fn about(current: Game) -> Text {
+pub fn about(current: Game, hint: Hint?) -> Text {
   if current.hand is some(held) {
     fit = verdict(current.clashes(:left).is_empty(), current.clashes(:right).is_empty())
     return "{paints.of(held.pair).title}: {fit}"
   }
 
-  if current.board.is_solved() { return "Both trays are full!" }
+  if current.board.is_solved() { return praise(current.hints_taken) }
+  if hint is some(given) { return explanation(given) }
   waiting = current.board.placement.count(place => place is none)
   if waiting == current.board.placement.size {
     return "Drag a piece into the left tray, and watch its partner."
   }
 
   "{waiting.with_noun("pair", "pairs")} to go."
+}
+
+fn praise(hints_taken: Int) -> Text {
+  if hints_taken == 0 { return "Both trays are full!" }
+  "Both trays are full, with {hints_taken.with_noun("hint", "hints")}."
+}
+
+fn explanation(hint: Hint) -> Text {
+  match hint {
+    :shelved(pair) => "{paints.of(pair).title} fitted, but it belongs somewhere else."
+    :placed(pair) => "{paints.of(pair).title} belongs here."
+  }
 }
 
 table verdict(piece_fits: Bool, partner_fits: Bool) -> Str {

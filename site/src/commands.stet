@@ -13,6 +13,7 @@ pub type Order =
   | shelve
   | put_back
   | undo
+  | hint
   | start_over
 
 const moves: List<Command<Order>> = [
@@ -56,6 +57,7 @@ pub fn run(order: Order) {
     :shelve => play.change(it => it.shelve())
     :put_back => play.change(it => it.put_back())
     :undo => play.change(it => it.undo())
+    :hint => play.take_hint()
     :start_over => play.change(it => it.clear())
   }
 }

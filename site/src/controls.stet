@@ -10,7 +10,7 @@ import ./play
 live message = if gestures.is_off_tray {
   "Let go here to leave this pair on the shelf."
 } else {
-  advice.about(play.current)
+  advice.about(play.current, play.hint)
 }
 
 pub view Standing() {
@@ -46,6 +46,9 @@ pub view Controls() {
     <div class="cluster" role="group" aria-label="The puzzle">
       <Control class="ghost" order={:undo} disabled={not play.current.can_undo()}>
         <Icon name={icons.undo_2}/>"Undo"
+      </Control>
+      <Control class="ghost" order={:hint} disabled={play.current.board.is_solved()}>
+        <Icon name={icons.lightbulb}/>"Hint"
       </Control>
       <Control class="ghost" order={:start_over} disabled={is_untouched}>
         <Icon name={icons.eraser}/>"Start over"

@@ -3,6 +3,7 @@ import extra/undo
 import ./board { Board }
 import ./discovery { Motion }
 import ./grid { Cell, Pose }
+import ./hints { Hint }
 import ./kit { Kit, Side }
 import ./puzzle { Puzzle }
 
@@ -17,6 +18,7 @@ pub type Game {
   pub readonly board: Board,
   pub readonly hand: Hand? = none,
   pub readonly tried: List<Trial> = [],
+  pub readonly hints_taken: Int = 0,
   history: undo.History<Board> = undo.History<Board>.new(),
 }
 
@@ -54,10 +56,9 @@ pub fn Game.clashes(self, side: Side) -> List<Cell> {
   cells.filter(cell => not @kit().is_free(@board.placement, held.pair, side, cell))
 }
 
-// Takes a pair by one of its halves. A pair from the shelf starts over the middle of the tray. Any
-// other pair that's in the hand is set down if it fits, and shelved if it doesn't.
+// Takes a pair by one of its halves. A pair from the shelf starts over the middle of the tray.
 pub fn Game.pick_up(edit self, pair: Int, side: Side) {
-  if not @is_holding(pair) and not @set_down() { @shelve() }
+  if not @is_holding(pair) { @free_hand() }
   if @board.is_solved() { return }
   middle = (@kit().size - 1) / 2
   pose = @pose_of(pair) else @kit().pair_pose(pair, side, Pose { pin: Cell(middle, middle) })
@@ -116,6 +117,19 @@ pub fn Game.shelve(edit self) {
   var next = @board
   next.shelve(held.pair)
   @advance_to(next)
+}
+
+fn Game.free_hand(edit self) {
+  if not @set_down() { @shelve() }
+}
+
+pub fn Game.take_hint(edit self) -> Hint? {
+  @free_hand()
+  var next = @board
+  hint = try hints.give(edit next)
+  @advance_to(next)
+  @hints_taken += 1
+  hint
 }
 
 // Returns the held pair to wherever it was picked up from.

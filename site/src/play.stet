@@ -1,6 +1,7 @@
 // The game that's being played.
 import ./catalog { Name }
 import ./game { Game }
+import ./hints { Hint }
 import ./kit { Side }
 
 pub var name = Name.lesson(1)
@@ -9,14 +10,19 @@ pub var current = Game(@name.puzzle())
 // The pair that was handled last, which is drawn above the others.
 pub var front_pair = 0
 
+// The hint that was just given. The next move clears it.
+pub var hint: Hint? = none
+
 pub fn open(chosen: Name) {
   @name = chosen
+  @hint = none
   @current = Game(chosen.puzzle())
 }
 
 // Every move in the game goes through here.
 pub fn change(make_move: fn(edit Game)) {
   make_move(edit @current)
+  @hint = none
   if @current.hand is some(held) { @front_pair = held.pair }
 }
 
@@ -28,6 +34,12 @@ pub fn pick_up(pair: Int, side: Side) {
 pub fn set_down() {
   change(it => _ = it.set_down())
   if @current.hand is not none { refuse() }
+}
+
+pub fn take_hint() {
+  var given: Hint? = none
+  change(it => given = it.take_hint())
+  @hint = given
 }
 
 // The held pair shakes for as long as this runs.

@@ -1,0 +1,31 @@
+import test_tabs { open_tab }
+import ./playing { advice, gauges, press_keys }
+import ./samples { at, sample }
+
+test "hints take out what's wrong, and then finish the puzzle" {
+  var played = Board(sample())
+  expect played.set_down(0, at(2, 0, turn: 1))
+  expect give(edit played) == :shelved(0)
+  expect give(edit played) == :placed(0)
+  expect give(edit played) == :placed(1)
+  expect played.is_solved()
+  expect give(edit played) is none
+}
+
+test "a hint says what it did, and is counted even if it's undone" with test_tabs {
+  tab = open_tab("/")
+  tab.click("Hint")
+  expect advice(tab) == "Amber belongs here." and gauges(tab) == "4 of 7, 3 of 8"
+  tab.click("Undo")
+  expect advice(tab).starts_with("Drag a piece") and gauges(tab) == "0 of 7, 0 of 8"
+  tab.click("Hint")
+  tab.click("Hint")
+  expect advice(tab) == "Both trays are full, with 3 hints." and tab.is_disabled("Hint")
+}
+
+test "a hint keeps a pair that's being held in the right place" with test_tabs {
+  tab = open_tab("/")
+  press_keys(tab, "a left up r enter b left down r")
+  tab.click("Hint")
+  expect advice(tab) == "Both trays are full!"
+}
