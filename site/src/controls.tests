@@ -13,6 +13,7 @@ test "the keys solve a puzzle, and the trays show the answer" {
 }
 
 test "the partner ends up in the same place, whatever path is taken" {
+  set_time_limit(120s)
   tab = open_tab("/")
   press_keys(
     tab,

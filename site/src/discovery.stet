@@ -1,4 +1,5 @@
 // What the player has found out about a tie by handling its pair.
+import json { Json }
 import ./grid { Cell, Pose }
 import ./ties { Tie }
 
@@ -8,6 +9,8 @@ pub table Motion | sign: Str | words: Str {
   down           | "↓"       | "Down"
   turn           | "↻"       | "Clockwise"
 }
+
+Motion is Json
 
 // Something that a partner does.
 pub table Answer   | sign: Str | words: Str {

@@ -1,4 +1,5 @@
 // A game is a board, and the pair that the player is holding over it.
+import json { Json }
 import extra/undo
 import ./board { Board }
 import ./discovery { Motion }
@@ -12,17 +13,34 @@ pub data Hand { pair: Int, side: Side, pose: Pose }
 
 // A motion that a pair has been put through. Undo and starting over don't forget these.
 pub data Trial { pair: Int, motion: Motion }
+Trial is Json
 
 // The board doesn't change while a pair is in the hand, so the pair can always be put back.
 pub type Game {
   pub readonly board: Board,
   pub readonly hand: Hand? = none,
   pub readonly tried: List<Trial> = [],
-  pub readonly hints_taken: Int = 0,
+  pub readonly hints_taken: Size = 0,
   history: undo.History<Board> = undo.History<Board>.new(),
 }
 
 pub fn Game.new(take puzzle: Puzzle) -> Game { Game { board: Board(puzzle) } }
+
+// What was saved may have been changed by hand, so each pair has to fit all over again.
+pub fn Game.resume(
+  take puzzle: Puzzle,
+  placement: [Pose?],
+  take tried: List<Trial>,
+  hints_taken: Size,
+) -> Game {
+  var played = Board(puzzle)
+  for pair in 0..min(placement.size, played.placement.size) {
+    pose = placement[pair] else continue
+    if pose.pin.is_within(played.puzzle.kit.size) { _ = played.set_down(pair, pose) }
+  }
+
+  Game { board: played, tried, hints_taken }
+}
 
 pub fn Game.kit(self) -> read Kit { @board.puzzle.kit }
 

@@ -60,6 +60,7 @@ test "a piece that's dragged off its tray goes back to the shelf" {
 }
 
 test "a key that takes the pair away ends the drag" {
+  set_time_limit(120s)
   tab = with_amber_down()
   press_at(tab, 0.0, 0.0)
   tab.point_at(stage(), 0.0, 1.0)

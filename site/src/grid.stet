@@ -1,12 +1,15 @@
 // Squares, poses and shapes. As on the screen, x runs to the right and y runs down.
+import json { Json }
 
 pub data Cell { x: Int, y: Int }
+Cell is Json
 
 // A number of quarter turns, clockwise.
 pub type Turn = Int where 0 <= it <= 3
 
 // Where a piece is: the square that its pin is on, and how far it has turned round that pin.
 pub data Pose { pin: Cell, turn: Turn = 0 }
+Pose is Json
 
 // The squares of a piece that hasn't been turned, counted from its pin.
 pub type Shape = List<Cell>

@@ -14,7 +14,7 @@ task follow_address {
       toasts.show("That link doesn’t name a puzzle, so here’s another.")
     }
 
-    router.replace(address_of(:lesson(1)))
+    router.replace(address_of(:lesson(play.saved.next_lesson())))
     return
   }
 

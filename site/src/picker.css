@@ -21,6 +21,21 @@
 .left { fill: var(--left-ink); }
 .right { fill: var(--right-ink); }
 
+.others a { position: relative; }
+
+.medal {
+  position: absolute;
+  inset: -0.35rem -0.25rem auto auto;
+  width: 1.4rem;
+  border-radius: 50%;
+  background: #5bd394;
+  color: #33232b;
+  line-height: 1.4rem;
+  text-align: center;
+}
+
+.medal.gold { background: #ffbe3d; }
+
 @media (width < 44rem) {
   .lessons, .others { grid-template-columns: 1fr 1fr; }
   .lesson > svg { height: 1.7rem; }

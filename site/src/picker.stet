@@ -21,6 +21,7 @@ pub view Picker(on.close) {
       if @today is some(date) {
         <a class="button" href={navigation.address_of(:daily(date))} on.click={on.close()}>
           <Icon name={icons.calendar}/>"Today’s puzzle"
+          <Medal name={:daily(date)}/>
         </a>
       }
       for level in Level.all {
@@ -59,5 +60,16 @@ view LessonLink(number: catalog.LessonNumber, ...a) {
       />
     </svg>
     <span>{name.title()}</span>
+    <Medal name={name}/>
   </a>
+}
+
+view Medal(name: Name) {
+  match play.saved.medal(name) {
+    :unsolved => {}
+    :solved => <span class="medal" role="img" aria-label="Solved with hints">"✓"</span>
+    :solved_unaided => <span class="medal gold" role="img" aria-label="Solved without hints">
+      "★"
+    </span>
+  }
 }

@@ -1,8 +1,13 @@
 // The game that's being played.
+import storage
 import ./catalog { Name }
 import ./game { Game }
 import ./hints { Hint }
 import ./kit { Side }
+import ./progress { Progress, Record }
+
+live slot = storage.slot("two-trays-progress", Progress {})
+pub live saved = @slot.value
 
 pub var name = Name.lesson(1)
 pub var current = Game(@name.puzzle())
@@ -16,14 +21,18 @@ pub var hint: Hint? = none
 pub fn open(chosen: Name) {
   @name = chosen
   @hint = none
-  @current = Game(chosen.puzzle())
+  @current = @saved.resume(chosen)
 }
 
 // Every move in the game goes through here.
 pub fn change(make_move: fn(edit Game)) {
+  before = Record.of(@current)
   make_move(edit @current)
   @hint = none
   if @current.hand is some(held) { @front_pair = held.pair }
+
+  (code, after) = (@name.code(), Record.of(@current))
+  if after != before { @slot.change(it => it.keep(code, after)) }
 }
 
 pub fn pick_up(pair: Int, side: Side) {

@@ -1,0 +1,47 @@
+import test_tabs { css, open_blank_tab, open_tab }
+import ./playing { gauges, press_keys, solve_first_lesson }
+
+with test_tabs
+
+test "a reload keeps the trays and the notes, and puts a held pair back" {
+  tab = open_tab("/")
+  press_keys(tab, "a left up r enter a down")
+  tab.reload()
+  expect gauges(tab) == "4 of 7, 3 of 8" and tab.texts(css(".answer")).join("") == "←↓↺???"
+  press_keys(tab, "b left down r enter")
+  expect gauges(tab) == "7 of 7, 8 of 8"
+}
+
+test "a reload doesn't wipe out a hint" {
+  tab = open_tab("/")
+  tab.click("Hint")
+  tab.click("Start over")
+  tab.reload()
+  solve_first_lesson(tab)
+  tab.click("Puzzles")
+  expect tab.name_of(css(".medal")) == "Solved with hints"
+}
+
+test "a medal outlasts other tabs' moves, and the next visit opens the next lesson" {
+  (first, second, third) = (open_tab("/"), open_tab("/"), open_tab("/?puzzle=3"))
+  solve_first_lesson(first)
+  press_keys(second, "a left up r enter")
+  third.click("Hint")
+  first.visit("/")
+  expect first.address() == "/?puzzle=2"
+  first.click("Puzzles")
+  expect first.name_of(css(".medal")) == "Solved without hints"
+}
+
+test "a saved pair that doesn't fit is left on the shelf" {
+  good = `{"pin":{"x":0,"y":0},"turn":1}`
+  bad = each(good, `{"pin":{"x":-9223372036854775808,"y":0},"turn":0}`)
+  tab = open_blank_tab()
+  tab.store(
+    :local,
+    "two-trays-progress",
+    `{"records":{"1":{"placement":[` + "{good},{bad},{good}" + `]}}}`,
+  )
+  tab.visit("/")
+  expect gauges(tab) == "4 of 7, 3 of 8"
+}
