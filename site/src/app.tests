@@ -1,8 +1,20 @@
 import test_tabs { css, open_tab }
+import ./playing { press_keys }
 
 test "the page opens on the first lesson, with its trays empty" with test_tabs {
   tab = open_tab("/")
   expect tab.texts(css("h2")) == ["1. Looking Glass"]
   expect tab.count(css(".tray-left .socket")) == 7 and tab.count(css(".tray-right .socket")) == 8
   expect tab.count(css(".pair-card")) == 2 and tab.count(css(".shelf .square")) == 15
+}
+
+test "the mascot follows the game, and confetti waits for the end" with test_tabs {
+  tab = open_tab("/")
+  for (keys, mood) in [("a", "straining"), ("left up r", "hopeful"), ("enter", "calm")] {
+    press_keys(tab, keys)
+    expect tab.count(css(".mood-{mood}")) == 1 and tab.count(css(".confetti")) == 0
+  }
+
+  press_keys(tab, "b left down r enter")
+  expect tab.count(css(".mood-delighted")) == 1 and tab.count(css(".confetti")) == 1
 }

@@ -19,6 +19,17 @@
   pointer-events: none;
 }
 
+/* This tail makes the advice look as if the mascot is saying it. */
+.advice::before {
+  content: "";
+  position: absolute;
+  top: -0.5rem;
+  width: 1.1rem;
+  height: 0.6rem;
+  background: inherit;
+  clip-path: polygon(50% 0, 100% 100%, 0 100%);
+}
+
 .gauge {
   display: flex;
   align-items: center;

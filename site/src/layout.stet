@@ -33,6 +33,11 @@ pub fn center(size: Int, side: Side, cell: Cell) -> Point {
   Point.of(cell).along(grid.east, if side == :left { 0.0 } else { F64(size) + gap })
 }
 
+// The middle of the gap, level with the bottoms of the trays.
+pub fn between_trays(size: Int) -> Point {
+  Point { x: F64(size) + (gap - 1.0) / 2.0, y: F64(size) - 0.15 }
+}
+
 // Where one half of a pair has its pin.
 pub fn pin(parts: Kit, pair: Int, side: Side, pose: Pose) -> Point {
   center(parts.size, side, parts.half_pose(pair, side, pose).pin)

@@ -2,7 +2,7 @@
 .table-top {
   container-type: size;
   display: grid;
-  place-items: center;
+  place-items: end center;
   z-index: 1;
 }
 

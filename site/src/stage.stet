@@ -1,8 +1,10 @@
 // The drawing of both trays, and of the pairs that are in them or over them.
+import ./confetti { Confetti }
 import ./gestures
 import ./grid
 import ./kit { Side }
 import ./layout
+import ./mascot { Mascot }
 import ./outline
 import ./pairs { Pairs }
 import ./play
@@ -27,7 +29,9 @@ pub view Stage() {
       on.pointercancel={gestures.cancel(event)}
     >
       for side in Side.all { <Tray side={side}/> }
+      <Mascot/>
       <Pairs/>
+      if play.current.board.is_solved() { <Confetti size={@parts.size}/> }
     </svg>
   </div>
 }
