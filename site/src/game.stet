@@ -107,7 +107,10 @@ pub fn Game.turn(edit self, quarters: Int) {
   @note(:turn)
 }
 
-pub fn Game.has_tried(self, pair: Int, motion: Motion) -> Bool {
+// Solving the puzzle gives away whatever was still unknown.
+pub fn Game.knows(self, pair: Int, motion: Motion) -> Bool { @has_tried(pair, motion) or @board.is_solved() }
+
+fn Game.has_tried(self, pair: Int, motion: Motion) -> Bool {
   @tried.has(Trial { pair, motion })
 }
 

@@ -9,7 +9,7 @@ pub view Notes(pair: Int) {
   <div class="notes">
     for motion in Motion.all { <Note pair={pair} motion={motion}/> }
   </div>
-  if Motion.all.all(motion => play.current.has_tried(pair, motion)) {
+  if Motion.all.all(motion => play.current.knows(pair, motion)) {
     <p class="summary known">
       <span>"{steps}, "</span><span>"{turns}."</span>
     </p>
@@ -22,7 +22,7 @@ view Note(pair: Int, motion: Motion) {
   parts = play.current.kit()
   pose = play.current.pose_of(pair) else Pose { pin: grid.origin }
   answers = discovery.answers(parts.pairs[pair].tie, motion, pose, parts.size)
-  is_known = play.current.has_tried(pair, motion)
+  is_known = play.current.knows(pair, motion)
   words = if is_known { answers.map(answer => answer.words).join(" and ") } else { "not tried yet" }
 
   <span class="note" class.known={is_known} role="img" aria-label="{motion.words}: {words}">

@@ -17,3 +17,10 @@ test "a card tells only what has been tried with its own pair" {
   expect tab.texts(css(".summary"))
     == ["Trades left for right, turns the other way.", "Move it and turn it to find its tie."]
 }
+
+test "a solved puzzle shows every tie" {
+  tab = open_tab("/?puzzle=2")
+  tab.click("Hint")
+  tab.click("Hint")
+  expect tab.texts(css(".answer")).join("") == "→↑↻←↓↺"
+}
