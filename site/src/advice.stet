@@ -6,7 +6,14 @@ import ./paints
 pub fn about(current: Game, hint: Hint?) -> Text {
   if current.hand is some(held) {
     fit = verdict(current.clashes(:left).is_empty(), current.clashes(:right).is_empty())
-    return "{paints.of(held.pair).title}: {fit}"
+    has_turned = current.tried.any(trial => trial.motion == :turn)
+    tip = if has_turned or current.board.fits(held.pair, held.pose) {
+      ""
+    } else {
+      " Tap it to turn it."
+    }
+
+    return "{paints.of(held.pair).title}: {fit}{tip}"
   }
 
   if current.board.is_solved() { return praise(current.hints_taken) }
@@ -35,5 +42,5 @@ table verdict(piece_fits: Bool, partner_fits: Bool) -> Str {
   true  | true  => "both halves fit."
   true  | false => "the piece fits, but its partner doesn’t."
   false | true  => "the partner fits, but its piece doesn’t."
-  false | false => "neither half fits yet. Move it or turn it."
+  false | false => "neither half fits yet."
 }

@@ -1,8 +1,10 @@
 import icons { Icon }
 import site
 import widgets/toasts
+import widgets/tooltips
 import ./commands
 import ./controls { Controls, Standing }
+import ./help { Help }
 import ./picker { Picker }
 import ./play
 import ./shelf { Shelf }
@@ -18,11 +20,13 @@ view Page() {
     <Shelf key={play.name.code()}/>
     <Controls/>
     <toasts.ToastList/>
+    <tooltips.Tooltips/>
   </main>
 }
 
 view Masthead() {
   var is_choosing = false
+  var is_reading_help = false
 
   <header class="masthead">
     <h1>"Two Trays " <em>"at Once"</em></h1>
@@ -31,7 +35,16 @@ view Masthead() {
       <button class="ghost" on.click={@is_choosing = true}>
         <Icon name={icons.layout_grid}/>"Puzzles"
       </button>
+      <button
+        class="ghost icon"
+        aria-label="Help"
+        data-tip="How to play"
+        on.click={@is_reading_help = true}
+      >
+        <Icon name={icons.circle_question_mark}/>
+      </button>
     </div>
   </header>
+  if @is_reading_help { <Help on.close={@is_reading_help = false}/> }
   if @is_choosing { <Picker on.close={@is_choosing = false}/> }
 }

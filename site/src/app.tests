@@ -18,3 +18,13 @@ test "the mascot follows the game, and confetti waits for the end" with test_tab
   press_keys(tab, "b left down r enter")
   expect tab.count(css(".mood-delighted")) == 1 and tab.count(css(".confetti")) == 1
 }
+
+test "keys don't reach the game while the help is open" with test_tabs {
+  tab = open_tab("/")
+  tab.click("Help")
+  tab.press("a")
+  tab.click("Got it")
+  expect tab.count(css(".held")) == 0
+  tab.press("a")
+  expect tab.count(css(".held")) == 1
+}

@@ -25,14 +25,14 @@ test "the partner ends up in the same place, whatever path is taken" {
 test "a pair is refused until both halves fit, and the page says which doesn't" {
   tab = open_tab("/")
   tab.click("Blue piece")
-  expect playing.advice(tab) == "Blue: the piece fits, but its partner doesn’t."
+  expect playing.advice(tab) == "Blue: the piece fits, but its partner doesn’t. Tap it to turn it."
   expect tab.count(css(".half-left .clash")) == 0 and tab.count(css(".half-right .clash")) == 2
   tab.click("Set down")
   expect gauges(tab) == "0 of 7, 0 of 8" and tab.count(css(".held.refused")) == 1
   tab.press("down")
-  expect playing.advice(tab) == "Blue: the partner fits, but its piece doesn’t."
+  expect playing.advice(tab) == "Blue: the partner fits, but its piece doesn’t. Tap it to turn it."
   tab.click("Turn right")
-  expect playing.advice(tab) == "Blue: neither half fits yet. Move it or turn it."
+  expect playing.advice(tab) == "Blue: neither half fits yet."
   tab.press("left")
   expect playing.advice(tab) == "Blue: both halves fit."
   tab.press("enter")

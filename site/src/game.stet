@@ -108,11 +108,11 @@ pub fn Game.turn(edit self, quarters: Int) {
 }
 
 // Solving the puzzle gives away whatever was still unknown.
-pub fn Game.knows(self, pair: Int, motion: Motion) -> Bool { @has_tried(pair, motion) or @board.is_solved() }
-
-fn Game.has_tried(self, pair: Int, motion: Motion) -> Bool {
-  @tried.has(Trial { pair, motion })
+pub fn Game.knows(self, pair: Int, motion: Motion) -> Bool {
+  @has_tried(pair, motion) or @board.is_solved()
 }
+
+fn Game.has_tried(self, pair: Int, motion: Motion) -> Bool { @tried.has(Trial { pair, motion }) }
 
 fn Game.note(edit self, motion: Motion) {
   pair = @hand?.pair else return

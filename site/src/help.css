@@ -1,0 +1,2 @@
+h2 { outline: none; }
+ul { display: grid; gap: 0.4rem; padding-left: 1.2rem; }

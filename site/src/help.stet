@@ -1,0 +1,34 @@
+import widgets/dialog
+import widgets/shortcuts
+import ./commands
+
+pub view Help(on.close) {
+  <dialog.Dialog class="help" aria-label="How to play" on.close={on.close()}>
+    <h2 tabindex="-1" autofocus>"How to play"</h2>
+    <p>
+      "Fill both trays. Each piece on the left is tied to a partner on the right, which answers "
+      "every move in its own contrary way. A pair can be set down only when both halves fit."
+    </p>
+    <ul>
+      <li>
+        <b>"Drag"</b>" either half to move the pair, or tap an empty square to send its pin there."
+      </li>
+      <li><b>"Tap"</b>" either half in a tray to turn it round its lettered pin."</li>
+      <li><b>"Drag it off the tray"</b>" to put the pair back on the shelf."</li>
+      <li>
+        <b>"Read the cards."</b>
+        " They note what you’ve found, so “→ ←” means that when the piece goes right, its "
+        "partner goes left."
+      </li>
+    </ul>
+    <p>
+      "Each tray can be packed in more than one way, but only one way fills both. In the course "
+      "and the daily puzzle, finding it without hints earns a star."
+    </p>
+    <details>
+      <summary>"Keys"</summary>
+      <shortcuts.Sheet commands={commands.all}/>
+    </details>
+    <footer><button class="primary" type="button" on.click={on.close()}>"Got it"</button></footer>
+  </dialog.Dialog>
+}
