@@ -8,6 +8,7 @@ import ./help { Help }
 import ./picker { Picker }
 import ./play
 import ./shelf { Shelf }
+import ./sound
 import ./stage { Stage }
 
 const config = site.Config { base: "./" }
@@ -27,6 +28,7 @@ view Page() {
 view Masthead() {
   var is_choosing = false
   var is_reading_help = false
+  sound_label = if sound.is_on { "Mute" } else { "Unmute" }
 
   <header class="masthead">
     <h1>"Two Trays " <em>"at Once"</em></h1>
@@ -42,6 +44,14 @@ view Masthead() {
         on.click={@is_reading_help = true}
       >
         <Icon name={icons.circle_question_mark}/>
+      </button>
+      <button
+        class="ghost icon"
+        aria-label={sound_label}
+        data-tip={sound_label}
+        on.click={sound.toggle()}
+      >
+        <Icon name={if sound.is_on { icons.volume_2 } else { icons.volume_x }}/>
       </button>
     </div>
   </header>

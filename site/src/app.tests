@@ -28,3 +28,11 @@ test "keys don't reach the game while the help is open" with test_tabs {
   tab.press("a")
   expect tab.count(css(".held")) == 1
 }
+
+test "the page stays muted" with test_tabs {
+  tab = open_tab("/")
+  tab.click("Mute")
+  tab.reload()
+  tab.click("Unmute")
+  expect tab.is_visible("Mute")
+}

@@ -5,6 +5,8 @@ import ./game { Game }
 import ./hints { Hint }
 import ./kit { Side }
 import ./progress { Progress, Record }
+import ./sound
+import ./tunes
 
 live slot = storage.slot("two-trays-progress", Progress {})
 pub live saved = @slot.value
@@ -26,13 +28,17 @@ pub fn open(chosen: Name) {
 
 // Every move in the game goes through here.
 pub fn change(make_move: fn(edit Game)) {
-  before = Record.of(@current)
+  (record, hand, filled) = (Record.of(@current), @current.hand, @current.filled(:left))
   make_move(edit @current)
   @hint = none
   if @current.hand is some(held) { @front_pair = held.pair }
+  if Record.of(@current) != record { save() }
+  sound.play(tunes.for_move(hand, filled, @current))
+}
 
-  (code, after) = (@name.code(), Record.of(@current))
-  if after != before { @slot.change(it => it.keep(code, after)) }
+fn save() {
+  (code, record) = (@name.code(), Record.of(@current))
+  @slot.change(it => it.keep(code, record))
 }
 
 pub fn pick_up(pair: Int, side: Side) {

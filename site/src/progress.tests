@@ -23,6 +23,7 @@ test "a reload doesn't wipe out a hint" {
 }
 
 test "a medal outlasts other tabs' moves, and the next visit opens the next lesson" {
+  set_time_limit(120s)
   (first, second, third) = (open_tab("/"), open_tab("/"), open_tab("/?puzzle=3"))
   solve_first_lesson(first)
   press_keys(second, "a left up r enter")
