@@ -9,6 +9,8 @@
   --right-felt: #693659;
   --left-ink: light-dark(#22615f, #6cc7c0);
   --right-ink: light-dark(#8a3a70, #e9a3d0);
+  --font-size: 15px;
+  --card: light-dark(#fffdf8, #2b2527);
   --paper: light-dark(#f8efdf, #1f1a1c);
 }
 
@@ -43,6 +45,13 @@ body {
 .masthead em { color: var(--right-ink); }
 .masthead h2 { margin: 0; font-size: 1.15rem; text-align: center; }
 .masthead .menu { display: flex; justify-content: end; }
+
+@media (width < 44rem) {
+  .workshop { gap: 0.6rem; padding: 0.5rem 0.4rem 0.75rem; }
+  .masthead { grid-template-columns: 1fr auto; gap: 0; }
+  .masthead h1 { padding-left: 0.4rem; font-size: 1.15rem; }
+  .masthead h2 { grid-area: 2 / 1 / 3 / 3; font-size: 1rem; }
+}
 
 @media (prefers-reduced-motion: reduce) {
   *, ::before, ::after { animation: none !important; transition: none !important; }

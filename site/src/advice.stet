@@ -7,12 +7,7 @@ pub fn about(current: Game, hint: Hint?) -> Text {
   if current.hand is some(held) {
     fit = verdict(current.clashes(:left).is_empty(), current.clashes(:right).is_empty())
     has_turned = current.tried.any(trial => trial.motion == :turn)
-    tip = if has_turned or current.board.fits(held.pair, held.pose) {
-      ""
-    } else {
-      " Tap it to turn it."
-    }
-
+    tip = if has_turned or current.hand_fits() { "" } else { " Tap it to turn it." }
     return "{paints.of(held.pair).title}: {fit}{tip}"
   }
 
@@ -20,7 +15,7 @@ pub fn about(current: Game, hint: Hint?) -> Text {
   if hint is some(given) { return explanation(given) }
   waiting = current.board.placement.count(place => place is none)
   if waiting == current.board.placement.size {
-    return "Drag a piece into the left tray, and watch its partner."
+    return "Fill both trays. Drag a piece in, and watch its partner."
   }
 
   "{waiting.with_noun("pair", "pairs")} to go."

@@ -36,3 +36,14 @@ test "the page stays muted" with test_tabs {
   tab.click("Unmute")
   expect tab.is_visible("Mute")
 }
+
+test "the largest puzzle fits a phone and a small laptop" with test_tabs {
+  set_time_limit(120s)
+  (width, height) = each((375, 720), (1280, 620))
+  tab = open_tab("/?puzzle=12")
+  tab.resize(width, height)
+  expect not tab.overflows_horizontally(css("html"))
+  for box in tab.bounding_boxes(css("button, .pair-card, .tray")) {
+    expect box.x >= 0.0 and box.x + box.width <= F64(width) and box.y + box.height <= F64(height)
+  }
+}

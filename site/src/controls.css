@@ -7,7 +7,6 @@
 
 .advice {
   position: relative;
-  z-index: 2;
   display: grid;
   place-items: center;
   margin: 0;
@@ -16,7 +15,6 @@
   background: var(--card);
   box-shadow: 0 1px 6px rgb(60 30 10 / 0.14);
   text-align: center;
-  pointer-events: none;
 }
 
 /* This tail makes the advice look as if the mascot is saying it. */
@@ -48,4 +46,15 @@
 
 .controls { display: flex; flex-wrap: wrap; justify-content: center; gap: 0.4rem 2rem; }
 .cluster { display: flex; align-items: center; justify-content: center; gap: 0.4rem; }
-.next { min-width: 14rem; }
+
+/* These take each other's place, and mustn't slide another button under the pointer as they do. */
+.next, .hand { width: min(30rem, 100%); }
+.hand > * { flex: 1; }
+.hand > :not(.primary) { background: var(--card); box-shadow: 0 1px 3px rgb(60 30 10 / 0.2); }
+
+@media (width < 44rem) {
+  .standing { grid-template-columns: 1fr 1fr; }
+  .advice { grid-area: 1 / 1 / 2 / 3; min-height: 3.6rem; padding-block: 0; line-height: 1.3; }
+  .next, .hand > * { height: 3.4rem; }
+  .hand > * { flex-direction: column; gap: 0.2rem; padding: 0; }
+}

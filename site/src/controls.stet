@@ -59,15 +59,16 @@ pub view Controls() {
 
 view HandControls() {
   is_empty_handed = play.current.hand is none
+  fits = play.current.hand_fits()
 
-  <div class="cluster" role="group" aria-label="The pair in your hand">
+  <div class="cluster hand" role="group" aria-label="The pair in your hand">
     <Control order={:turn(-1)} disabled={is_empty_handed}>
       <Icon name={icons.rotate_ccw}/>"Turn left"
     </Control>
     <Control order={:turn(1)} disabled={is_empty_handed}>
       <Icon name={icons.rotate_cw}/>"Turn right"
     </Control>
-    <Control order={:set_down} disabled={is_empty_handed}>
+    <Control order={:set_down} class.primary={fits} disabled={is_empty_handed}>
       <Icon name={icons.check}/>"Set down"
     </Control>
     <Control order={:shelve} disabled={is_empty_handed}>

@@ -46,6 +46,8 @@ pub fn Game.kit(self) -> read Kit { @board.puzzle.kit }
 
 pub fn Game.is_holding(self, pair: Int) -> Bool { @hand?.pair == pair }
 
+pub fn Game.hand_fits(self) -> Bool { @hand is some(held) and @board.fits(held.pair, held.pose) }
+
 // Where a pair is to be seen, or none if it's on the shelf.
 pub fn Game.pose_of(self, pair: Int) -> Pose? {
   if @is_holding(pair) { @hand?.pose } else { @board.placement[pair] }

@@ -17,8 +17,8 @@ pub view Help(on.close) {
       <li><b>"Drag it off the tray"</b>" to put the pair back on the shelf."</li>
       <li>
         <b>"Read the cards."</b>
-        " They note what you’ve found, so “→ ←” means that when the piece goes right, its "
-        "partner goes left."
+        " They note what you’ve found, so "<span class="example">"→ ←"</span>
+        " means that when the piece goes right, its partner goes left."
       </li>
     </ul>
     <p>

@@ -17,7 +17,7 @@ test "a hint says what it did, and is counted even if it's undone" with test_tab
   tab.click("Hint")
   expect advice(tab) == "Amber belongs here." and gauges(tab) == "4 of 7, 3 of 8"
   tab.click("Undo")
-  expect advice(tab).starts_with("Drag a piece") and gauges(tab) == "0 of 7, 0 of 8"
+  expect advice(tab).starts_with("Fill both trays.") and gauges(tab) == "0 of 7, 0 of 8"
   tab.click("Hint")
   tab.click("Hint")
   expect advice(tab) == "Both trays are full, with 3 hints." and tab.is_disabled("Hint")

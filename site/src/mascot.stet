@@ -5,8 +5,8 @@ import ./play
 
 type Mood = calm | straining | hopeful | delighted
 
-live mood: Mood = if play.current.hand is some(held) {
-  if play.current.board.fits(held.pair, held.pose) { :hopeful } else { :straining }
+live mood: Mood = if play.current.hand is not none {
+  if play.current.hand_fits() { :hopeful } else { :straining }
 } else if play.current.board.is_solved() {
   :delighted
 } else {
