@@ -47,3 +47,8 @@ test "the largest puzzle fits a phone and a small laptop" with test_tabs {
     expect box.x >= 0.0 and box.x + box.width <= F64(width) and box.y + box.height <= F64(height)
   }
 }
+
+test "random use never breaks the page" with test_tabs {
+  set_time_limit(120s)
+  open_tab("/?puzzle=9").run_random_steps(60)
+}

@@ -59,3 +59,10 @@ test "Escape puts a pair back, and shelving and starting over can be undone" {
   tab.click("Undo")
   expect gauges(tab) == "4 of 7, 3 of 8"
 }
+
+test "the turn buttons turn the way that they say" {
+  tab = open_tab("/")
+  press_keys(tab, "a left up")
+  for label in ["Turn right", "Turn right", "Turn left", "Set down"] { tab.click(label) }
+  expect gauges(tab) == "4 of 7, 3 of 8"
+}

@@ -89,3 +89,16 @@ test "a second finger is ignored, and an interrupted touch puts the pair back" {
   tab.cancel_touch()
   expect gauges(tab) == "4 of 7, 3 of 8" and picture(tab, "left") == "aaa --a -.."
 }
+
+test "a finger can tap a card, drag from it, and tap the piece round" {
+  tab = open_tab("/")
+  tab.tap("Blue piece")
+  expect advice(tab).starts_with("Blue:")
+  tab.finger_down("Amber piece", 40.0, 40.0)
+  tab.finger_move(stage(), 0.0, 0.0)
+  tab.finger_up()
+  wait(1s)
+  tab.finger_down(stage(), 0.0, 0.0)
+  tab.finger_up()
+  expect gauges(tab) == "4 of 7, 3 of 8"
+}
