@@ -17,8 +17,8 @@ pub view Confetti(size: Int) {
         height="0.035"
         rx="0.008"
         style.fill={Paint.all[index % Paint.all.size].color}
-        style.--across="{scatter(index, 0.618) * 2.8 - 1.4}px"
-        style.--height="{-0.5 - scatter(index, 0.414) * 0.75}px"
+        style.--across="{scatter(index, 0.7549) * 2.8 - 1.4}px"
+        style.--height="{-0.5 - scatter(index, 0.5698) * 0.75}px"
         style.animation-delay="{index * 6}ms"
       />
     }
