@@ -52,3 +52,9 @@ test "random use never breaks the page" with test_tabs {
   set_time_limit(120s)
   open_tab("/?puzzle=9").run_random_steps(60)
 }
+
+test "each card shows its piece on the left and its partner on the right" with test_tabs {
+  tab = open_tab("/")
+  halves = ["Amber piece", "Amber partner", "Blue piece", "Blue partner"]
+  expect halves.map(half => tab.count(css("[aria-label='{half}'] .square"))) == [4, 3, 3, 5]
+}

@@ -66,3 +66,13 @@ test "the turn buttons turn the way that they say" {
   for label in ["Turn right", "Turn right", "Turn left", "Set down"] { tab.click(label) }
   expect gauges(tab) == "4 of 7, 3 of 8"
 }
+
+test "the crosses are on the squares that stick out" {
+  tab = open_tab("/")
+  tab.press("b")
+  top = tab.bounding_boxes(css(".tray-right .socket"))[0].y
+  squares = tab.bounding_boxes(css(".half-right .square"))
+  for cross in tab.bounding_boxes(css(".clash")) {
+    expect cross.y < top and squares.any(square => square.overlaps(cross))
+  }
+}

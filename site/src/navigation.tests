@@ -41,3 +41,12 @@ test "a broken link says so, and opens a puzzle anyway" {
   expect heading(tab) == "1. Looking Glass"
   expect tab.has_text(css(".toast"), "That link doesn’t name a puzzle")
 }
+
+test "a surprise leads to another of its size, and the last lesson to a fiendish one" {
+  set_time_limit(120s)
+  (code, pairs, level) = each(("gentle-1", 3, "Gentle"), ("12", 6, "Fiendish"))
+  tab = open_tab("/?puzzle={code}")
+  for _ in 0..pairs { tab.click("Hint") }
+  tab.click("Next puzzle")
+  expect heading(tab).starts_with(level) and tab.count(css(".pair")) == 0
+}

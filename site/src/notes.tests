@@ -24,3 +24,11 @@ test "a solved puzzle shows every tie" {
   tab.click("Hint")
   expect tab.texts(css(".answer")).join("") == "→↑↻←↓↺"
 }
+
+test "a swinging partner's card follows its turn" {
+  tab = open_tab("/?puzzle=9")
+  press_keys(tab, "a left up r")
+  expect tab.texts(css(".known .answer")) == ["↑", "→", "↺◎"]
+  tab.press("r")
+  expect tab.texts(css(".known .answer")) == ["←", "↑", "↺◎"]
+}
