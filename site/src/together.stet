@@ -11,6 +11,7 @@ pub proof fn trays_fill_together(played: Board) {
   claim played.is_full(:left) == played.is_full(:right)
   claim played.is_solved() == every place in played.placement { place is not none }
 
+  // The same count is made for each tray.
   is_full_when_shelf_is_empty(played, :left)
   is_full_when_shelf_is_empty(played, :right)
 }
@@ -44,16 +45,7 @@ proof fn laid_squares_add_up(played: Board, side: Side, count: Int) {
   claim (laid(played, side, count).size == total)
     == every pair in 0..count { played.placement[pair] is not none }
 
-  if count > 0 {
-    laid_squares_add_up(played, side, count - 1)
-    spec parts = played.puzzle.kit
-    spec size = parts.pairs[count - 1].shape(side).size
-    prove size > 0
-    prove total == parts.pairs[..count - 1].sum(pair => pair.shape(side).size) + size
-    if played.placement[count - 1] is some(pose) {
-      prove parts.cells(count - 1, side, pose).size == size
-    }
-  }
+  if count > 0 { laid_squares_add_up(played, side, count - 1) }
 }
 
 proof fn laid_squares_are_covered(played: Board, side: Side, count: Int) {
