@@ -22,8 +22,9 @@ pub view Help(on.close) {
       </li>
     </ul>
     <p>
-      "Each tray can be packed in more than one way, but only one way fills both. In the course "
-      "and the daily puzzle, finding it without hints earns a star."
+      "Each tray can be packed in more than one way, if only by exchanging two pieces of the same "
+      "shape, but just one way fills both. In the course and the daily puzzle, finding it without "
+      "hints earns a star."
     </p>
     <details>
       <summary>"Keys"</summary>

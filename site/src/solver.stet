@@ -11,7 +11,8 @@ pub fn count_answers(parts: Kit) -> Int {
   count_packings(squares, opening_moves(parts, Side.all))
 }
 
-// Whether one tray could be packed in more than one way, if the other didn't matter.
+// Whether one tray could be packed in more than one way, if the other didn't matter. Exchanging
+// two pieces of the same shape counts, since they have different partners.
 pub fn has_false_trail(parts: Kit, side: Side) -> Bool {
   var moves = List<Move>()
 
