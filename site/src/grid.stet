@@ -65,11 +65,27 @@ pub fn bounds(cells: [Cell]) -> (Cell, Cell) {
 }
 
 pub fn has_repeats(cells: [Cell]) -> Bool {
+  claim result == not cells.all_distinct(cell => cell)
+
   for index, cell in cells {
     if cells[..index].has(cell) { return true }
   }
 
   false
+}
+
+// Whether the squares are all in one part, joined by their sides and not just by their corners.
+pub fn is_connected(cells: [Cell]) -> Bool {
+  var reached: List<Cell> = [cells.first() else return true]
+  while cells.first_where(cell => not reached.has(cell) and touches(reached, cell)) is some(next) {
+    reached.push(next)
+  }
+
+  cells.all(cell => reached.has(cell))
+}
+
+fn touches(cells: [Cell], cell: Cell) -> Bool {
+  [east, south, west, north].any(step => cells.has(cell.plus(step)))
 }
 
 // Whether one could be laid exactly on the other, by sliding it, turning it or flipping it over.

@@ -44,3 +44,31 @@ test "the trays can't have the same shape" {
   expect is_solution(kit, solution)
   expect Puzzle.checked(kit, solution) is none
 }
+
+test "a half that's in two parts isn't a puzzle" (side: Side) {
+  var kit = sample_kit()
+  if side == :left {
+    kit.left.push(Cell(0, 2))
+    kit.pairs[1].piece.push(Cell(-2, 0))
+  } else {
+    kit.right.push(Cell(0, 2))
+    kit.pairs[0].partner.push(Cell(-2, 2))
+  }
+
+  expect kit.adds_up(side) and is_solution(kit, solution)
+  expect Puzzle.checked(kit, solution) is none
+}
+
+test "a tray that runs off its grid isn't a puzzle" (side: Side) {
+  var kit = sample_kit()
+  if side == :left {
+    kit.left.push(Cell(3, 0))
+    kit.pairs[0].piece.push(Cell(3, 0))
+  } else {
+    kit.right.push(Cell(3, 0))
+    kit.pairs[0].partner.push(Cell(1, 0))
+  }
+
+  expect kit.adds_up(side) and is_solution(kit, solution)
+  expect Puzzle.checked(kit, solution) is none
+}
