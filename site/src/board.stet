@@ -38,6 +38,8 @@ pub spec fn is_apart(parts: kit.Kit, placement: [Pose?], side: Side) -> Bool {
 }
 
 pub fn Board.new(take puzzle: Puzzle) -> Board {
+  claim result.puzzle == puzzle and every place in result.placement { place is none }
+
   placement: Placement = List.filled(puzzle.kit.pairs.size, none)
   Board { puzzle, placement }
 }
@@ -46,7 +48,8 @@ pub fn Board.fits(self, pair: Int, pose: Pose) -> Bool { @puzzle.kit.fits(@place
 
 // Sets a pair down, or moves one that's down already. Returns false unless both halves fit.
 pub fn Board.set_down(edit self, pair: Int, pose: Pose) -> Bool {
-  claim result == every side: Side { @puzzle.kit.half_fits(old @placement, pair, side, pose) }
+  claim result == every side: Side { @puzzle.kit.has_room(old @placement, pair, side, pose) }
+  claim @puzzle == old @puzzle
   claim if result {
     @placement == (old @placement).with_item_at(pair, some(pose))
   }
@@ -58,7 +61,11 @@ pub fn Board.set_down(edit self, pair: Int, pose: Pose) -> Bool {
   true
 }
 
-pub fn Board.shelve(edit self, pair: Int) { @placement[pair] = none }
+pub fn Board.shelve(edit self, pair: Int) {
+  claim @puzzle == old @puzzle and @placement == (old @placement).with_item_at(pair, none)
+
+  @placement[pair] = none
+}
 
 pub fn Board.pair_on(self, side: Side, cell: Cell) -> Int? {
   @puzzle.kit.pair_on(@placement, side, cell)

@@ -48,6 +48,11 @@ pub fn Kit.covers(self, pair: Int, side: Side, place: Pose?, cell: Cell) -> Bool
 
 // Whether a square is in the tray, and has no piece on it other than this pair's own.
 pub fn Kit.is_free(self, placement: [Pose?], pair: Int, side: Side, cell: Cell) -> Bool {
+  claim result
+    == (@tray(side).has(cell) and every other, place in placement {
+      other == pair or not @covers(other, side, place, cell)
+    })
+
   for other, place in placement {
     if other != pair and @covers(other, side, place, cell) { return false }
   }
@@ -55,11 +60,23 @@ pub fn Kit.is_free(self, placement: [Pose?], pair: Int, side: Side, cell: Cell) 
   @tray(side).has(cell)
 }
 
+// What it means for a half to fit: it's all in its tray, and on no other pair.
+pub spec fn Kit.has_room(self, placement: [Pose?], pair: Int, side: Side, pose: Pose) -> Bool {
+  every cell in @cells(pair, side, pose) {
+    @tray(side).has(cell)
+      and every other, place in placement { other == pair or not @covers(other, side, place, cell) }
+  }
+}
+
 pub fn Kit.half_fits(self, placement: [Pose?], pair: Int, side: Side, pose: Pose) -> Bool {
+  claim result == @has_room(placement, pair, side, pose)
+
   @cells(pair, side, pose).all(cell => @is_free(placement, pair, side, cell))
 }
 
 pub fn Kit.fits(self, placement: [Pose?], pair: Int, pose: Pose) -> Bool {
+  claim result == every side: Side { @has_room(placement, pair, side, pose) }
+
   @half_fits(placement, pair, :left, pose) and @half_fits(placement, pair, :right, pose)
 }
 

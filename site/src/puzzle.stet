@@ -32,6 +32,13 @@ fn is_on_grid(kit: Kit, side: Side) -> Bool { kit.tray(side).all(cell => cell.is
 
 // Whether every pair is set down where it fits, and both trays are full.
 fn is_solution(kit: Kit, placement: [Pose?]) -> Bool {
+  claim result
+    == (placement.size == kit.pairs.size and every side: Side {
+      kit.is_full(placement, side) and every pair, place in placement {
+        place is some(pose) and kit.has_room(placement, pair, side, pose)
+      }
+    })
+
   if placement.size != kit.pairs.size { return false }
   for pair, place in placement {
     if not (place is some(pose) and kit.fits(placement, pair, pose)) { return false }
