@@ -29,3 +29,11 @@ test "a hint keeps a pair that's being held in the right place" with test_tabs {
   tab.click("Hint")
   expect advice(tab) == "Both trays are full!"
 }
+
+test "a hint that takes a pair out says so" with test_tabs {
+  tab = open_tab("/")
+  press_keys(tab, "a left down enter")
+  tab.click("Hint")
+  expect advice(tab) == "Amber fitted, but it belongs somewhere else."
+  expect gauges(tab) == "0 of 7, 0 of 8"
+}
