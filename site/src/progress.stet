@@ -23,6 +23,12 @@ pub data Progress { records: Map<Text, Record> = Map() }
 Progress is Json
 
 pub fn Record.of(current: Game) -> Record {
+  claim (result.medal == :unsolved) == not current.board.is_solved()
+  claim (result.medal == :solved_unaided)
+    == (current.board.is_solved() and current.hints_taken == 0)
+  claim result.placement == current.board.placement
+  claim result.tried == current.tried and result.hints_taken == current.hints_taken
+
   earned: Medal = if current.hints_taken == 0 { :solved_unaided } else { :solved }
   Record {
     placement: current.board.placement,
@@ -33,16 +39,35 @@ pub fn Record.of(current: Game) -> Record {
 }
 
 pub fn Progress.keep(edit self, code: Str, take record: Record) {
+  spec saved = (old @records).get(code) else Record {}
+  spec played = old record
+  claim @records.get(code) is some(kept)
+    and kept.placement == played.placement
+    and kept.tried == played.tried
+    and kept.hints_taken == max(saved.hints_taken, played.hints_taken)
+    and (kept.medal == :unsolved) == (saved.medal == :unsolved and played.medal == :unsolved)
+    and (kept.medal == :solved_unaided)
+      == (saved.medal == :solved_unaided
+        or (played.medal == :solved_unaided and kept.hints_taken == 0))
+
+  claim every other: Text {
+    other == code or @records.get(other) == (old @records).get(other)
+  }
+
+  // Nobody wins a star after a hint, even one that was taken in another tab.
+  claim if saved.hints_taken > 0 and saved.medal != :solved_unaided {
+    @records.get(code)?.medal != :solved_unaided
+  }
+
   // Playing again, here or in another tab, never costs a medal.
-  claim every other, earlier in old @records {
-    @records.get(other) is some(later) and Int(later.medal) >= Int(earlier.medal)
+  claim every other, before in old @records {
+    @records.get(other) is some(after) and Int(after.medal) >= Int(before.medal)
   }
 
-  if @records.get(code) is some(earlier) {
-    if Int(earlier.medal) > Int(record.medal) { record.medal = earlier.medal }
-    record.hints_taken = max(record.hints_taken, earlier.hints_taken)
-  }
-
+  earlier = @records.get(code) else Record {}
+  record.hints_taken = max(record.hints_taken, earlier.hints_taken)
+  if record.hints_taken > 0 and record.medal == :solved_unaided { record.medal = :solved }
+  if Int(earlier.medal) > Int(record.medal) { record.medal = earlier.medal }
   @records[code] = record
 }
 
@@ -55,6 +80,9 @@ pub fn Progress.medal(self, name: Name) -> Medal { @records.get(name.code())?.me
 
 // The first lesson that hasn't been solved, or the last if they all have.
 pub fn Progress.next_lesson(self) -> LessonNumber {
+  claim every number in 1..result { @medal(:lesson(number)) != :unsolved }
+  claim result == lessons.size or @medal(:lesson(result)) == :unsolved
+
   for number in 1..lessons.size {
     if @medal(:lesson(number)) == :unsolved { return number }
   }

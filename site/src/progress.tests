@@ -46,3 +46,19 @@ test "a saved pair that doesn't fit is left on the shelf" {
   tab.visit("/")
   expect gauges(tab) == "4 of 7, 3 of 8"
 }
+
+test "a hint in one tab costs the star in another" {
+  set_time_limit(120s)
+  (first, second) = (open_tab("/"), open_tab("/"))
+  first.click("Hint")
+  solve_first_lesson(second)
+  second.click("Puzzles")
+  expect second.name_of(css(".medal")) == "Solved with hints"
+}
+
+test "a star outlasts a hint that's taken when playing again" {
+  tab = open_tab("/")
+  solve_first_lesson(tab)
+  for label in ["Start over", "Hint", "Hint", "Puzzles"] { tab.click(label) }
+  expect tab.name_of(css(".medal")) == "Solved without hints"
+}
