@@ -74,3 +74,15 @@ pub fn Board.pair_on(self, side: Side, cell: Cell) -> Int? {
 pub fn Board.is_full(self, side: Side) -> Bool { @puzzle.kit.is_full(@placement, side) }
 
 pub fn Board.is_solved(self) -> Bool { @is_full(:left) and @is_full(:right) }
+
+// A pin is one of its piece's squares, so a pair that's down has its pin in the tray, on the grid.
+pub proof fn pin_is_on_grid(played: Board, pair: Int) {
+  claim if played.placement.get(pair) is some(some(pose)) {
+    pose.pin.is_within(played.puzzle.kit.size)
+  }
+
+  if played.placement.get(pair) is some(some(pose)) {
+    prove played.puzzle.kit.pairs[pair].shape(:left).has(grid.origin)
+    prove played.puzzle.kit.covers(pair, :left, pose, pose.pin)
+  }
+}

@@ -23,6 +23,12 @@ pub type Game {
   pub readonly hints_taken: Size = 0,
   history: undo.History<Board> = undo.History<Board>.new(),
 }
+  // The hand holds one of the puzzle's pairs, and its pin never leaves the grid.
+  claim if @hand is some(held) {
+    0 <= held.pair < @board.placement.size and held.pose.pin.is_within(@board.puzzle.kit.size)
+  }
+  // Nothing is held over a solved puzzle.
+  claim @hand is none or not @board.is_solved()
 
 pub fn Game.new(take puzzle: Puzzle) -> Game { Game { board: Board(puzzle) } }
 
@@ -46,7 +52,23 @@ pub fn Game.kit(self) -> read Kit { @board.puzzle.kit }
 
 pub fn Game.is_holding(self, pair: Int) -> Bool { @hand?.pair == pair }
 
-pub fn Game.hand_fits(self) -> Bool { @hand is some(held) and @board.fits(held.pair, held.pose) }
+pub fn Game.hand_fits(self) -> Bool {
+  claim result == @hand_has_room()
+
+  @hand is some(held) and @board.fits(held.pair, held.pose)
+}
+
+spec fn Game.hand_has_room(self) -> Bool {
+  @hand is some(held) and every side: Side {
+    @kit().has_room(@board.placement, held.pair, side, held.pose)
+  }
+}
+
+// The placement once the hand is emptied. Its pair is set down if it fits, and otherwise shelved.
+spec fn Game.let_go(self) -> [Pose?] {
+  held = @hand else return @board.placement
+  @board.placement.with_item_at(held.pair, if @hand_has_room() { some(held.pose) } else { none })
+}
 
 // Where a pair is to be seen, or none if it's on the shelf.
 pub fn Game.pose_of(self, pair: Int) -> Pose? {
@@ -71,6 +93,12 @@ pub fn Game.filled(self, side: Side) -> Int {
 
 // The squares of the held pair that stick out of a tray, or lie on another piece.
 pub fn Game.clashes(self, side: Side) -> List<Cell> {
+  // The crosses, and the advice that goes by them, agree with what the board will accept.
+  claim result.is_empty()
+    == if @hand is some(held) {
+      @kit().has_room(@board.placement, held.pair, side, held.pose)
+    }
+
   held = @hand else return []
   cells = @kit().cells(held.pair, side, held.pose)
   cells.filter(cell => not @kit().is_free(@board.placement, held.pair, side, cell))
@@ -78,8 +106,18 @@ pub fn Game.clashes(self, side: Side) -> List<Cell> {
 
 // Takes a pair by one of its halves. A pair from the shelf starts over the middle of the tray.
 pub fn Game.pick_up(edit self, pair: Int, side: Side) {
+  claim @board.puzzle == old @board.puzzle and @hints_taken == old @hints_taken
+  claim @board.placement == if old @is_holding(pair) { old @board.placement } else { old @let_go() }
+  claim if not @board.is_solved() {
+    @hand is some(held) and held.pair == pair and held.side == side
+  }
+
+  // Picking a pair up doesn't move it.
+  claim if @hand is some(held) and old @pose_of(pair) is some(seen) { held.pose == seen }
+
   if not @is_holding(pair) { @free_hand() }
   if @board.is_solved() { return }
+  proof board.pin_is_on_grid(@board, pair)
   middle = (@kit().size - 1) / 2
   pose = @pose_of(pair) else @kit().pair_pose(pair, side, Pose { pin: Cell(middle, middle) })
   @hand = Hand { pair, side, pose }
@@ -93,6 +131,14 @@ pub fn Game.steered(self) -> Pose? {
 
 // Moves the steered half's pin as near to `pin` as the grid allows.
 pub fn Game.move_to(edit self, pin: Cell) {
+  claim only_steered(old self, self)
+  claim if old @steered() is some(from) and @steered() returns reached {
+    reached is some(to)
+      and to.turn == from.turn
+      and to.pin.x == pin.x.clamp(0, @kit().size - 1)
+      and to.pin.y == pin.y.clamp(0, @kit().size - 1)
+  }
+
   (some(held), some(half)) = (@hand, @steered()) else return
   last = @kit().size - 1
   @steer(Pose { pin: Cell(pin.x.clamp(0, last), pin.y.clamp(0, last)), turn: half.turn })
@@ -101,12 +147,33 @@ pub fn Game.move_to(edit self, pin: Cell) {
 }
 
 pub fn Game.step(edit self, step: Cell) {
+  claim only_steered(old self, self)
+  claim if old @steered() is some(from)
+      and from.moved(step).pin.is_within(@kit().size)
+      and @steered() returns reached {
+    reached == from.moved(step)
+  }
+
   if @steered() is some(half) { @move_to(half.pin.plus(step)) }
 }
 
 pub fn Game.turn(edit self, quarters: Int) {
+  claim only_steered(old self, self)
+  claim if old @steered() is some(from) and @steered() returns reached {
+    reached == from.turned(quarters)
+  }
+
   if @steered() is some(half) { @steer(half.turned(quarters)) }
   @note(:turn)
+}
+
+// Steering changes the held pair's pose and what's known of the ties, and nothing else.
+spec fn only_steered(before: Game, after: Game) -> Bool {
+  after.board == before.board
+    and after.history == before.history
+    and after.hints_taken == before.hints_taken
+    and after.hand?.pair == before.hand?.pair
+    and after.hand?.side == before.hand?.side
 }
 
 // Solving the puzzle gives away whatever was still unknown.
@@ -122,12 +189,23 @@ fn Game.note(edit self, motion: Motion) {
 }
 
 fn Game.steer(edit self, half: Pose) {
+  proved require half.pin.is_within(@board.puzzle.kit.size)
+
   held = @hand else return
   @hand = Hand { ..held, pose: @kit().pair_pose(held.pair, held.side, half) }
 }
 
 // If either half doesn't fit, this returns false and the pair stays in the hand.
 pub fn Game.set_down(edit self) -> Bool {
+  claim result == old @hand_has_room()
+  claim if result {
+    @hand is none and @board.placement == old @let_go()
+  } else {
+    identical(self, old self)
+  }
+
+  claim @board.puzzle == old @board.puzzle and @hints_taken == old @hints_taken
+
   held = @hand else return false
   var next = @board
   if not next.set_down(held.pair, held.pose) { return false }
@@ -136,6 +214,12 @@ pub fn Game.set_down(edit self) -> Bool {
 }
 
 pub fn Game.shelve(edit self) {
+  claim @hand is none and @board.puzzle == old @board.puzzle and @hints_taken == old @hints_taken
+  claim @board.placement == match old @hand {
+    some(held) => (old @board.placement).with_item_at(held.pair, none)
+    none => old @board.placement
+  }
+
   held = @hand else return
   var next = @board
   next.shelve(held.pair)
@@ -147,6 +231,20 @@ fn Game.free_hand(edit self) {
 }
 
 pub fn Game.take_hint(edit self) -> Hint? {
+  claim @hand is none and @board.puzzle == old @board.puzzle
+  claim @hints_taken == old @hints_taken + Int(result is not none)
+  claim if result is none { @board.is_solved() }
+  claim every pair, place in old @let_go() {
+    @board.placement[pair]
+      == if result == :placed(pair) {
+        @board.puzzle.solution[pair]
+      } else if result == :shelved(pair) {
+        none
+      } else {
+        place
+      }
+  }
+
   @free_hand()
   var next = @board
   hint = try hints.give(edit next)
@@ -156,9 +254,20 @@ pub fn Game.take_hint(edit self) -> Hint? {
 }
 
 // Returns the held pair to wherever it was picked up from.
-pub fn Game.put_back(edit self) { @hand = none }
+pub fn Game.put_back(edit self) {
+  claim identical(self, Game { ..old self, hand: none })
 
-pub fn Game.clear(edit self) { @advance_to(Board(@board.puzzle)) }
+  @hand = none
+}
+
+pub fn Game.clear(edit self) {
+  claim @hand is none and every place in @board.placement { place is none }
+  claim @board.puzzle == old @board.puzzle
+    and @hints_taken == old @hints_taken
+    and @tried == old @tried
+
+  @advance_to(Board(@board.puzzle))
+}
 
 pub fn Game.can_undo(self) -> Bool { @hand is not none or @history.can_undo() }
 

@@ -39,6 +39,8 @@ pub fn Tie.follow(self, pose: Pose, size: Int) -> Pose {
 
 // Where the piece has to be for its partner to be at `partner`.
 pub fn Tie.lead(self, partner: Pose, size: Int) -> Pose {
+  claim result.pin.is_within(size) == partner.pin.is_within(size)
+
   backward = to_turn(-partner.turn)
   slid = if @spin == :orbiting { round_center(partner.pin, backward, size) } else { partner.pin }
   pin = @slide.undo(slid, size)
