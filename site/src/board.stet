@@ -37,6 +37,15 @@ pub spec fn is_apart(parts: kit.Kit, placement: [Pose?], side: Side) -> Bool {
   }
 }
 
+// Whether a placement keeps all of a board's claims.
+pub spec fn is_sound(parts: kit.Kit, placement: [Pose?]) -> Bool {
+  placement.size == parts.pairs.size and every side: Side {
+    is_measurable(parts, placement, side)
+      and is_inside(parts, placement, side)
+      and is_apart(parts, placement, side)
+  }
+}
+
 pub fn Board.new(take puzzle: Puzzle) -> Board {
   claim result.puzzle == puzzle and every place in result.placement { place is none }
 

@@ -27,6 +27,8 @@ pub type Game {
   claim if @hand is some(held) {
     0 <= held.pair < @board.placement.size and held.pose.pin.is_within(@board.puzzle.kit.size)
   }
+  // A step that's recorded isn't forgotten at once.
+  claim @history.max_steps > 0
   // Nothing is held over a solved puzzle.
   claim @hand is none or not @board.is_solved()
 
@@ -39,8 +41,27 @@ pub fn Game.resume(
   take tried: List<Trial>,
   hints_taken: Size,
 ) -> Game {
+  claim result.board.puzzle == old puzzle and result.hand is none
+  claim result.tried == old tried and result.hints_taken == hints_taken
+  claim every pair, place in result.board.placement {
+    place is none or placement.get(pair) == some(place)
+  }
+
+  // Whatever could have been on a board comes back just as it was.
+  spec is_sound = board.is_sound((old puzzle).kit, placement)
+  claim if is_sound { result.board.placement == placement }
+
   var played = Board(puzzle)
   for pair in 0..min(placement.size, played.placement.size) {
+    invariant played.puzzle == old puzzle
+    invariant every other, place in played.placement {
+      place is none or (other < pair and place == placement[other])
+    }
+
+    invariant if is_sound {
+      every other in 0..pair { played.placement[other] == placement[other] }
+    }
+
     pose = placement[pair] else continue
     if pose.pin.is_within(played.puzzle.kit.size) { _ = played.set_down(pair, pose) }
   }
@@ -94,10 +115,9 @@ pub fn Game.filled(self, side: Side) -> Int {
 // The squares of the held pair that stick out of a tray, or lie on another piece.
 pub fn Game.clashes(self, side: Side) -> List<Cell> {
   // The crosses, and the advice that goes by them, agree with what the board will accept.
-  claim result.is_empty()
-    == if @hand is some(held) {
-      @kit().has_room(@board.placement, held.pair, side, held.pose)
-    }
+  claim if @hand is some(held) {
+    result.is_empty() == @kit().has_room(@board.placement, held.pair, side, held.pose)
+  }
 
   held = @hand else return []
   cells = @kit().cells(held.pair, side, held.pose)
@@ -198,6 +218,7 @@ fn Game.steer(edit self, half: Pose) {
 // If either half doesn't fit, this returns false and the pair stays in the hand.
 pub fn Game.set_down(edit self) -> Bool {
   claim result == old @hand_has_room()
+  claim is_one_step(old self, self)
   claim if result {
     @hand is none and @board.placement == old @let_go()
   } else {
@@ -214,6 +235,7 @@ pub fn Game.set_down(edit self) -> Bool {
 }
 
 pub fn Game.shelve(edit self) {
+  claim is_one_step(old self, self)
   claim @hand is none and @board.puzzle == old @board.puzzle and @hints_taken == old @hints_taken
   claim @board.placement == match old @hand {
     some(held) => (old @board.placement).with_item_at(held.pair, none)
@@ -261,6 +283,7 @@ pub fn Game.put_back(edit self) {
 }
 
 pub fn Game.clear(edit self) {
+  claim is_one_step(old self, self)
   claim @hand is none and every place in @board.placement { place is none }
   claim @board.puzzle == old @board.puzzle
     and @hints_taken == old @hints_taken
@@ -273,11 +296,30 @@ pub fn Game.can_undo(self) -> Bool { @hand is not none or @history.can_undo() }
 
 // Picking a pair up is the first thing to be undone.
 pub fn Game.undo(edit self) {
+  claim @hand is none and @hints_taken == old @hints_taken and @tried == old @tried
+  claim @board == if old @hand is none { old @previous() } else { old @board }
+
   if @hand is none { @history.undo(edit @board) } else { @put_back() }
+}
+
+// The board as it was before the last step, or as it is if there's been none. It's for claims,
+// which can't edit the history themselves.
+fn Game.previous(self) -> Board {
+  var history = copy @history, earlier = @board
+  history.undo(edit earlier)
+  earlier
+}
+
+// If the trays changed, Undo brings back the board as it was. If not, there's nothing more to undo.
+spec fn is_one_step(before: Game, after: Game) -> Bool {
+  if after.board.placement == before.board.placement { return after.history == before.history }
+  if after.previous() returns earlier { earlier == before.board }
 }
 
 // Empties the hand, and makes a step that can be undone.
 fn Game.advance_to(edit self, take next: Board) {
+  claim is_one_step(old self, self)
+
   if next.placement != @board.placement { @history.record(replace(edit @board, next)) }
   @hand = none
 }
