@@ -6,7 +6,7 @@ import ./course { lessons }
 import ./grid { Cell, Pose }
 import ./kit { Kit, Side }
 
-fn every_pose(size: Int) -> List<Pose> {
+pub fn every_pose(size: Int) -> List<Pose> {
   var poses = List<Pose>()
   for x in 0..size {
     for y in 0..size {
