@@ -85,7 +85,7 @@ fn random_recipe(level: Level, edit rng: Rng) -> Recipe {
 }
 
 // A gentle puzzle has no partner that tumbles or swings.
-fn ties_for(level: Level) -> List<Tie> {
+pub fn ties_for(level: Level) -> List<Tie> {
   var allowed = List<Tie>()
   for slide in Slide.all {
     for spin in Spin.all {

@@ -18,3 +18,9 @@ expect signs(:shadow, :orbiting, turn: 1) == "↑ → ↺◎"
 
 expect summary(Tie { slide: :mirror, spin: :orbiting })
   == ("Changes its steps", "swings round its tray")
+
+expect Motion.all.map(motion => "{motion.sign} {motion.words}")
+  == ["→ Right", "↓ Down", "↻ Clockwise"]
+
+expect Answer.all.map(answer => "{answer.sign} {answer.words}").join(", ")
+  == "← left, → right, ↑ up, ↓ down, ↻ clockwise, ↺ counterclockwise, ◎ round the tray"

@@ -42,6 +42,14 @@ pub fn Cell.turned(self, turn: Turn) -> Cell {
 // The turn that any number of quarter turns comes to. A negative number is counterclockwise.
 pub fn to_turn(quarters: Int) -> Turn { quarters.floor_mod(4) }
 
+// Counts on or back from a number of quarter turns to one that comes to `turn`, by the shorter way.
+pub fn wound_to(quarters: Int, turn: Turn) -> Int {
+  claim result.floor_mod(4) == turn
+  claim (result - quarters).abs() <= 2
+
+  quarters + (turn - quarters + 1).floor_mod(4) - 1
+}
+
 pub fn Pose.moved(self, step: Cell) -> Pose { Pose { pin: @pin.plus(step), turn: @turn } }
 
 pub fn Pose.turned(self, quarters: Int) -> Pose {

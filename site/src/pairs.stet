@@ -45,7 +45,7 @@ view Half(pair: Int, side: Side, pose: Pose) {
   task wind {
     restart on @half.turn
 
-    @quarters += (@half.turn - @quarters + 1).floor_mod(4) - 1
+    @quarters = grid.wound_to(@quarters, @half.turn)
   }
 
   point = pin_point(pair, side, pose)
