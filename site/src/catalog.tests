@@ -17,6 +17,20 @@ test "a name reads back from its code" {
   expect named(code).code() == code
 }
 
+// So no two puzzles share an address, or each other's saved trays.
+test "every name's code reads back as that name" (
+  lesson: LessonNumber,
+  days: u16,
+  level: Level,
+  seed: u32,
+) {
+  date = (time.Date.parse("2000-01-01") else panic("that isn't a date")).plus_days(days)
+    else panic("that's too late")
+  for name in [Name.lesson(lesson), :daily(date), :surprise(level, seed)] {
+    expect Name.parse(name.code()) == name
+  }
+}
+
 expect Name.parse(each("", "0", "13", "-1", "2027-02-30", "gentle", "gentle--1", "hard-1")) is none
 
 test "every tray is drawn on a square" (tray: Tray) {
