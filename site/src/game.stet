@@ -159,6 +159,16 @@ pub fn Game.move_to(edit self, pin: Cell) {
       and to.pin.y == pin.y.clamp(0, @kit().size - 1)
   }
 
+  // A card learns from the way that the piece really went, whichever half was steered.
+  claim if old @hand is some(from) and @hand is some(to) {
+    every trial: Trial {
+      @tried.has(trial)
+        == ((old @tried).has(trial)
+          or (trial.pair == to.pair
+            and discovery.steps_between(from.pose.pin, to.pose.pin).has(trial.motion)))
+    }
+  }
+
   (some(held), some(half)) = (@hand, @steered()) else return
   last = @kit().size - 1
   @steer(Pose { pin: Cell(pin.x.clamp(0, last), pin.y.clamp(0, last)), turn: half.turn })
@@ -181,6 +191,11 @@ pub fn Game.turn(edit self, quarters: Int) {
   claim only_steered(old self, self)
   claim if old @steered() is some(from) and @steered() returns reached {
     reached == from.turned(quarters)
+  }
+
+  claim every trial: Trial {
+    @tried.has(trial)
+      == ((old @tried).has(trial) or (@is_holding(trial.pair) and trial.motion == :turn))
   }
 
   if @steered() is some(half) { @steer(half.turned(quarters)) }

@@ -1,7 +1,9 @@
-// Plays the real game beside a plain one, for what the claims leave out: Undo after several steps,
-// what's seen on each square, the gauges, and which motions a card has learned.
+// Plays the real game beside a plain one, mostly for what the claims leave out: Undo after several
+// steps, what's seen on each square, the gauges, and saving as JSON.
 import json
+import random
 import ./catalog { LessonNumber, Name }
+import ./course
 import ./discovery { Motion }
 import ./fairness { every_pose }
 import ./game { Game, Hand, Trial }
@@ -217,12 +219,7 @@ fn expect_alike(real: Game, model: Model) {
   }
 }
 
-test "a game agrees with a plain one, and so does undoing it all" (
-  lesson: LessonNumber,
-  moves: List<Move>,
-) {
-  set_time_limit(120s)
-  name = Name.lesson(lesson)
+fn expect_agreement(name: Name, moves: [Move]) {
   dealt = name.puzzle()
   var real = Game(dealt)
   var model = Model { dealt, placement: List.filled(dealt.solution.size, none) }
@@ -235,4 +232,27 @@ test "a game agrees with a plain one, and so does undoing it all" (
     play(:undo, name, edit real, edit model)
     expect_alike(real, model)
   }
+}
+
+test "a game agrees with a plain one" (lesson: LessonNumber, moves: List<Move>) {
+  set_time_limit(120s)
+  expect_agreement(:lesson(lesson), moves)
+}
+
+// Generated lists are short, and seldom steer a pair that they've picked up.
+test "so does a long and busy game" (seed: u32) {
+  set_time_limit(120s)
+  var rng = random.new(seed), moves = List<Move>()
+  others: List<Move> = [:set_down, :shelve, :put_back, :hint, :start_over, :undo, :reload]
+  for _ in 0..60 {
+    moves.push(match rng.below(6) {
+      0 => :pick_up(u8(rng.below(6)), Side.all[rng.below(2)])
+      1 | 2 => :move_to(rng.between(-1, 6), rng.between(-1, 6))
+      3 => :turn(i8(rng.between(-1, 1)))
+      4 => :place(u8(rng.below(6)), u8(rng.below(256)))
+      else => others[rng.below(others.size)]
+    })
+  }
+
+  expect_agreement(:lesson(rng.between(1, course.lessons.size)), moves)
 }
