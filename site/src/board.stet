@@ -92,6 +92,5 @@ pub proof fn pin_is_on_grid(played: Board, pair: Int) {
 
   if played.placement.get(pair) is some(some(pose)) {
     prove played.puzzle.kit.pairs[pair].shape(:left).has(grid.origin)
-    prove played.puzzle.kit.covers(pair, :left, pose, pose.pin)
   }
 }

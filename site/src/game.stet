@@ -245,6 +245,9 @@ pub fn Game.set_down(edit self) -> Bool {
   held = @hand else return false
   var next = @board
   if not next.set_down(held.pair, held.pose) { return false }
+
+  // This spares the prover a long search.
+  prove @hand_has_room()
   @advance_to(next)
   true
 }
@@ -264,6 +267,8 @@ pub fn Game.shelve(edit self) {
 }
 
 fn Game.free_hand(edit self) {
+  claim @hand is none and @board.placement == old @let_go()
+
   if not @set_down() { @shelve() }
 }
 
