@@ -287,6 +287,11 @@ pub fn Game.take_hint(edit self) -> Hint? {
       }
   }
 
+  // Once the hand is empty, whatever is in its place stays there.
+  claim every pair, place in old @let_go() {
+    if place == @board.puzzle.solution[pair] { @board.placement[pair] == place }
+  }
+
   @free_hand()
   var next = @board
   hint = try hints.give(edit next)
