@@ -13,27 +13,44 @@ There's a course of twelve puzzles, a daily puzzle, and random ones in three siz
 
 It's written in Stet, whose pages are experimental. It has been tried only in Chromium.
 
+## An open question
+
+Should exchanging two pieces of the same shape count as another way to pack a tray? Today it does, since they have different partners, and the help says so. It's the only other way for lesson 4's left tray, for lesson 5's right tray, and for a tray in about a quarter of the random puzzles. Refusing those would change what their links open, and lose their saved trays.
+
 ## The rules it keeps
 
 **Proved,** for calls that return:
 
-- Nothing that's set down overlaps another piece or sticks out of its tray, on either side. A pair that's refused changes nothing. That a pair which fits is accepted is only tested. (board.stet)
+- A pair is set down just when both halves are inside their trays and on no other pair. A pair that's refused changes nothing, so nothing that's down ever overlaps or sticks out. (kit.stet, board.stet, game.stet)
 - One tray is full just when the other is, which is when no pair is left on the shelf. (together.stet)
 - A partner's position and turn follow from its piece's, and the piece's follow from the partner's, so it's the same tie from either end. The path can't matter, since a tie is given only the pose, and a partner's pose is never stored. (ties.stet)
-- A partner takes one step for each step and a quarter turn for each quarter turn, and there's always a move that it won't copy. Which way each tie goes is only tested. (ties.stet)
-- A hint never moves a pair that's set down where the puzzle's answer has it. (hints.stet)
-- Adding a game to the saved progress never lowers a medal. (progress.stet)
+- A partner takes one step for each step and a quarter turn for each quarter turn, and there's always a move that it won't copy. (ties.stet)
+- The words that sum up a tie are true of every step and turn, and the answers for a card are just the steps and turns that the partner makes. A card learns a step only when its piece has moved that way, or the puzzle is solved. (discovery.stet, game.stet)
+- The half that's steered goes where it's sent, as far as the grid allows, and the trays don't change meanwhile. A half has crosses just when it doesn't fit. Taking another pair sets the held one down if it fits, and otherwise shelves it. (game.stet)
+- Undo puts a held pair back. Otherwise, straight after setting down, shelving or starting over, it brings back the trays as they were. It never gives back a hint. (game.stet)
+- A hint takes out one pair that isn't where the puzzle's answer has it, or if there's none, sets one down in its place. So hints always reach the answer, and never move a pair that's down in its place. A pair in the hand is first set down or shelved. Every hint is counted. (hints.stet, game.stet)
+- Resuming a game brings back any trays that could have been played, and never sets down a pair that doesn't fit. (game.stet)
+- A puzzle earns a medal just when it's solved, and a star just when no hint was taken first, in this game or in what's saved from any tab. Saving never lowers a medal, or touches another puzzle's record. (progress.stet)
+- The drawing's running count of turns is always wound on to the half's real turn, by the shorter way. (grid.stet)
 
-**Checked each time a puzzle is made,** with a proof that there's no way round the check (puzzle.stet). The checks themselves are only tested.
+The proofs stop at those files. They take as given which squares a half covers in a pose (`Kit.cells`), and don't say that the page calls the right rule or draws its answer. Those are tested.
 
-- The puzzle comes with a placement that fills both trays.
+**Checked each time a puzzle is made,** with a proof that there's no way round the check (puzzle.stet):
+
+- The puzzle comes with a placement that fills both trays, and the trays lie on their grid.
 - The trays have different shapes, and so do each piece and its partner, even if they're turned or flipped.
+- Each piece and each partner is all in one part.
+
+Telling whether shapes differ, and whether one is in one part, is only tested, mainly by counting the shapes of up to five squares.
 
 **Only tested:**
 
+- A name deals the puzzle that it always has. Every lesson, the days of 2027 and a hundred random puzzles of each size are pinned. (deals.tests)
 - The dealer finds a puzzle for every lesson, and for a sample of days and random ones.
-- A puzzle has just one answer, though each tray by itself can be packed in more than one way.
-- The page: what the trays, gauges and cards show, the keys, the mouse and touch, interrupted drags, undo, addresses and saving.
+- A puzzle has just one answer, though each tray by itself can be packed in more than one way. The dealer's solver checks that for each puzzle, but isn't proved. Brute force confirms it for every lesson, and for a sample of days and random ones. (fairness.tests)
+- Undoing a hint or several steps, the gauges' counts, which pair is on a square, and saving as JSON, against a plain model of the game. (model.tests)
+- Both halves are drawn where the rules have them, and each card shows its own tie, for all 23 ties, dragged by either half. (pairs.tests)
+- The rest of the page: the keys, the mouse and touch, interrupted drags, the advice, addresses and saving.
 
 Which notes a step plays is tested, but nobody has listened to them. The animations aren't tested.
 
@@ -47,7 +64,7 @@ Which notes a step plays is tested, but nobody has listened to them. The animati
 | State and input | play, commands, gestures, navigation, sound |
 | Views | app, stage, pairs, piece, shelf, notes, controls, mascot, confetti, picker, help |
 
-Puzzles are dealt from their names. So a change to the dealer, the trays or the course changes which puzzle a link opens.
+Puzzles are dealt from their names. So a change to the dealer, the trays or the course can change which puzzle a link opens, and deals.tests is there to stop that.
 
 ## Stet's parts
 
