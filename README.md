@@ -25,13 +25,13 @@ Should exchanging two pieces of the same shape count as another way to pack a tr
 - One tray is full just when the other is, which is when no pair is left on the shelf. (together.stet)
 - A partner's position and turn follow from its piece's, and the piece's follow from the partner's, so it's the same tie from either end. The path can't matter, since a tie is given only the pose, and a partner's pose is never stored. (ties.stet)
 - A partner takes one step for each step and a quarter turn for each quarter turn, and there's always a move that it won't copy. (ties.stet)
-- The words that sum up a tie are true of every step and turn, and the answers for a card are just the steps and turns that the partner makes. A card learns a step only when its piece has moved that way, or the puzzle is solved. (discovery.stet, game.stet)
-- The half that's steered goes where it's sent, as far as the grid allows, and the trays don't change meanwhile. A half has crosses just when it doesn't fit. Taking another pair sets the held one down if it fits, and otherwise shelves it. (game.stet)
+- The words that sum up a tie are true of every step and turn, and the answers for a card are just the steps and turns that the partner makes. Steering a pair notes just the motions that were tried with it, and a step goes by the way that the piece went. (discovery.stet, game.stet)
+- The half that's steered goes where it's sent, as far as the grid allows, and the trays don't change meanwhile. A held half has squares to cross out just when it doesn't fit. Taking another pair sets the held one down if it fits, and otherwise shelves it. (game.stet)
 - Undo puts a held pair back. Otherwise, straight after setting down, shelving or starting over, it brings back the trays as they were. It never gives back a hint. (game.stet)
 - A hint takes out one pair that isn't where the puzzle's answer has it, or if there's none, sets one down in its place. So hints always reach the answer, and never move a pair that's down in its place. A pair in the hand is first set down or shelved. Every hint is counted. (hints.stet, game.stet)
 - Resuming a game brings back any trays that could have been played, and never sets down a pair that doesn't fit. (game.stet)
 - A puzzle earns a medal just when it's solved, and a star just when no hint was taken first, in this game or in what's saved from any tab. Saving never lowers a medal, or touches another puzzle's record. (progress.stet)
-- The drawing's running count of turns is always wound on to the half's real turn, by the shorter way. (grid.stet)
+- Winding the drawing's running count of turns brings it to the turn that's asked for, by the shorter way. (grid.stet)
 
 The proofs stop at those files. They take as given which squares a half covers in a pose (`Kit.cells`), and don't say that the page calls the right rule or draws its answer. Those are tested.
 
