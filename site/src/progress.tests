@@ -62,3 +62,12 @@ test "a star outlasts a hint that's taken when playing again" {
   for label in ["Start over", "Hint", "Hint", "Puzzles"] { tab.click(label) }
   expect tab.name_of(css(".medal")) == "Solved without hints"
 }
+
+test "a tab that was left open doesn't wipe out the trays and notes from another" {
+  set_time_limit(120s)
+  (busy, idle) = (open_tab("/"), open_tab("/"))
+  press_keys(busy, "a left up r enter")
+  press_keys(idle, "b left")
+  busy.reload()
+  expect gauges(busy) == "4 of 7, 3 of 8" and busy.texts(css(".answer")).join("") == "←↓↺←??"
+}
