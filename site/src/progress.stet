@@ -59,6 +59,9 @@ pub fn Progress.keep(edit self, code: Str, take record: Record) {
     @records.get(code)?.medal != :solved_unaided
   }
 
+  // A tie that was found in any tab stays found.
+  claim every trial in saved.tried { @records.get(code) is some(kept) and kept.tried.has(trial) }
+
   // Playing again, here or in another tab, never costs a medal.
   claim every other, before in old @records {
     @records.get(other) is some(after) and Int(after.medal) >= Int(before.medal)
