@@ -4,7 +4,7 @@ A packing puzzle for people who like to pat their head while rubbing their belly
 
 Drag either half of a pair from the shelf, and tap it to turn it. It drops in when both halves fit, and goes back to the shelf if you drag it away. Each pair's card fills in as you discover its tie. With the keys, A to F pick a pair up, the arrows move it, R turns it and Enter sets it down.
 
-There's a course of twelve puzzles, a daily puzzle, and random ones in three sizes. Each has an address that you can share. Progress is kept in the browser, and if two tabs play the same puzzle, the last move decides which trays are kept.
+There's a course of twelve puzzles, a daily puzzle, and random ones in three sizes. Each has an address that you can share. Progress is kept in the browser. Tabs that have the same puzzle open share one game, and when one changes the trays, the others drop their held pair and their Undo. Undo doesn't outlast a reload or a visit to another puzzle.
 
     stet run --watch    # serves it on this computer
     stet test           # needs Node 22.15 or later, and Chromium
@@ -29,8 +29,8 @@ Should exchanging two pieces of the same shape count as another way to pack a tr
 - The half that's steered goes where it's sent, as far as the grid allows, and the trays don't change meanwhile. A held half has squares to cross out just when it doesn't fit. Taking another pair sets the held one down if it fits, and otherwise shelves it. (game.stet)
 - Undo puts a held pair back. Otherwise, straight after setting down, shelving or starting over, it brings back the trays as they were. It never gives back a hint. (game.stet)
 - A hint takes out one pair that isn't where the puzzle's answer has it, or if there's none, sets one down in its place. So hints always reach the answer, and never move a pair that's down in its place. A pair in the hand is first set down or shelved. Every hint is counted. (hints.stet, game.stet)
-- Resuming a game brings back any trays that could have been played, and never sets down a pair that doesn't fit. (game.stet)
-- A puzzle earns a medal just when it's solved, and a star just when no hint was taken first, in this game or in what's saved from any tab. Saving never lowers a medal, or touches another puzzle's record. (progress.stet)
+- Resuming a game brings back any trays that could have been played, and never sets down a pair that doesn't fit. So does catching up with another tab, which leaves nothing to undo if the trays have changed. (game.stet)
+- A puzzle earns a medal just when it's solved, and a star just when no hint was taken first, in this game or in what's saved from any tab. Saving never lowers a medal, forgets a card's note, or touches another puzzle's record. (progress.stet)
 - Winding the drawing's running count of turns brings it to the turn that's asked for, by the shorter way. (grid.stet)
 
 The proofs stop at those files. They take as given which squares a half covers in a pose (`Kit.cells`), and don't say that the page calls the right rule or draws its answer. Those are tested.
@@ -49,6 +49,7 @@ Telling whether shapes differ, and whether one is in one part, is only tested, m
 - The dealer finds a puzzle for every lesson, and for a sample of days and random ones.
 - A puzzle has just one answer, though each tray by itself can be packed in more than one way. The dealer's solver checks that for each puzzle, but isn't proved. Brute force confirms it for every lesson, and for a sample of days and random ones. (fairness.tests)
 - Undoing a hint or several steps, the gauges' counts, which pair is on a square, and saving as JSON, against a plain model of the game. (model.tests)
+- Moves that are shared among several tabs come to the same as they do in one. That rests on each tab catching up before it moves, since saving replaces the trays. (tabs.tests)
 - Both halves are drawn where the rules have them, and each card shows its own tie, for all 23 ties, dragged by either half. (pairs.tests)
 - The rest of the page: the keys, the mouse and touch, interrupted drags, the advice, addresses and saving.
 

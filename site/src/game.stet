@@ -69,6 +69,25 @@ pub fn Game.resume(
   Game { board: played, tried, hints_taken }
 }
 
+// Takes in what another tab has made of the same puzzle. If it has changed the trays, this tab's
+// hand and its steps to undo are dropped, since they'd bring the old trays back.
+pub fn Game.catch_up(edit self, placement: [Pose?], take tried: List<Trial>, hints_taken: Size) {
+  claim @board.puzzle == old @board.puzzle and @tried == old tried and @hints_taken == hints_taken
+  claim if board.is_sound(@board.puzzle.kit, placement) { @board.placement == placement }
+  claim if placement == old @board.placement {
+    @hand == old @hand and @history == old @history
+  } else {
+    not @can_undo()
+  }
+
+  if placement == @board.placement {
+    @tried = tried
+    @hints_taken = hints_taken
+  } else {
+    self = Game.resume(@board.puzzle, placement, tried, hints_taken)
+  }
+}
+
 pub fn Game.kit(self) -> read Kit { @board.puzzle.kit }
 
 pub fn Game.is_holding(self, pair: Int) -> Bool { @hand?.pair == pair }

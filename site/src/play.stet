@@ -8,7 +8,7 @@ import ./progress { Progress, Record }
 import ./sound
 import ./tunes
 
-live slot = storage.slot("two-trays-progress", Progress {})
+live slot = storage.slot("two-trays-progress", Progress {}, on.outside_change: catch_up())
 pub live saved = @slot.value
 
 pub var name = Name.lesson(1)
@@ -26,8 +26,16 @@ pub fn open(chosen: Name) {
   @current = @saved.resume(chosen)
 }
 
+fn catch_up() {
+  record = @saved.records.get(@name.code()) else return
+  if record.placement != @current.board.placement { @hint = none }
+  @current.catch_up(record.placement, record.tried, record.hints_taken)
+}
+
 // Every move in the game goes through here.
 pub fn change(make_move: fn(edit Game)) {
+  // A tab that was frozen hasn't heard what the others saved meanwhile.
+  @slot.read_again()
   (record, hand, filled) = (Record.of(@current), @current.hand, @current.filled(:left))
   make_move(edit @current)
   @hint = none

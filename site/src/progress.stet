@@ -43,7 +43,9 @@ pub fn Progress.keep(edit self, code: Str, take record: Record) {
   spec played = old record
   claim @records.get(code) is some(kept)
     and kept.placement == played.placement
-    and kept.tried == played.tried
+    and (every trial: Trial {
+      kept.tried.has(trial) == (saved.tried.has(trial) or played.tried.has(trial))
+    })
     and kept.hints_taken == max(saved.hints_taken, played.hints_taken)
     and (kept.medal == :unsolved) == (saved.medal == :unsolved and played.medal == :unsolved)
     and (kept.medal == :solved_unaided)
@@ -68,6 +70,7 @@ pub fn Progress.keep(edit self, code: Str, take record: Record) {
   }
 
   earlier = @records.get(code) else Record {}
+  record.tried = earlier.tried + record.tried.filter(trial => not earlier.tried.has(trial))
   record.hints_taken = max(record.hints_taken, earlier.hints_taken)
   if record.hints_taken > 0 and record.medal == :solved_unaided { record.medal = :solved }
   if Int(earlier.medal) > Int(record.medal) { record.medal = earlier.medal }

@@ -26,6 +26,7 @@ test "a medal outlasts other tabs' moves, and the next visit opens the next less
   set_time_limit(120s)
   (first, second, third) = (open_tab("/"), open_tab("/"), open_tab("/?puzzle=3"))
   solve_first_lesson(first)
+  second.click("Start over")
   press_keys(second, "a left up r enter")
   third.click("Hint")
   first.visit("/")
@@ -51,7 +52,9 @@ test "a hint in one tab costs the star in another" {
   set_time_limit(120s)
   (first, second) = (open_tab("/"), open_tab("/"))
   first.click("Hint")
+  second.click("Start over")
   solve_first_lesson(second)
+  expect playing.advice(second) == "Both trays are full, with 1 hint."
   second.click("Puzzles")
   expect second.name_of(css(".medal")) == "Solved with hints"
 }

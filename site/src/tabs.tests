@@ -45,3 +45,54 @@ test "moves that are shared among tabs come to the same as they do in one" {
     for tab in tabs { expect trays_and_notes(tab) == trays_and_notes(lone) }
   }
 }
+
+const amber_down = `{"records":{"1":{"placement":[{"pin":{"x":0,"y":0},"turn":1},null]}}}`
+
+test "a tab that missed another's save catches up before it moves" {
+  tab = open_muted()
+  tab.store(:local, "two-trays-progress", amber_down, is_heard: false)
+  play(tab, :place_blue)
+  expect gauges(tab) == "7 of 7, 8 of 8"
+}
+
+test "Undo can't bring back trays from before another tab's move" {
+  (first, second) = (open_muted(), open_muted())
+  play(first, :place_blue)
+  play(first, :start_over)
+  play(second, :place_amber)
+  expect first.is_disabled("Undo") and gauges(first) == "4 of 7, 3 of 8"
+}
+
+test "a tab keeps its hand and its Undo while another leaves its trays alone" {
+  (first, second) = (open_muted(), open_muted())
+  play(first, :place_amber)
+  first.press("b")
+  play(second, :nudge_blue)
+  second.visit("/?puzzle=2")
+  play(second, :hint)
+  expect first.count(css(".held")) == 1
+  press_keys(first, "escape ctrl+z")
+  expect gauges(first) == "0 of 7, 0 of 8"
+}
+
+test "a game goes on when its saves are refused or erased" {
+  tab = open_muted()
+  play(tab, :nudge_blue)
+  is_full = each(true, false)
+  tab.set_storage_full(is_full)
+  play(tab, :place_amber)
+  if not is_full { tab.store(:local, "two-trays-progress", none) }
+  play(tab, :place_blue)
+  expect gauges(tab) == "7 of 7, 8 of 8"
+}
+
+test "moves that couldn't be saved outlast another tab's save of a different puzzle" {
+  (first, second) = (open_muted(), open_muted())
+  play(first, :nudge_blue)
+  first.set_storage_full(true)
+  play(first, :place_amber)
+  first.set_storage_full(false)
+  second.visit("/?puzzle=2")
+  play(second, :hint)
+  expect gauges(first) == "4 of 7, 3 of 8"
+}
