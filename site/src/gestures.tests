@@ -102,3 +102,12 @@ test "a finger can tap a card, drag from it, and tap the piece round" {
   tab.finger_up()
   expect gauges(tab) == "4 of 7, 3 of 8"
 }
+
+test "a finger that slips on a card doesn't give away the pair's tie" {
+  tab = open_tab("/")
+  tab.finger_down("Amber piece", 40.0, 40.0)
+  tab.finger_move("Amber piece", 58.0, 40.0)
+  expect tab.count(css(".held")) == 1
+  tab.finger_up()
+  expect tab.texts(css(".answer")).join("") == "??????"
+}
