@@ -151,8 +151,9 @@ pub fn Game.pick_up(edit self, pair: Int, side: Side) {
     @hand is some(held) and held.pair == pair and held.side == side
   }
 
-  // Picking a pair up doesn't move it.
+  // Picking a pair up doesn't move it, or tell anything about its tie.
   claim if @hand is some(held) and old @pose_of(pair) is some(seen) { held.pose == seen }
+  claim @tried == old @tried
 
   if not @is_holding(pair) { @free_hand() }
   if @board.is_solved() { return }

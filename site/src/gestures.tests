@@ -1,3 +1,4 @@
+import random
 import test_tabs { BrowserTab, css, open_tab, wait }
 import ./playing { advice, gauges, picture, press_keys }
 
@@ -110,4 +111,25 @@ test "a finger that slips on a card doesn't give away the pair's tie" {
   expect tab.count(css(".held")) == 1
   tab.finger_up()
   expect tab.texts(css(".answer")).join("") == "??????"
+}
+
+// It watches the half that isn't dragged, which stays on its square. Lesson 1's ties are mirrors,
+// so that half goes across or down just when the piece does.
+test "a dragged pair's card notes just the steps that the pair was seen to take" {
+  set_time_limit(120s)
+  (half, watched) = each(("Amber piece", "right"), ("Amber partner", "left"))
+  var rng = random.new(each(0..4))
+  tab = open_tab("/")
+  tab.set_reduced_motion(true)
+  tab.hover(half)
+  tab.pointer_down()
+  var columns = Set<Text>(), rows = Set<Text>()
+  for _ in 0..3 {
+    tab.point_at(stage(), F64(rng.between(0, 7)), F64(rng.between(0, 4)))
+    pin = tab.bounding_box(css(".half-{watched} .pin"))
+    columns.add(pin.x.to_fixed(0))
+    rows.add(pin.y.to_fixed(0))
+    known = tab.texts(css(".in-hand .answer")).map(answer => answer != "?")
+    expect known == [columns.size > 1, rows.size > 1, false]
+  }
 }
