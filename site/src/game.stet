@@ -143,8 +143,9 @@ pub fn Game.clashes(self, side: Side) -> List<Cell> {
   cells.filter(cell => not @kit().is_free(@board.placement, held.pair, side, cell))
 }
 
-// Takes a pair by one of its halves. A pair from the shelf starts over the middle of the tray.
-pub fn Game.pick_up(edit self, pair: Int, side: Side) {
+// Takes a pair by one of its halves. If it's from the shelf, that half starts as near to `over` as
+// the grid allows, or else in the middle.
+pub fn Game.pick_up(edit self, pair: Int, side: Side, over: Cell? = none) {
   claim @board.puzzle == old @board.puzzle and @hints_taken == old @hints_taken
   claim @board.placement == if old @is_holding(pair) { old @board.placement } else { old @let_go() }
   claim if not @board.is_solved() {
@@ -159,7 +160,8 @@ pub fn Game.pick_up(edit self, pair: Int, side: Side) {
   if @board.is_solved() { return }
   proof board.pin_is_on_grid(@board, pair)
   middle = (@kit().size - 1) / 2
-  pose = @pose_of(pair) else @kit().pair_pose(pair, side, Pose { pin: Cell(middle, middle) })
+  pin = (over else Cell(middle, middle)).kept_within(@kit().size)
+  pose = @pose_of(pair) else @kit().pair_pose(pair, side, Pose { pin })
   @hand = Hand { pair, side, pose }
 }
 
@@ -190,8 +192,7 @@ pub fn Game.move_to(edit self, pin: Cell) {
   }
 
   (some(held), some(half)) = (@hand, @steered()) else return
-  last = @kit().size - 1
-  @steer(Pose { pin: Cell(pin.x.clamp(0, last), pin.y.clamp(0, last)), turn: half.turn })
+  @steer(Pose { pin: pin.kept_within(@kit().size), turn: half.turn })
   moved = @pose_of(held.pair) else return
   for motion in discovery.steps_between(held.pose.pin, moved.pin) { @note(motion) }
 }

@@ -77,16 +77,16 @@ pub fn press_stage(event: PointerEvent) {
 pub fn move(event: PointerEvent) {
   pressed = grip_of(event) else return
   point = on_stage(event) else return
+  target = point.minus(pressed.reach)
+  pin = layout.cell_at(@size, pressed.side, target)
   if @pulled_to is none {
     moved = in_window(event).minus(pressed.start)
     if max(moved.x.abs(), moved.y.abs()) < tap_slack { return }
     @was_dragged = true
-    play.pick_up(pressed.pair, pressed.side)
+    play.pick_up(pressed.pair, pressed.side, over: pin)
   }
 
-  target = point.minus(pressed.reach)
   @pulled_to = target
-  pin = layout.cell_at(@size, pressed.side, target)
   if @is_dragging { play.change(it => it.move_to(pin)) } else { forget() }
 }
 

@@ -29,6 +29,11 @@ pub fn Cell.minus(self, other: Cell) -> Cell { Cell(@x - other.x, @y - other.y) 
 // Whether it's on a grid that has `size` squares each way.
 pub fn Cell.is_within(self, size: Int) -> Bool { 0 <= @x < size and 0 <= @y < size }
 
+// The nearest square that's on such a grid.
+pub fn Cell.kept_within(self, size: Int) -> Cell {
+  Cell(@x.clamp(0, size - 1), @y.clamp(0, size - 1))
+}
+
 // Turns it round the origin.
 pub fn Cell.turned(self, turn: Turn) -> Cell {
   match turn {

@@ -2,6 +2,7 @@
 import storage
 import ./catalog { Name }
 import ./game { Game }
+import ./grid { Cell }
 import ./hints { Hint }
 import ./kit { Side }
 import ./progress { Progress, Record }
@@ -49,8 +50,8 @@ fn save() {
   @slot.change(it => it.keep(code, record))
 }
 
-pub fn pick_up(pair: Int, side: Side) {
-  change(it => it.pick_up(pair, side))
+pub fn pick_up(pair: Int, side: Side, over: Cell? = none) {
+  change(it => it.pick_up(pair, side, over: over))
   Window.focus("stage")
 }
 
