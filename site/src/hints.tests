@@ -37,3 +37,10 @@ test "a hint that takes a pair out says so" with test_tabs {
   expect advice(tab) == "Amber fitted, but it belongs somewhere else."
   expect gauges(tab) == "0 of 7, 0 of 8"
 }
+
+test "a hint doesn't cost the player a pair that they've lifted from its place" with test_tabs {
+  tab = open_tab("/")
+  press_keys(tab, "b left down r enter b r")
+  tab.click("Hint")
+  expect gauges(tab) == "7 of 7, 8 of 8"
+}
