@@ -313,6 +313,11 @@ pub fn Game.take_hint(edit self) -> Hint? {
     if place == @board.puzzle.solution[pair] { @board.placement[pair] == place }
   }
 
+  // A hint never costs the player a pair that they had got right, even one that they've lifted.
+  claim every pair, place in old @board.placement {
+    if place == @board.puzzle.solution[pair] { @board.placement[pair] == place }
+  }
+
   @free_hand()
   var next = @board
   hint = try hints.give(edit next)
