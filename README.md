@@ -28,7 +28,7 @@ Should exchanging two pieces of the same shape count as another way to pack a tr
 - The words that sum up a tie are true of every step and turn, and the answers for a card are just the steps and turns that the partner makes. Steering a pair notes just the motions that were tried with it, and a step goes by the way that the piece went. (discovery.stet, game.stet)
 - The half that's steered goes where it's sent, as far as the grid allows, and the trays don't change meanwhile. A held half has squares to cross out just when it doesn't fit. Taking another pair sets the held one down if it fits, and otherwise shelves it. (game.stet)
 - Undo puts a held pair back. Otherwise, straight after setting down, shelving or starting over, it brings back the trays as they were. It never gives back a hint. (game.stet)
-- A hint takes out one pair that isn't where the puzzle's answer has it, or if there's none, sets one down in its place. So hints always reach the answer, and never move a pair that's down in its place. A pair in the hand is first set down or shelved. Every hint is counted. (hints.stet, game.stet)
+- A hint takes out one pair that isn't where the puzzle's answer has it, or if there's none, sets one down in its place. So hints always reach the answer, and never cost the player a pair that they had set down in its place. If they've lifted such a pair, it's first put back. Any other pair in the hand is first set down or shelved. Every hint is counted. (hints.stet, game.stet)
 - Resuming a game brings back any trays that could have been played, and never sets down a pair that doesn't fit. So does catching up with another tab, which leaves nothing to undo if the trays have changed. (game.stet)
 - A puzzle earns a medal just when it's solved, and a star just when no hint was taken first, in this game or in what's saved from any tab. Saving never lowers a medal, forgets a card's note, or touches another puzzle's record. (progress.stet)
 - Winding the drawing's running count of turns brings it to the turn that's asked for, by the shorter way. (grid.stet)

@@ -297,7 +297,7 @@ pub fn Game.take_hint(edit self) -> Hint? {
   claim @hand is none and @board.puzzle == old @board.puzzle
   claim @hints_taken == old @hints_taken + Int(result is not none)
   claim if result is none { @board.is_solved() }
-  claim every pair, place in old @let_go() {
+  claim every pair, place in old @before_hint() {
     @board.placement[pair]
       == if result == :placed(pair) {
         @board.puzzle.solution[pair]
@@ -309,7 +309,7 @@ pub fn Game.take_hint(edit self) -> Hint? {
   }
 
   // Once the hand is empty, whatever is in its place stays there.
-  claim every pair, place in old @let_go() {
+  claim every pair, place in old @before_hint() {
     if place == @board.puzzle.solution[pair] { @board.placement[pair] == place }
   }
 
@@ -318,12 +318,22 @@ pub fn Game.take_hint(edit self) -> Hint? {
     if place == @board.puzzle.solution[pair] { @board.placement[pair] == place }
   }
 
-  @free_hand()
+  if @has_lifted_good_pair() { @put_back() } else { @free_hand() }
   var next = @board
   hint = try hints.give(edit next)
   @advance_to(next)
   @hints_taken += 1
   hint
+}
+
+// Whether the held pair was picked up from where the answer has it.
+fn Game.has_lifted_good_pair(self) -> Bool {
+  @hand is some(held) and @board.placement[held.pair] == @board.puzzle.solution[held.pair]
+}
+
+// The placement that a hint works on.
+spec fn Game.before_hint(self) -> [Pose?] {
+  if @has_lifted_good_pair() { @board.placement } else { @let_go() }
 }
 
 // Returns the held pair to wherever it was picked up from.

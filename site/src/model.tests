@@ -110,6 +110,7 @@ fn Model.turn(edit self, quarters: Int) {
 }
 
 fn Model.hint(edit self) {
+  if @hand?.pair is some(pair) and @placement[pair] == @dealt.solution[pair] { @hand = none }
   @let_go()
   wrong = List
     .filled_by(@placement.size, pair => pair)
