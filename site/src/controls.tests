@@ -76,3 +76,11 @@ test "the crosses are on the squares that stick out" {
     expect cross.y < top and squares.any(square => square.overlaps(cross))
   }
 }
+
+test "Enter still sets a pair down after the sound has been muted with the mouse" {
+  tab = open_tab("/")
+  press_keys(tab, "a left up r")
+  tab.click("Mute")
+  tab.press("enter")
+  expect gauges(tab) == "4 of 7, 3 of 8" and tab.is_visible("Unmute")
+}
