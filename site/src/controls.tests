@@ -1,4 +1,4 @@
-import test_tabs { css, open_tab }
+import test_tabs { css, open_tab, wait }
 import ./playing { gauges, picture, press_keys }
 
 with test_tabs
@@ -83,4 +83,22 @@ test "Enter still sets a pair down after the sound has been muted with the mouse
   tab.click("Mute")
   tab.press("enter")
   expect gauges(tab) == "4 of 7, 3 of 8" and tab.is_visible("Unmute")
+}
+
+const buttons: List<Text> = [
+  "Puzzles", "Help", "Mute", "Amber piece", "Amber partner", "Blue piece", "Blue partner",
+  "Turn left", "Turn right", "Set down", "Shelve", "Undo", "Hint", "Start over",
+]
+
+test "whichever button is clicked, Enter goes on to set down or refuse a pair that's still held" {
+  set_time_limit(120s)
+  tab = open_tab("/")
+  tab.press("a")
+  expect tab.count(css("button")) == buttons.size
+  tab.click(buttons[each(0..buttons.size)])
+  if tab.count(css("dialog")) > 0 { tab.click(css("dialog footer button")) }
+  wait(1s)
+  if tab.count(css(".held")) == 0 { return }
+  tab.press("enter")
+  expect tab.count(css(".held:not(.refused)")) == 0 and tab.count(css("dialog")) == 0
 }
