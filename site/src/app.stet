@@ -33,7 +33,8 @@ view Masthead() {
   <header class="masthead">
     <h1>"Two Trays " <em>"at Once"</em></h1>
     <h2>{play.name.title()}</h2>
-    <div class="menu">
+    // A click leaves the focus where it was, so that Enter still sets a held pair down.
+    <div class="menu" on.mousedown={event.prevent_default()}>
       <button class="ghost" on.click={@is_choosing = true}>
         <Icon name={icons.layout_grid}/>"Puzzles"
       </button>

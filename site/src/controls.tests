@@ -102,3 +102,10 @@ test "whichever button is clicked, Enter goes on to set down or refuse a pair th
   tab.press("enter")
   expect tab.count(css(".held:not(.refused)")) == 0 and tab.count(css("dialog")) == 0
 }
+
+test "Enter presses a button in the masthead that has been given the focus" {
+  tab = open_tab("/")
+  press_keys(tab, "a left up r")
+  tab.press_in("Mute", "enter")
+  expect tab.is_visible("Unmute") and tab.count(css(".held")) == 1
+}
