@@ -181,15 +181,7 @@ pub fn Game.move_to(edit self, pin: Cell) {
       and to.pin.y == pin.y.clamp(0, @kit().size - 1)
   }
 
-  // A card learns from the way that the piece really went, whichever half was steered.
-  claim if old @hand is some(from) and @hand is some(to) {
-    every trial: Trial {
-      @tried.has(trial)
-        == ((old @tried).has(trial)
-          or (trial.pair == to.pair
-            and discovery.steps_between(from.pose.pin, to.pose.pin).has(trial.motion)))
-    }
-  }
+  claim only_noted_steps(old self, self)
 
   (some(held), some(half)) = (@hand, @steered()) else return
   @steer(Pose { pin: pin.kept_within(@kit().size), turn: half.turn })
@@ -199,10 +191,12 @@ pub fn Game.move_to(edit self, pin: Cell) {
 
 pub fn Game.step(edit self, step: Cell) {
   claim only_steered(old self, self)
-  claim if old @steered() is some(from)
-      and from.moved(step).pin.is_within(@kit().size)
-      and @steered() returns reached {
-    reached == from.moved(step)
+  claim only_noted_steps(old self, self)
+  claim if old @steered() is some(from) and @steered() returns reached {
+    reached is some(to)
+      and to.turn == from.turn
+      and to.pin.x == (from.pin.x + step.x).clamp(0, @kit().size - 1)
+      and to.pin.y == (from.pin.y + step.y).clamp(0, @kit().size - 1)
   }
 
   if @steered() is some(half) { @move_to(half.pin.plus(step)) }
@@ -230,6 +224,17 @@ spec fn only_steered(before: Game, after: Game) -> Bool {
     and after.hints_taken == before.hints_taken
     and after.hand?.pair == before.hand?.pair
     and after.hand?.side == before.hand?.side
+}
+
+// A card learns from the way that the piece really went, whichever half was steered.
+spec fn only_noted_steps(before: Game, after: Game) -> Bool {
+  (some(from), some(to)) = (before.hand, after.hand) else return after.tried == before.tried
+  every trial: Trial {
+    after.tried.has(trial)
+      == (before.tried.has(trial)
+        or (trial.pair == to.pair
+          and discovery.steps_between(from.pose.pin, to.pose.pin).has(trial.motion)))
+  }
 }
 
 // Solving the puzzle gives away whatever was still unknown.
@@ -307,6 +312,9 @@ pub fn Game.take_hint(edit self) -> Hint? {
         place
       }
   }
+
+  // A hint that's counted has changed something.
+  claim if result is not none { @board.placement != old @before_hint() }
 
   // Once the hand is empty, whatever is in its place stays there.
   claim every pair, place in old @before_hint() {

@@ -1,4 +1,4 @@
-import test_tabs { BrowserTab, css, open_tab, role }
+import test_tabs { BrowserTab, css, open_blank_tab, open_tab, role }
 import ./playing { gauges, press_keys, solve_first_lesson }
 
 with test_tabs
@@ -49,4 +49,19 @@ test "a surprise leads to another of its size, and the last lesson to a fiendish
   for _ in 0..pairs { tab.click("Hint") }
   tab.click("Next puzzle")
   expect heading(tab).starts_with(level) and tab.count(css(".pair")) == 0
+}
+
+// The test's clock starts at 09:00 UTC on the 1st of March, which is still the 28th in Honolulu.
+test "today's puzzle goes by the player's own date, and shows its medal" {
+  set_time_limit(120s)
+  tab = open_blank_tab()
+  tab.set_time_zone("Pacific/Honolulu")
+  tab.visit("/")
+  tab.click("Puzzles")
+  expect tab.count(css(".medal")) == 0
+  tab.click("Today’s puzzle")
+  expect heading(tab) == "Daily puzzle, 2027-02-28"
+  for _ in 0..4 { tab.click("Hint") }
+  tab.click("Puzzles")
+  expect tab.name_of(css(".others .medal")) == "Solved with hints"
 }
