@@ -13,9 +13,17 @@ There's a course of twelve puzzles, a daily puzzle, and random ones in three siz
 
 It's written in Stet, whose pages are experimental. It has been tried only in Chromium.
 
-## An open question
+## Open questions
 
 Should exchanging two pieces of the same shape count as another way to pack a tray? Today it does, since they have different partners, and the help says so. It's the only other way for lesson 4's left tray, for lesson 5's right tray, and for a tray in about a quarter of the random puzzles. Refusing those would change what their links open, and lose their saved trays.
+
+Should a piece show which way it's turned? A few look the same after half a turn, such as Amber and Dusk in lesson 11, though their partners don't. The partner still follows exactly from the piece's position and turn, but a player could think that the path mattered. A mark beside each pin would show the turn.
+
+Should Undo outlast a reload? Today Start over asks nothing, so a reload straight after it loses the trays, though not the notes or the medal.
+
+Should a star be possible after a hint? Today one hint rules it out for that puzzle for good, even after starting over.
+
+Should damaged progress be rescued? If one record has been edited so that it can't be read, the page starts afresh with no medals, and doesn't say so. And if a count of hints is edited to 2^56, Hint fails for that puzzle. The page itself never saves either.
 
 ## The rules it keeps
 
@@ -25,7 +33,7 @@ Should exchanging two pieces of the same shape count as another way to pack a tr
 - One tray is full just when the other is, which is when no pair is left on the shelf. (together.stet)
 - A partner's position and turn follow from its piece's, and the piece's follow from the partner's, so it's the same tie from either end. The path can't matter, since a tie is given only the pose, and a partner's pose is never stored. (ties.stet)
 - A partner takes one step for each step and a quarter turn for each quarter turn, and there's always a move that it won't copy. (ties.stet)
-- The words that sum up a tie are true of every step and turn, and the answers for a card are just the steps and turns that the partner makes. Steering a pair notes just the motions that were tried with it, and a step goes by the way that the piece went. (discovery.stet, game.stet)
+- The words that sum up a tie are true of every step and turn, and the answers for a card are just the steps and turns that the partner makes. Picking a pair up notes nothing, steering it notes just the motions that were tried with it, and a step goes by the way that the piece went. (discovery.stet, game.stet)
 - The half that's steered goes where it's sent, as far as the grid allows, and the trays don't change meanwhile. A held half has squares to cross out just when it doesn't fit. Taking another pair sets the held one down if it fits, and otherwise shelves it. (game.stet)
 - Undo puts a held pair back. Otherwise, straight after setting down, shelving or starting over, it brings back the trays as they were. It never gives back a hint. (game.stet)
 - A hint takes out one pair that isn't where the puzzle's answer has it, or if there's none, sets one down in its place. So hints always reach the answer, and never cost the player a pair that they had set down in its place. If they've lifted such a pair, it's first put back. Any other pair in the hand is first set down or shelved. Every hint is counted. (hints.stet, game.stet)
@@ -33,7 +41,7 @@ Should exchanging two pieces of the same shape count as another way to pack a tr
 - A puzzle earns a medal just when it's solved, and a star just when no hint was taken first, in this game or in what's saved from any tab. Saving never lowers a medal, forgets a card's note, or touches another puzzle's record. (progress.stet)
 - Winding the drawing's running count of turns brings it to the turn that's asked for, by the shorter way. (grid.stet)
 
-The proofs stop at those files. They take as given which squares a half covers in a pose (`Kit.cells`), and don't say that the page calls the right rule or draws its answer. Those are tested.
+The proofs stop at those files. They take as given which squares a half covers in a pose (`Kit.cells`), and which saved record belongs to a puzzle's name. They don't say that the page calls the right rule or draws its answer. Those are tested.
 
 **Checked each time a puzzle is made,** with a proof that there's no way round the check (puzzle.stet):
 
@@ -51,6 +59,7 @@ Telling whether shapes differ, and whether one is in one part, is only tested, m
 - Undoing a hint or several steps, the gauges' counts, which pair is on a square, and saving as JSON, against a plain model of the game. (model.tests)
 - Moves that are shared among several tabs come to the same as they do in one. That rests on each tab catching up before it moves, since saving replaces the trays. (tabs.tests)
 - Both halves are drawn where the rules have them, and each card shows its own tie, for all 23 ties, dragged by either half. (pairs.tests)
+- A dragged pair's card notes only the steps that the pair was seen to take. (gestures.tests)
 - The rest of the page: the keys, the mouse and touch, interrupted drags, the advice, addresses and saving.
 
 Which notes a step plays is tested, but nobody has listened to them. The animations aren't tested.
