@@ -57,7 +57,7 @@ Telling whether shapes differ, and whether one is in one part, is only tested, m
 - The dealer finds a puzzle for every lesson, and for a sample of days and random ones.
 - A puzzle has just one answer, though each tray by itself can be packed in more than one way. The dealer's solver checks that for each puzzle, but isn't proved. Brute force confirms it for every lesson, and for a sample of days and random ones. (fairness.tests)
 - Undoing a hint or several steps, the gauges' counts, which pair is on a square, and saving as JSON, against a plain model of the game. (model.tests)
-- Moves that are shared among several tabs come to the same as they do in one. That rests on each tab catching up before it moves, since saving replaces the trays. (tabs.tests)
+- Apart from Undo, moves that are shared among several tabs come to the same as they do in one. That rests on each tab catching up before it moves, since saving replaces the trays. (tabs.tests)
 - Both halves are drawn where the rules have them, and each card shows its own tie, for all 23 ties, dragged by either half. (pairs.tests)
 - A dragged pair's card notes only the steps that the pair was seen to take. (gestures.tests)
 - The rest of the page: the keys, the mouse and touch, interrupted drags, the advice, addresses and saving.
