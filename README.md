@@ -4,7 +4,7 @@ A packing puzzle for people who like to pat their head while rubbing their belly
 
 Drag either half of a pair from the shelf, and tap it to turn it. It drops in when both halves fit, and goes back to the shelf if you drag it away. Each pair's card fills in as you discover its tie. With the keys, A to F pick a pair up, the arrows move it, R turns it and Enter sets it down.
 
-There's a course of twelve puzzles, a daily puzzle, and random ones in three sizes. Each has an address that you can share. Progress is kept in the browser. Tabs that have the same puzzle open share one game, and when one changes the trays, the others drop their held pair and their Undo. Undo doesn't outlast a reload or a visit to another puzzle.
+There's a course of twelve puzzles, a daily puzzle, and random ones in three sizes. Each has an address that you can share. Progress is kept in the browser. Tabs that have the same puzzle open share one game, and when one changes the trays, the others drop their held pair and their Undo.
 
     stet run --watch    # serves it on this computer
     stet test           # needs Node 22.15 or later, and Chromium
@@ -13,17 +13,15 @@ There's a course of twelve puzzles, a daily puzzle, and random ones in three siz
 
 It's written in Stet, whose pages are experimental. It has been tried only in Chromium.
 
-## Open questions
+## How it behaves
 
-Should exchanging two pieces of the same shape count as another way to pack a tray? Today it does, since they have different partners, and the help says so. It's the only other way for lesson 4's left tray, for lesson 5's right tray, and for a tray in about a quarter of the random puzzles. Refusing those would change what their links open, and lose their saved trays.
-
-Should a piece show which way it's turned? A few look the same after half a turn, such as Amber and Dusk in lesson 11, though their partners don't. The partner still follows exactly from the piece's position and turn, but a player could think that the path mattered. A mark beside each pin would show the turn.
-
-Should Undo outlast a reload? Today Start over asks nothing, so a reload straight after it loses the trays, though not the notes or the medal.
-
-Should a star be possible after a hint? Today one hint rules it out for that puzzle for good, even after starting over.
-
-Should damaged progress be rescued? If one record has been edited so that it can't be read, the page starts afresh with no medals, and doesn't say so. And if a count of hints is edited to 2^56, Hint fails for that puzzle. The page itself never saves either.
+- Exchanging two pieces of the same shape counts as another way to pack a tray, since they have different partners.
+- Undo doesn't outlast a reload or a visit to another puzzle, and Start over asks nothing.
+- One hint rules out a star that hasn't yet been won, for good, since it gives away part of the only answer.
+- Every pin has a pointer that turns with its half, so two different turns never look alike. It points up on the cards, and on a half that's turned as its card shows it. The letter stays upright.
+- A held pair can hang over its tray, and off the window's edge. It passes under the advice, the gauges, the cards and the buttons, unless it's being dragged.
+- On a phone on its side, at 740 by 360, the whole game shows with no scrolling, and tray squares are at least 20 pixels apart.
+- The help explains the notes for tumbling and swinging, but not which pairs have those ties.
 
 ## The rules it keeps
 
