@@ -1,7 +1,7 @@
 // One puzzle that's open in several tabs is one game.
 import random
 import test_tabs { BrowserTab, css, open_blank_tab }
-import ./playing { gauges, press_keys }
+import ./playing { advice, gauges, press_keys }
 
 with test_tabs
 
@@ -95,4 +95,14 @@ test "moves that couldn't be saved outlast another tab's save of a different puz
   second.visit("/?puzzle=2")
   play(second, :hint)
   expect gauges(first) == "4 of 7, 3 of 8"
+}
+
+test "advice about a hint goes when another tab changes the trays" {
+  (first, second) = (open_muted(), open_muted())
+  first.click("Hint")
+  play(second, :nudge_blue)
+  expect advice(first) == "Amber belongs here."
+  second.click("Start over")
+  expect gauges(first) == "0 of 7, 0 of 8"
+  expect advice(first) == "Fill both trays. Drag a piece in, and watch its partner."
 }
