@@ -4,7 +4,15 @@
 //     A a a     . a A
 //     b b a     b a b
 //     B . .     b b B
-import test_tabs { BrowserTab, css, role, wait }
+import test_tabs { BrowserTab, css, open_blank_tab, role, wait }
+
+// Without sound, a tab doesn't need Chromium.
+pub fn open_muted(browser: Str = "tab") -> BrowserTab {
+  tab = open_blank_tab(browser: browser)
+  tab.store(:local, "two-trays-sound", "false")
+  tab.visit("/?puzzle=1")
+  tab
+}
 
 pub fn press_keys(tab: BrowserTab, keys: Str) {
   for key in keys.words() { tab.press(key) }

@@ -1,19 +1,11 @@
 // One puzzle that's open in several tabs is one game.
 import random
-import test_tabs { BrowserTab, css, open_blank_tab }
-import ./playing { advice, gauges, press_keys }
+import test_tabs { BrowserTab, css }
+import ./playing { advice, gauges, open_muted, press_keys }
 
 with test_tabs
 
 type Move = place_amber | place_blue | nudge_blue | shelve_amber | hint | start_over | reload
-
-// Without sound, a tab doesn't need Chromium.
-fn open_muted(browser: Str = "tab") -> BrowserTab {
-  tab = open_blank_tab(browser: browser)
-  tab.store(:local, "two-trays-sound", "false")
-  tab.visit("/?puzzle=1")
-  tab
-}
 
 fn play(tab: BrowserTab, move: Move) {
   match move {
