@@ -1,6 +1,11 @@
 // Saved progress that has been damaged or edited by hand.
+import json
+import random { Rng }
 import test_tabs { BrowserTab, css }
+import ./catalog { Name }
+import ./game { Game }
 import ./playing { gauges, open_muted, solve_first_lesson }
+import ./progress { Progress, Record }
 
 with test_tabs
 
@@ -58,4 +63,54 @@ test "if nothing can be read, everything starts afresh, and the page says so" {
   tab.reload()
   expect medal_of(tab, 1) == "Solved without hints" and not tab.is_visible(message)
   expect tab.stored(:local, "{slot}.unread") == `{"records":`
+}
+
+// Each of these has trays and notes, and the first two have a star.
+fn played_records() -> List<(Text, Record)> {
+  var records = List<(Text, Record)>()
+  for index, code in ["2", "gentle-7", "2027-02-28", "3"] {
+    var played = Game((Name.parse(code) else panic("it should be a name")).puzzle())
+    played.pick_up(0, :left)
+    played.turn(1)
+    played.shelve()
+    for _ in 0..=index { _ = played.take_hint() }
+    medal: progress.Medal = if index < 2 { :solved_unaided } else { :solved }
+    records.push((code, Record { ..Record.of(played), medal }))
+  }
+
+  records
+}
+
+// Replaces a stretch of the text with junk, which may leave it no longer JSON.
+fn mangled(text: Str, edit rng: Rng) -> Text {
+  junk = ["", "7", "-1", "null", "x", "é", ",", ":", `"`, `\`, "[", "]", `{`, `}`, `}}}`, `{"`]
+  from = rng.below(text.size)
+  to = if rng.chance(0.2) { text.size } else { min(from + rng.below(4), text.size) }
+  "{text[..from]}{junk[rng.below(junk.size)]}{text[to..]}"
+}
+
+// When a tab comes across the damage. One that was frozen has also missed the saves before it.
+type Meeting = on_opening | while_open | after_freezing
+
+test "damage to one record never costs another puzzle its medal, trays or notes" {
+  set_time_limit(120s)
+  meeting = Meeting.all[each(0..Meeting.all.size)]
+  var rng = random.new(Int(meeting))
+  (tab, records) = (open_muted(), played_records())
+  for _ in 0..30 {
+    tab.store(:local, slot, none)
+    tab.reload()
+    var members = records.map(((code, record)) => "\"{code}\":{json.encode(record)}")
+    is_heard = meeting == :while_open
+    tab.store(:local, slot, `{"records":{` + members.join(",") + `}}`, is_heard: is_heard)
+    victim = rng.below(members.size)
+    members[victim] = mangled(members[victim], edit rng)
+    tab.store(:local, slot, `{"records":{` + members.join(",") + `}}`, is_heard: is_heard)
+    if meeting == :on_opening { tab.reload() }
+    tab.click("Hint")
+    kept = json.decode<Progress>(saved_text(tab))
+    for index, (code, record) in records {
+      expect index == victim or kept.records.get(code) == record
+    }
+  }
 }
