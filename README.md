@@ -18,6 +18,7 @@ It's written in Stet, whose pages are experimental. It has been tried only in Ch
 - Exchanging two pieces of the same shape counts as another way to pack a tray, since they have different partners.
 - Undo doesn't outlast a reload or a visit to another puzzle, and Start over asks nothing.
 - One hint rules out a star that hasn't yet been won, for good, since it gives away part of the only answer.
+- If a puzzle's saved record can't be read, only that puzzle starts afresh, even if the damage stops the text being JSON. If none can be read, they all do. The page says "Some saved progress couldn't be read" in its title's place until a move has been saved, and the damaged text is then kept under `two-trays-progress.unread`. A tab that had read a record before it was damaged goes on with its own copy. If damage gives two records the same name, the one whose trays fit that puzzle is kept, or else the one with the better medal.
 - Every pin has a pointer that turns with its half, so two different turns never look alike. It points up on the cards, and on a half that's turned as its card shows it. The letter stays upright.
 - A held pair can hang over its tray, and off the window's edge. It passes under the advice, the gauges, the cards and the buttons, unless it's being dragged.
 - On a phone on its side, at 740 by 360, the whole game shows with no scrolling, and tray squares are at least 20 pixels apart.
@@ -36,7 +37,7 @@ It's written in Stet, whose pages are experimental. It has been tried only in Ch
 - Undo puts a held pair back. Otherwise, straight after setting down, shelving or starting over, it brings back the trays as they were. It never gives back a hint. (game.stet)
 - A hint takes out one pair that isn't where the puzzle's answer has it, or if there's none, sets one down in its place. So hints always reach the answer, and never cost the player a pair that they had set down in its place. If they've lifted such a pair, it's first put back. Any other pair in the hand is first set down or shelved. Every hint is counted. (hints.stet, game.stet)
 - Resuming a game brings back any trays that could have been played, and never sets down a pair that doesn't fit. So does catching up with another tab, which leaves nothing to undo if the trays have changed. (game.stet)
-- A puzzle earns a medal just when it's solved, and a star just when no hint was taken first, in this game or in what's saved from any tab. Saving never lowers a medal, forgets a card's note, or touches another puzzle's record. (progress.stet)
+- A puzzle earns a medal just when it's solved, and a star just when no hint was taken first, in this game or in what's saved from any tab. Saving never lowers a medal, forgets a card's note, or touches another puzzle's record. Taking in rescued records keeps each of them, and touches no other. (progress.stet)
 - Winding the drawing's running count of turns brings it to the turn that's asked for, by the shorter way. (grid.stet)
 
 The proofs stop at those files. They take as given which squares a half covers in a pose (`Kit.cells`), and which saved record belongs to a puzzle's name. They don't say that the page calls the right rule or draws its answer. Those are tested.
@@ -56,6 +57,7 @@ Telling whether shapes differ, and whether one is in one part, is only tested, m
 - A puzzle has just one answer, though each tray by itself can be packed in more than one way. The dealer's solver checks that for each puzzle, but isn't proved. Brute force confirms it for every lesson, and for a sample of days and random ones. (fairness.tests)
 - Undoing a hint or several steps, the gauges' counts, which pair is on a square, and saving as JSON, against a plain model of the game. (model.tests)
 - Apart from Undo, moves that are shared among several tabs come to the same as they do in one. That rests on each tab catching up before it moves, since saving replaces the trays. (tabs.tests)
+- Damage to one puzzle's record never costs another its medal, trays or notes. Finding the records that can still be read is tested with random damage, with every cut, and with a dozen changes to each character. (damage.tests, rescue.tests)
 - Both halves are drawn where the rules have them, and each card shows its own tie, for all 23 ties, dragged by either half. (pairs.tests)
 - A dragged pair's card notes only the steps that the pair was seen to take. (gestures.tests)
 - The rest of the page: the keys, the mouse and touch, interrupted drags, the advice, addresses and saving.
@@ -66,7 +68,7 @@ Which notes a step plays is tested, but nobody has listened to them. The animati
 
 | Part | Files |
 |-|-|
-| Rules | grid, ties, kit, puzzle, board, together, game, hints, discovery, progress |
+| Rules | grid, ties, kit, puzzle, board, together, game, hints, discovery, progress, rescue |
 | Making puzzles | trays, course, catalog, dealer, solver |
 | Geometry, words and notes | layout, outline, paints, advice, tunes |
 | State and input | play, commands, gestures, navigation, sound |

@@ -35,22 +35,40 @@ body {
 }
 
 .masthead {
+  position: relative;
   display: grid;
   grid-template-columns: 1fr auto 1fr;
   align-items: center;
   gap: 0.25rem 1rem;
 }
 
-.masthead h1 { margin: 0; font-size: 1.45rem; color: var(--left-ink); white-space: nowrap; }
+.masthead h1 { grid-area: 1 / 1; margin: 0; font-size: 1.45rem; color: var(--left-ink); white-space: nowrap; }
 .masthead em { color: var(--right-ink); }
 .masthead h2 { margin: 0; font-size: 1.15rem; text-align: center; }
 .masthead .menu { display: flex; justify-content: end; }
+
+/* This lies in the title's place. It can go in the middle of a drag, and mustn't move the trays. */
+.damage {
+  position: absolute;
+  grid-area: 1 / 1 / 2 / 2;
+  align-self: center;
+  margin: 0;
+  padding: 0.2rem 0.6rem;
+  border-radius: var(--radius);
+  background: #ffbe3d;
+  color: #33232b;
+  font-weight: 600;
+  line-height: 1.15;
+}
+
+.masthead:has(.damage) h1 { opacity: 0; }
 
 @media (width < 44rem) {
   .workshop { gap: 0.6rem; padding: 0.5rem 0.4rem 0.75rem; }
   .masthead { grid-template-columns: 1fr auto; gap: 0; }
   .masthead h1 { padding-left: 0.4rem; font-size: 1.15rem; }
   .masthead h2 { grid-area: 2 / 1 / 3 / 3; font-size: 1rem; }
+  .damage { font-size: 0.8rem; }
 }
 
 @media (prefers-reduced-motion: reduce) {

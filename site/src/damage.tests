@@ -4,7 +4,7 @@ import random { Rng }
 import test_tabs { BrowserTab, css }
 import ./catalog { Name }
 import ./game { Game }
-import ./playing { gauges, open_muted, solve_first_lesson }
+import ./playing { gauges, open_muted, press_keys, solve_first_lesson }
 import ./progress { Progress, Record }
 
 with test_tabs
@@ -65,8 +65,62 @@ test "if nothing can be read, everything starts afresh, and the page says so" {
   expect tab.stored(:local, "{slot}.unread") == `{"records":`
 }
 
+test "the message stays until a move is saved, and moves that couldn't be saved go on" {
+  tab = open_muted()
+  take_hint_in(tab, 3)
+  take_hint_in(tab, 2)
+  edit_second_lesson(tab, "turn", "7")
+  tab.visit("/?puzzle=3")
+  press_keys(tab, "b escape")
+  expect tab.is_visible(message)
+  tab.set_storage_full(true)
+  tab.click("Hint")
+  tab.click("Hint")
+  expect tab.is_visible(message) and medal_of(tab, 3) == "Solved with hints"
+  tab.set_storage_full(false)
+  tab.click("Start over")
+  tab.reload()
+  expect not tab.is_visible(message) and medal_of(tab, 3) == "Solved with hints"
+}
+
+test "tabs that are open on damaged progress share what's rescued" {
+  (first, second) = (open_muted(), open_muted())
+  first.click("Hint")
+  take_hint_in(second, 2)
+  edit_second_lesson(second, "turn", "7")
+  for tab in [first, second] { tab.reload() }
+  expect first.is_visible(message) and second.is_visible(message)
+  second.click("Hint")
+  expect not first.is_visible(message) and gauges(first) == "4 of 7, 3 of 8"
+  first.click("Hint")
+  second.reload()
+  expect second.count(css(".pair")) == 1 and medal_of(second, 1) == "Solved with hints"
+}
+
+test "a frozen tab catches up with its own rescued record before it moves" {
+  tab = open_muted()
+  amber_down = `{"placement":[{"pin":{"x":0,"y":0},"turn":1},null]}`
+  tab.store(:local, slot, `{"records":{"2":7,"1":` + amber_down + `}}`, is_heard: false)
+  press_keys(tab, "b left down r enter")
+  expect gauges(tab) == "7 of 7, 8 of 8"
+}
+
+test "the message fits the masthead, and the trays don't move when it goes" {
+  set_time_limit(120s)
+  (width, height) = each((1280, 800), (375, 720))
+  tab = open_muted()
+  tab.resize(width, height)
+  tab.store(:local, slot, "?")
+  tab.reload()
+  (notice, stage) = (tab.bounding_box(css(".damage")), tab.bounding_box(css("#stage")))
+  expect notice.x >= 0.0 and notice.y >= 0.0
+  expect not tab.bounding_boxes(css("button, #stage")).any(box => box.overlaps(notice))
+  tab.click("Hint")
+  expect not tab.is_visible(message) and tab.bounding_box(css("#stage")) == stage
+}
+
 // Each of these has trays and notes, and the first two have a star.
-fn played_records() -> List<(Text, Record)> {
+pub fn played_records() -> List<(Text, Record)> {
   var records = List<(Text, Record)>()
   for index, code in ["2", "gentle-7", "2027-02-28", "3"] {
     var played = Game((Name.parse(code) else panic("it should be a name")).puzzle())

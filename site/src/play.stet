@@ -6,11 +6,39 @@ import ./grid { Cell }
 import ./hints { Hint }
 import ./kit { Side }
 import ./progress { Progress, Record }
+import ./rescue
 import ./sound
 import ./tunes
 
-live slot = storage.slot("two-trays-progress", Progress {}, on.outside_change: catch_up())
-pub live saved = @slot.value
+const slot_key = "two-trays-progress"
+
+live slot = storage.slot(slot_key, Progress {}, on.outside_change: catch_up())
+
+// This lasts until a move has been saved, when the slot keeps the damaged text aside.
+pub live is_damaged = @slot.is_unreadable
+
+// The slot reads all of its text or none, so this follows the text itself.
+live source = storage.slot(
+  slot_key,
+  "",
+  from_text: as_written,
+  on.outside_change: if @is_damaged { catch_up() },
+)
+
+fn as_written(text: Str) -> Text? { Text(text) }
+
+// After a save that failed, the slot has these records already, and the moves since.
+live rescued = if @is_damaged and not @slot.has_failed {
+  rescue.readable_records(@source.value)
+} else {
+  Progress {}
+}
+
+pub live saved = {
+  var all = @slot.value
+  all.restore(@rescued)
+  all
+}
 
 pub var name = Name.lesson(1)
 pub var current = Game(@name.puzzle())
@@ -37,6 +65,7 @@ fn catch_up() {
 pub fn change(make_move: fn(edit Game)) {
   // A tab that was frozen hasn't heard what the others saved meanwhile.
   @slot.read_again()
+  @source.read_again()
   (record, hand, filled) = (Record.of(@current), @current.hand, @current.filled(:left))
   make_move(edit @current)
   @hint = none
@@ -46,8 +75,11 @@ pub fn change(make_move: fn(edit Game)) {
 }
 
 fn save() {
-  (code, record) = (@name.code(), Record.of(@current))
-  @slot.change(it => it.keep(code, record))
+  (code, record, others) = (@name.code(), Record.of(@current), @rescued)
+  @slot.change(it => {
+    it.restore(others)
+    it.keep(code, record)
+  })
 }
 
 pub fn pick_up(pair: Int, side: Side, over: Cell? = none) {

@@ -77,6 +77,16 @@ pub fn Progress.keep(edit self, code: Str, take record: Record) {
   @records[code] = record
 }
 
+// Takes in the records that were rescued from damaged text, and leaves the others alone.
+pub fn Progress.restore(edit self, rescued: Progress) {
+  claim every code, record in rescued.records { @records.get(code) == record }
+  claim every code: Text {
+    rescued.records.has(code) or @records.get(code) == (old @records).get(code)
+  }
+
+  for code, record in rescued.records { @records[code] = record }
+}
+
 pub fn Progress.resume(self, name: Name) -> Game {
   record = @records.get(name.code()) else Record {}
   Game.resume(name.puzzle(), record.placement, record.tried, record.hints_taken)
