@@ -65,6 +65,29 @@ test "if nothing can be read, everything starts afresh, and the page says so" {
   expect tab.stored(:local, "{slot}.unread") == `{"records":`
 }
 
+test "Hint works with the largest count that can be saved" {
+  tab = open_muted()
+  solve_first_lesson(tab)
+  take_hint_in(tab, 2)
+  edit_second_lesson(tab, "hints_taken", "72057594037927936")
+  tab.reload()
+  tab.click("Hint")
+  expect gauges(tab) == "8 of 8, 9 of 9"
+  tab.reload()
+  expect not tab.is_visible(message)
+  expect medal_of(tab, 2) == "Solved with hints" and medal_of(tab, 1) == "Solved without hints"
+}
+
+test "Hint works with a count that can't be read" {
+  tab = open_muted()
+  take_hint_in(tab, 2)
+  edit_second_lesson(tab, "hints_taken", each("72057594037927937", "9223372036854775808", "-1"))
+  tab.reload()
+  tab.click("Hint")
+  tab.click("Hint")
+  expect gauges(tab) == "8 of 8, 9 of 9" and medal_of(tab, 2) == "Solved with hints"
+}
+
 test "the message stays until a move is saved, and moves that couldn't be saved go on" {
   tab = open_muted()
   take_hint_in(tab, 3)
