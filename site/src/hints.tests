@@ -1,4 +1,7 @@
+import json
 import test_tabs { open_tab }
+import ./catalog { LessonNumber, Name }
+import ./progress { Progress, Record }
 import ./playing { advice, gauges, press_keys }
 import ./samples { at, sample }
 
@@ -43,4 +46,24 @@ test "a hint doesn't cost the player a pair that they've lifted from its place" 
   press_keys(tab, "b left down r enter b r")
   tab.click("Hint")
   expect gauges(tab) == "7 of 7, 8 of 8"
+}
+
+test "hints finish the puzzle from any record that can be read" (
+  number: LessonNumber,
+  record: Record,
+) {
+  set_time_limit(120s)
+  name = Name.lesson(number)
+  var saved = Progress {}
+  saved.keep(name.code(), record)
+  var played = saved.resume(name)
+  for _ in 0..2 * played.board.placement.size {
+    before = played.hints_taken
+    if played.take_hint() is none { break }
+    expect played.hints_taken >= max(before, 1)
+  }
+
+  expect played.board.is_solved()
+  saved.keep(name.code(), Record.of(played))
+  expect json.try_decode<Progress>(json.encode(saved)) == saved
 }
