@@ -35,7 +35,7 @@ It's written in Stet, whose pages are experimental. It has been tried only in Ch
 - The words that sum up a tie are true of every step and turn, and the answers for a card are just the steps and turns that the partner makes. Picking a pair up notes nothing, steering it notes just the motions that were tried with it, and a step goes by the way that the piece went. (discovery.stet, game.stet)
 - The half that's steered goes where it's sent, as far as the grid allows, and the trays don't change meanwhile. A held half has squares to cross out just when it doesn't fit. Taking another pair sets the held one down if it fits, and otherwise shelves it. (game.stet)
 - Undo puts a held pair back. Otherwise, straight after setting down, shelving or starting over, it brings back the trays as they were. It never gives back a hint. (game.stet)
-- A hint takes out one pair that isn't where the puzzle's answer has it, or if there's none, sets one down in its place. So hints always reach the answer, and never cost the player a pair that they had set down in its place. If they've lifted such a pair, it's first put back. Any other pair in the hand is first set down or shelved. Every hint is counted. (hints.stet, game.stet)
+- A hint takes out one pair that isn't where the puzzle's answer has it, or if there's none, sets one down in its place. So hints always reach the answer, and never cost the player a pair that they had set down in its place. If they've lifted such a pair, it's first put back. Any other pair in the hand is first set down or shelved. Every hint is counted, up to 2^56, where the count stops. (hints.stet, game.stet)
 - Resuming a game brings back any trays that could have been played, and never sets down a pair that doesn't fit. So does catching up with another tab, which leaves nothing to undo if the trays have changed. (game.stet)
 - A puzzle earns a medal just when it's solved, and a star just when no hint was taken first, in this game or in what's saved from any tab. Saving never lowers a medal, forgets a card's note, or touches another puzzle's record. Taking in rescued records keeps each of them, and touches no other. (progress.stet)
 - Winding the drawing's running count of turns brings it to the turn that's asked for, by the shorter way. (grid.stet)
@@ -58,6 +58,7 @@ Telling whether shapes differ, and whether one is in one part, is only tested, m
 - Undoing a hint or several steps, the gauges' counts, which pair is on a square, and saving as JSON, against a plain model of the game. (model.tests)
 - Apart from Undo, moves that are shared among several tabs come to the same as they do in one. That rests on each tab catching up before it moves, since saving replaces the trays. (tabs.tests)
 - Damage to one puzzle's record never costs another its medal, trays or notes. Finding the records that can still be read is tested with random damage, with every cut, and with a dozen changes to each character. (damage.tests, rescue.tests)
+- Hints finish the puzzle from any record that can be read, whatever its count. (hints.tests)
 - Both halves are drawn where the rules have them, and each card shows its own tie, for all 23 ties, dragged by either half. (pairs.tests)
 - A dragged pair's card notes only the steps that the pair was seen to take. (gestures.tests)
 - The rest of the page: the keys, the mouse and touch, interrupted drags, the advice, addresses and saving.

@@ -8,6 +8,9 @@ import ./hints { Hint }
 import ./kit { Kit, Side }
 import ./puzzle { Puzzle }
 
+// The largest count of hints that can be saved and read back. The count stops there.
+const most_hints: Size = 1 << 56
+
 // `side` is the half that's being steered. Whichever that is, `pose` is the left half's.
 pub data Hand { pair: Int, side: Side, pose: Pose }
 
@@ -300,7 +303,7 @@ fn Game.free_hand(edit self) {
 
 pub fn Game.take_hint(edit self) -> Hint? {
   claim @hand is none and @board.puzzle == old @board.puzzle
-  claim @hints_taken == old @hints_taken + Int(result is not none)
+  claim @hints_taken == min(old @hints_taken + Int(result is not none), most_hints)
   claim if result is none { @board.is_solved() }
   claim every pair, place in old @before_hint() {
     @board.placement[pair]
@@ -316,6 +319,9 @@ pub fn Game.take_hint(edit self) -> Hint? {
   // A hint that's counted has changed something.
   claim if result is not none { @board.placement != old @before_hint() }
 
+  // Whatever the count was, it never falls, and a hint never goes unnoticed.
+  claim @hints_taken >= old @hints_taken and (result is none or @hints_taken > 0)
+
   // Once the hand is empty, whatever is in its place stays there.
   claim every pair, place in old @before_hint() {
     if place == @board.puzzle.solution[pair] { @board.placement[pair] == place }
@@ -330,7 +336,7 @@ pub fn Game.take_hint(edit self) -> Hint? {
   var next = @board
   hint = try hints.give(edit next)
   @advance_to(next)
-  @hints_taken += 1
+  if @hints_taken < most_hints { @hints_taken += 1 }
   hint
 }
 
