@@ -59,7 +59,7 @@ Telling whether shapes differ, and whether one is in one part, is only tested, m
 - Apart from Undo, moves that are shared among several tabs come to the same as they do in one. That rests on each tab catching up before it moves, since saving replaces the trays. (tabs.tests)
 - Damage to one puzzle's record never costs another its medal, trays or notes. Finding the records that can still be read is tested with random damage, with every cut, and with a dozen changes to each character. (damage.tests, rescue.tests)
 - Hints finish the puzzle from any record that can be read, whatever its count. (hints.tests)
-- Both halves are drawn where the rules have them, and each card shows its own tie, for all 23 ties, dragged by either half. (pairs.tests)
+- Both halves and their pointers are drawn where the rules have them, and each card shows its own tie, for all 23 ties, dragged by either half. (pairs.tests)
 - A dragged pair's card notes only the steps that the pair was seen to take. (gestures.tests)
 - The rest of the page: the keys, the mouse and touch, interrupted drags, the advice, addresses and saving.
 

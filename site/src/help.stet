@@ -13,7 +13,10 @@ pub view Help(on.close) {
       <li>
         <b>"Drag"</b>" either half to move the pair, or tap an empty square to send its pin there."
       </li>
-      <li><b>"Tap"</b>" either half in a tray to turn it round its lettered pin."</li>
+      <li>
+        <b>"Tap"</b>" either half in a tray to turn it round its lettered pin. The pin’s pointer "
+        "turns with it, and points up when it’s turned as its card shows it."
+      </li>
       <li><b>"Drag it off the tray"</b>" to put the pair back on the shelf."</li>
       <li>
         <b>"Read the cards."</b>

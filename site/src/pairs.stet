@@ -60,11 +60,11 @@ view Half(pair: Int, side: Side, pose: Pose) {
   </g>
 }
 
-// The mark is in the square's corner, where it won't hide a pin.
+// The mark is in the square's corner, where it won't hide a pin or its pointer.
 view Clash(at: Point) {
   <g class="clash" transform="translate({at.svg()})">
-    <circle cx="0.26" cy="-0.26" r="0.16"/>
-    <path d="M.2,-.32 l.12,.12 m0,-.12 l-.12,.12"/>
+    <circle cx="0.32" cy="-0.32" r="0.16"/>
+    <path d="M.26,-.38 l.12,.12 m0,-.12 l-.12,.12"/>
   </g>
 }
 

@@ -47,13 +47,18 @@ fn Ruler.corners_of(self, box: BoundingBox) -> (Cell, Cell) {
 }
 
 // Both halves' squares are where the rules have them, and so are their outlines and thick edges.
+// Each pointer is on its pin's square, on the side that the half has turned to.
 fn expect_drawn(tab: BrowserTab, rulers: [Ruler], dealt: Kit, pair: Int, pose: Pose) {
   for side in Side.all {
     (ruler, cells) = (rulers[Int(side)], dealt.cells(pair, side, pose))
     half = ".pair-{paints.of(pair).name} .half-{side.name}"
-    boxes = tab.bounding_boxes(css("{half} .piece :is(path, .square)"))
-    expect boxes[2..].map(box => ruler.cell_at(middle_of(box))) == cells
+    boxes = tab.bounding_boxes(css("{half} .piece :is(path, .square, .pointer)"))
+    expect boxes[2..boxes.size - 1].map(box => ruler.cell_at(middle_of(box))) == cells
     expect boxes[..2].all(box => ruler.corners_of(box) == grid.bounds(cells))
+    Pose { pin, turn } = dealt.half_pose(pair, side, pose)
+    (pointer, way) = (middle_of(boxes[boxes.size - 1]), grid.north.turned(turn))
+    expect ruler.cell_at(pointer) == pin
+    expect ruler.cell_at(pointer.along(way, ruler.pitch / 3.0)) == pin.plus(way)
   }
 }
 

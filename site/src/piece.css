@@ -14,6 +14,15 @@
   stroke-width: 0.04;
 }
 
+/* Its pale edge sets it off from the felt and from a dark card. */
+.pointer {
+  fill: #33232b;
+  stroke: #fffaf0;
+  stroke-width: 0.05;
+  stroke-linejoin: round;
+  paint-order: stroke;
+}
+
 .initial {
   fill: #33232b;
   font-size: 14px;

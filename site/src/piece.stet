@@ -3,7 +3,7 @@ import ./outline
 import ./paints
 
 // One half of a pair, with its pin at the origin. The thick edge is turned separately from the
-// face, so that it always shows at the bottom.
+// face, so that it always shows at the bottom. The pointer shows a turn that the shape would hide.
 pub view Piece(pair: Int, shape: [Cell], quarters: Int = 0) {
   paint = paints.of(pair)
   edge = outline.path(shape, 0.05, 0.18)
@@ -24,6 +24,7 @@ pub view Piece(pair: Int, shape: [Cell], quarters: Int = 0) {
           rx="0.14"
         />
       }
+      <polygon class="pointer" points="-0.2,-0.16 0,-0.5 0.2,-0.16"/>
     </g>
     <circle class="pin" r="0.23"/>
     <text class="initial" transform="scale(0.02)" y="5">{paint.title.first_bytes(1)}</text>

@@ -1,0 +1,63 @@
+import test_tabs { BoundingBox, BrowserTab, css, open_tab, wait }
+import ./playing { picture, press_keys }
+
+with test_tabs
+
+// Which way each pointer in this part of the page lies from its pin.
+fn pointers(tab: BrowserTab, part: Str) -> List<Text> {
+  wait(1s)
+  pins = tab.bounding_boxes(css("{part} .pin"))
+  tips = tab.bounding_boxes(css("{part} .pointer"))
+  expect tips.size == pins.size
+  List.filled_by(pins.size, index => way(pins[index], tips[index]))
+}
+
+fn way(pin: BoundingBox, tip: BoundingBox) -> Text {
+  across = tip.x + tip.width / 2.0 - (pin.x + pin.width / 2.0)
+  down = tip.y + tip.height / 2.0 - (pin.y + pin.height / 2.0)
+  if across.abs() > down.abs() {
+    return if across > 0.0 { "right" } else { "left" }
+  }
+
+  if down > 0.0 { "down" } else { "up" }
+}
+
+test "a half that hides half a turn shows it by its pointer, and the cards' stay up" {
+  set_time_limit(120s)
+  tab = open_tab("/?puzzle=11")
+  press_keys(tab, "a left up")
+  unturned = picture(tab, "left", size: 5)
+  for (piece, partner) in [("up", "up"), ("right", "left"), ("down", "down"), ("left", "right")] {
+    expect pointers(tab, ".held") == [piece, partner]
+    expect pointers(tab, ".shelf") == List.filled(10, Text("up"))
+    expect (picture(tab, "left", size: 5) == unturned) == (piece == partner)
+    tab.press("r")
+  }
+}
+
+test "a tumbling partner's pointer turns as it steps" {
+  tab = open_tab("/?puzzle=8")
+  tab.press("a")
+  expect pointers(tab, ".held") == ["up", "down"]
+  tab.press("right")
+  expect pointers(tab, ".held") == ["up", "left"]
+}
+
+test "on a phone, a pointer stands clear of its pin, and the letter stays put" {
+  set_time_limit(120s)
+  tab = open_tab("/?puzzle=12")
+  tab.resize(375, 720)
+  tab.press("a")
+  wait(1s)
+  letter = tab.bounding_box(css(".half-left .initial"))
+  for _ in 0..4 {
+    tab.press("r")
+    wait(1s)
+    (pin, tip) =
+      (tab.bounding_box(css(".half-left .pin")), tab.bounding_box(css(".half-left .pointer")))
+    beyond_x = max(pin.x - tip.x, tip.x + tip.width - pin.x - pin.width)
+    beyond_y = max(pin.y - tip.y, tip.y + tip.height - pin.y - pin.height)
+    expect max(beyond_x, beyond_y) >= 5.0 and min(tip.width, tip.height) >= 8.0
+    expect tab.bounding_box(css(".half-left .initial")) == letter
+  }
+}
