@@ -1,5 +1,5 @@
 // A held pair can hang two squares past its tray, over the rest of the page.
-import test_tabs { css, open_tab, wait }
+import test_tabs { BoundingBox, BrowserTab, css, open_tab, wait }
 import ./playing { press_keys }
 
 with test_tabs
@@ -14,4 +14,53 @@ test "a card takes its own click while a held piece hangs over it" {
   tab.pointer_down()
   tab.pointer_up()
   expect tab.count(css(".pair-coral")) == 0 and tab.count(css(".pair-amber.held")) == 1
+}
+
+// A selector for each thing that has to stay in reach, and where it is.
+fn fixtures(tab: BrowserTab) -> List<(Text, BoundingBox)> {
+  var selectors: List<Text> = [".advice", ".gauge-left", ".gauge-right"]
+  for group in [".menu", ".shelf", ".hand", "[aria-label='The puzzle']"] {
+    for child in 1..=tab.count(css("{group} > *")) {
+      selectors.push("{group} > :nth-child({child})")
+    }
+  }
+
+  selectors.map(selector => (selector, tab.bounding_box(css(selector))))
+}
+
+// The middle of what two boxes share, from the first's corner. A sliver doesn't count, since it may
+// be outside a rounded corner.
+fn shared_point(box: BoundingBox, other: BoundingBox) -> (F64, F64)? {
+  (left, right) = (max(box.x, other.x), min(box.x + box.width, other.x + other.width))
+  (top, bottom) = (max(box.y, other.y), min(box.y + box.height, other.y + other.height))
+  if right - left < 12.0 or bottom - top < 12.0 { return none }
+  ((left + right) / 2.0 - box.x, (top + bottom) / 2.0 - box.y)
+}
+
+// `point_at` fails if anything else is on top.
+test "the advice, the gauges, the cards and the buttons are above a held pair, all round its tray" {
+  set_time_limit(240s)
+  (width, height) = each((1280, 800), (900, 700), (375, 720))
+  tab = open_tab("/?puzzle=5")
+  tab.click("Mute")
+  tab.set_reduced_motion(true)
+  tab.resize(width, height)
+  press_keys(tab, "c left up")
+  var crossings = 0
+  for key in "right right right down down down left left left up up up".words() {
+    tab.press(key)
+    placed = fixtures(tab)
+    for _ in 0..4 {
+      tab.press("r")
+      for square in tab.bounding_boxes(css(".held .square")) {
+        for (selector, box) in placed {
+          (x, y) = shared_point(box, square) else continue
+          tab.point_at(css(selector), x, y)
+          crossings += 1
+        }
+      }
+    }
+  }
+
+  expect crossings > 0
 }
