@@ -45,15 +45,15 @@ body {
 .masthead h1 { grid-area: 1 / 1; margin: 0; font-size: 1.45rem; color: var(--left-ink); white-space: nowrap; }
 .masthead em { color: var(--right-ink); }
 .masthead h2 { margin: 0; font-size: 1.15rem; text-align: center; }
-.masthead .menu { display: flex; justify-content: end; }
+.masthead .menu { display: flex; justify-self: end; }
 
 /* This lies in the title's place. It can go in the middle of a drag, and mustn't move the trays. */
 .damage {
   position: absolute;
   grid-area: 1 / 1 / 2 / 2;
   align-self: center;
-  margin: 0;
-  padding: 0.2rem 0.6rem;
+  margin: 0 0.3rem 0 0;
+  padding: 0.15rem 0.6rem;
   border-radius: var(--radius);
   background: #ffbe3d;
   color: #33232b;
@@ -62,6 +62,11 @@ body {
 }
 
 .masthead:has(.damage) h1 { opacity: 0; }
+
+/* A held pair passes under these. Those that have no background get one, so they can be read. */
+.damage, .menu, .gauge, .advice, .pair-card, .cluster { z-index: 2; }
+.menu, .gauge, .cluster { border-radius: var(--radius); background: var(--paper); }
+.gauge { box-shadow: 0 0 0 0.2rem var(--paper); }
 
 @media (width < 44rem) {
   .workshop { gap: 0.6rem; padding: 0.5rem 0.4rem 0.75rem; }

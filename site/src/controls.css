@@ -32,15 +32,16 @@
   display: flex;
   align-items: center;
   gap: 0.6rem;
+  max-width: 100%;
   color: var(--muted-foreground);
   font-variant-numeric: tabular-nums;
   white-space: nowrap;
 }
 
-.gauge-left { --fill: var(--left-ink); justify-content: end; }
-.gauge-right { --fill: var(--right-ink); flex-direction: row-reverse; justify-content: start; }
+.gauge-left { --fill: var(--left-ink); justify-self: end; }
+.gauge-right { --fill: var(--right-ink); flex-direction: row-reverse; justify-self: start; }
 
-.tube { flex: 0 1 7rem; height: 0.6rem; border-radius: 1rem; background: rgb(128 110 100 / 0.25); }
+.tube { width: 7rem; height: 0.6rem; border-radius: 1rem; background: rgb(128 110 100 / 0.25); }
 .tube div { height: 100%; border-radius: inherit; background: var(--fill); transition: width 0.3s; }
 .gauge-right .tube div { margin-left: auto; }
 

@@ -35,7 +35,7 @@ pub var was_dragged = false
 live size = play.current.kit().size
 
 // A key can take the pair out of the hand in the middle of a drag, which ends the drag.
-live is_dragging = @pulled_to is not none
+pub live is_dragging = @pulled_to is not none
   and @grip is some(pressed)
   and play.current.hand is some(held)
   and held.pair == pressed.pair

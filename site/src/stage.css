@@ -6,6 +6,9 @@
   z-index: 1;
 }
 
+/* A dragged pair is above everything, so that it's seen as it leaves its card. */
+.dragging { z-index: 3; }
+
 #stage {
   width: min(100cqw, 100cqh * var(--aspect), 6rem * var(--squares));
   overflow: visible;

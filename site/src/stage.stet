@@ -14,7 +14,7 @@ live parts = play.current.kit()
 pub view Stage() {
   (width, height) = (layout.width(@parts.size), layout.height(@parts.size))
 
-  <div class="table-top">
+  <div class="table-top" class.dragging={gestures.is_dragging}>
     <svg
       id="stage"
       viewBox="{layout.corner} {layout.corner} {width} {height}"

@@ -64,3 +64,19 @@ test "the advice, the gauges, the cards and the buttons are above a held pair, a
 
   expect crossings > 0
 }
+
+// The pointer that's dragging can't also point, so a finger drags.
+test "a pair is above the cards while it's dragged, and under them once it's let go" {
+  tab = open_tab("/?puzzle=5")
+  tab.set_reduced_motion(true)
+  tab.finger_down("Coral piece", 50.0, 50.0)
+  tab.finger_move("Coral piece", 65.0, 50.0)
+  pin = tab.bounding_box(css(".held .half-left .pin"))
+  expect pin.overlaps(tab.bounding_box("Coral piece"))
+  tab.hover(css(".held .half-left .initial"))
+  tab.finger_move(css("#stage"), 2.0, 3.0)
+  tab.finger_up()
+  expect tab.bounding_box(css(".held .half-left .face")).overlaps(tab.bounding_box("Amber partner"))
+  tab.tap("Amber partner")
+  expect tab.count(css(".pair-amber.held")) == 1
+}
