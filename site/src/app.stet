@@ -32,7 +32,9 @@ view Masthead() {
 
   <header class="masthead">
     <h1>"Two Trays " <em>"at Once"</em></h1>
-    if play.is_damaged { <p class="damage" role="alert">"Some saved progress couldn't be read"</p> }
+    if play.is_damaged {
+      <p class="damage" role="alert">"Some saved progress couldn't be read"</p>
+    }
     <h2>{play.name.title()}</h2>
     // A click leaves the focus where it was, so that Enter still sets a held pair down.
     <div class="menu" on.mousedown={event.prevent_default()}>

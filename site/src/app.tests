@@ -58,3 +58,11 @@ test "each card shows its piece on the left and its partner on the right" with t
   halves = ["Amber piece", "Amber partner", "Blue piece", "Blue partner"]
   expect halves.map(half => tab.count(css("[aria-label='{half}'] .square"))) == [4, 3, 3, 5]
 }
+
+test "the gauges shrink to fit a narrow phone" with test_tabs {
+  tab = open_tab("/?puzzle=12")
+  tab.resize(320, 720)
+  for box in tab.bounding_boxes(css(".advice, .gauge")) {
+    expect box.x >= 0.0 and box.x + box.width <= 320.0
+  }
+}

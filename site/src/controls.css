@@ -29,20 +29,20 @@
 }
 
 .gauge {
-  display: flex;
+  display: grid;
   align-items: center;
   gap: 0.6rem;
-  max-width: 100%;
   color: var(--muted-foreground);
   font-variant-numeric: tabular-nums;
   white-space: nowrap;
 }
 
-.gauge-left { --fill: var(--left-ink); justify-self: end; }
-.gauge-right { --fill: var(--right-ink); flex-direction: row-reverse; justify-self: start; }
+.gauge-left { --fill: var(--left-ink); grid-template-columns: minmax(0, 7rem) auto; justify-self: end; }
+.gauge-right { --fill: var(--right-ink); grid-template-columns: auto minmax(0, 7rem); justify-self: start; }
 
-.tube { width: 7rem; height: 0.6rem; border-radius: 1rem; background: rgb(128 110 100 / 0.25); }
+.tube { height: 0.6rem; border-radius: 1rem; background: rgb(128 110 100 / 0.25); }
 .tube div { height: 100%; border-radius: inherit; background: var(--fill); transition: width 0.3s; }
+.gauge-right .tube { order: 1; }
 .gauge-right .tube div { margin-left: auto; }
 
 .controls { display: flex; flex-wrap: wrap; justify-content: center; gap: 0.4rem 2rem; }
