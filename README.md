@@ -62,6 +62,7 @@ Telling whether shapes differ, and whether one is in one part, is only tested, m
 - Both halves and their pointers are drawn where the rules have them, and each card shows its own tie, for all 23 ties, dragged by either half. (pairs.tests)
 - A dragged pair's card notes only the steps that the pair was seen to take. (gestures.tests)
 - The advice, the gauges, the cards and the buttons take the pointer wherever a held pair crosses them, as it goes round its tray in windows of several sizes. That they can be read was checked by eye. (stage.tests)
+- At 740 by 360, six pairs and all of their notes fit the window, for all 23 ties. (sideways.tests)
 - The rest of the page: the keys, the mouse and touch, interrupted drags, the advice, addresses and saving.
 
 Which notes a step plays is tested, but nobody has listened to them. The animations aren't tested.

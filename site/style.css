@@ -76,6 +76,29 @@ body {
   .damage { font-size: 0.8rem; }
 }
 
+/* On a phone on its side, the shelf stands beside the trays. */
+@media (width >= 40rem) and (height < 30rem) {
+  .workshop {
+    grid-template:
+      "masthead masthead" auto
+      "stage shelf" minmax(8.75rem, 1fr)
+      "standing shelf" auto
+      "controls controls" auto
+      / minmax(0, 1fr) clamp(20rem, 48%, 26rem);
+    gap: 0.3rem 0.6rem;
+    padding: 0.25rem 0.5rem 0.4rem;
+  }
+
+  .masthead { grid-area: masthead; grid-template-columns: 1fr auto 1fr; gap: 0 0.5rem; }
+  .masthead h1 { font-size: 1.15rem; }
+  .masthead h2 { grid-area: 1 / 2; font-size: 1rem; }
+  .damage { font-size: 0.8rem; }
+  .table-top { grid-area: stage; }
+  .standing { grid-area: standing; }
+  .shelf { grid-area: shelf; }
+  .controls { grid-area: controls; }
+}
+
 @media (prefers-reduced-motion: reduce) {
   *, ::before, ::after { animation: none !important; transition: none !important; }
 }

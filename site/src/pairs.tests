@@ -7,7 +7,7 @@ import ./kit { Kit }
 
 with test_tabs
 
-const samplers: List<Name> = [
+pub const samplers: List<Name> = [
   :surprise(:fiendish, 3), :surprise(:fiendish, 17), :surprise(:fiendish, 90),
   :surprise(:fiendish, 98),
 ]

@@ -27,3 +27,11 @@
 
 .in-hand { border-color: var(--paint); box-shadow: 0 0 0 2px var(--paint); }
 .away svg { opacity: 0.3; }
+
+@media (width >= 40rem) and (height < 30rem) {
+  .shelf { align-content: center; gap: 0.35rem; }
+  .pair-card { flex: 0 1 calc((100% - 0.75rem) / 3); max-width: none; padding: 0.15rem 0.1rem; }
+
+  /* This leaves room for a summary in each row to take a third line. */
+  .halves svg { max-height: 2.8rem; }
+}

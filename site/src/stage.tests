@@ -40,7 +40,7 @@ fn shared_point(box: BoundingBox, other: BoundingBox) -> (F64, F64)? {
 // `point_at` fails if anything else is on top.
 test "the advice, the gauges, the cards and the buttons are above a held pair, all round its tray" {
   set_time_limit(240s)
-  (width, height) = each((1280, 800), (900, 700), (375, 720))
+  (width, height) = each((1280, 800), (900, 700), (375, 720), (740, 360))
   tab = open_tab("/?puzzle=5")
   tab.click("Mute")
   tab.set_reduced_motion(true)
