@@ -23,6 +23,15 @@ pub view Help(on.close) {
         " They note what you’ve found, so "<span class="example">"→ ←"</span>
         " means that when the piece goes right, its partner goes left."
       </li>
+      <li>
+        <b>"Some partners tumble."</b>" An answer of "<span class="example">"→↻"</span>
+        " means that the partner goes right, and turns clockwise as it goes."
+      </li>
+      <li>
+        <b>"Some partners swing."</b>" An answer of "<span class="example">"↺◎"</span>
+        " means that when the piece turns clockwise, its partner turns counterclockwise and swings "
+        "a quarter of the way round its tray. A swinging partner’s step notes change with each turn."
+      </li>
     </ul>
     <p>
       "Each tray can be packed in more than one way, if only by exchanging two pieces of the same "

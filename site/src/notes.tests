@@ -1,4 +1,5 @@
 import test_tabs { css, open_tab }
+import ./paints
 import ./playing { press_keys }
 
 with test_tabs
@@ -31,4 +32,19 @@ test "a swinging partner's card follows its turn" {
   expect tab.texts(css(".known .answer")) == ["↑", "→", "↺◎"]
   tab.press("r")
   expect tab.texts(css(".known .answer")) == ["←", "↑", "↺◎"]
+}
+
+test "the help explains the notes for tumbling and swinging, and names no pair" {
+  (lesson, keys, sign, meaning) = each(
+    (8, "a right", "→↻", "goes right, and turns clockwise as it goes"),
+    (9, "a r", "↺◎", "turns counterclockwise and swings a quarter of the way round its tray"),
+  )
+
+  tab = open_tab("/?puzzle={lesson}")
+  press_keys(tab, keys)
+  expect tab.texts(css(".known .answer")) == [sign]
+  tab.click("Help")
+  expect tab.has_text(css("dialog li", showing: sign), meaning)
+  expect tab.has_text(css("dialog ul"), "step notes change with each turn")
+  expect not paints.Paint.all.any(paint => tab.has_text(css("dialog ul"), paint.title))
 }
