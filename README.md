@@ -18,7 +18,7 @@ It's written in Stet, whose pages are experimental. It has been tried only in Ch
 - Exchanging two pieces of the same shape counts as another way to pack a tray, since they have different partners.
 - Undo doesn't outlast a reload or a visit to another puzzle, and Start over asks nothing.
 - One hint rules out a star that hasn't yet been won, for good, since it gives away part of the only answer.
-- If a puzzle's saved record can't be read, only that puzzle starts afresh, even if the damage stops the text being JSON. If none can be read, they all do. The page says "Some saved progress couldn't be read" in its title's place until a move has been saved, and the damaged text is then kept under `two-trays-progress.unread`. A tab that had read a record before it was damaged goes on with its own copy. If damage gives two records the same name, the one whose trays fit that puzzle is kept, or else the one with the better medal.
+- If a puzzle's saved record can't be read, only that puzzle starts afresh, even if the damage stops the text being JSON. If none can be read, they all do. The page says "Some saved progress couldn't be read" in its title's place until a move has been saved, and the damaged text is then kept under `two-trays-progress.unread`, with a number after it if that's taken. A tab that had read a record before it was damaged goes on with its own copy. If damage gives two records the same name, the one whose trays fit that puzzle is kept, or else the one with the better medal.
 - Every pin has a pointer that turns with its half, so two different turns never look alike. It points up on the cards, and on a half that's turned as its card shows it. The letter stays upright.
 - A held pair can hang over its tray, and off the window's edge. It passes under the advice, the gauges, the cards and the buttons, unless it's being dragged.
 - On a phone on its side, at 740 by 360, the whole game shows with no scrolling, and tray squares are at least 20 pixels apart.
@@ -57,7 +57,7 @@ Telling whether shapes differ, and whether one is in one part, is only tested, m
 - A puzzle has just one answer, though each tray by itself can be packed in more than one way. The dealer's solver checks that for each puzzle, but isn't proved. Brute force confirms it for every lesson, and for a sample of days and random ones. (fairness.tests)
 - Undoing a hint or several steps, the gauges' counts, which pair is on a square, and saving as JSON, against a plain model of the game. (model.tests)
 - Apart from Undo, moves that are shared among several tabs come to the same as they do in one. That rests on each tab catching up before it moves, since saving replaces the trays. (tabs.tests)
-- Damage to one puzzle's record never costs another its medal, trays or notes. Finding the records that can still be read is tested with random damage, with every cut, and with a dozen changes to each character. (damage.tests, rescue.tests)
+- Damage to one puzzle's record never costs another its medal, trays or notes. Finding the records that can still be read is tested with random damage, with every cut, and with a dozen changes to each character. There are two exceptions: a record that is given another's name and fits that puzzle too, and a tab that missed other tabs' saves while its own were being refused. (damage.tests, rescue.tests)
 - Hints finish the puzzle from any record that can be read, whatever its count. (hints.tests)
 - Both halves and their pointers are drawn where the rules have them, and each card shows its own tie, for all 23 ties, dragged by either half. (pairs.tests)
 - A dragged pair's card notes only the steps that the pair was seen to take. (gestures.tests)
@@ -81,4 +81,4 @@ Puzzles are dealt from their names. So a change to the dealer, the trays or the 
 
 ## Stet's parts
 
-The page uses the starter's look, icons, extra/undo, and the dialog, shortcuts, toasts and tooltips widgets. It leaves out extra/sortable, which puts lists in order. Its dragging helper makes a finger rest before it lifts anything, and reports no taps. Here a piece has to move at once, and a tap turns it.
+The page uses the starter's look, icons, extra/undo, and the dialog, shortcuts, toasts and tooltips widgets. It leaves out extra/sortable, which puts lists in order. Its dragging helper makes a finger rest before it lifts anything, and reports no taps. Here a piece has to move at once, and a tap turns it. The message about damaged progress isn't a toast, since it has to stay until a move is saved, and a toast would lie over the buttons.
