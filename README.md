@@ -24,6 +24,33 @@ It's written in Stet, whose pages are experimental. It has been tried only in Ch
 - On a phone on its side, at 740 by 360, the whole game shows with no scrolling, and tray squares are at least 20 pixels apart.
 - The help explains the notes for tumbling and swinging, but not which pairs have those ties.
 
+### Making a puzzle
+
+"Make a puzzle", in Puzzles, opens two blank grids of 3 to 6 squares a side, at first 4. The painted squares become the trays, and the painting is the answer. Each pair also needs a pin on its piece, and one of the 23 ties. After every change the advice says that the draft is ready, or explains the first of these checks that fails, and names and marks the first pair at fault:
+
+1. There are at least two pairs, which is to say that two colours have been used.
+2. Up to the last colour used, every half has 3 to 6 squares, joined edge to edge.
+3. No piece has its partner's shape, even turned or flipped.
+4. Each tray is in one part, and their shapes differ, even turned or flipped.
+5. Every pair has a pin and a tie. Both pins are on their own halves, with no square more than two across or down from them.
+6. There's just one answer. A different pin or pointer makes another, and "Show another" displays one. No one pair is blamed for this.
+
+- A pin goes when its square changes colour, and its pair keeps its tie. A pin that's moved keeps its pointer.
+- A pair has a tie once both its steps and its turns are chosen. The partner's pin then shows where the tie puts it, even off the partner.
+- A tray that packs only one way by itself is allowed, and a ready draft's advice names it.
+- "Tie them for me" needs checks 1 to 4 to pass. It replaces every pin and tie, differently each time, and leaves the paint alone. Within two seconds the draft is ready, or else it's unchanged, and the advice names a pair that no tie can join, or says that nothing was found.
+- Undo takes back one change: a whole stroke, a pin, a turn, a choice of steps or turns, "Tie them for me", Clear, or a change of size, which drops what no longer fits. Clear keeps the size.
+- The draft is saved by itself, under `two-trays-draft`, and outlasts a reload, though its Undo doesn't. If it can't be read, the maker is blank, and no progress is lost. Tabs share one draft, and when one changes it, the others drop their Undo. Opening a link never touches it.
+- Making works by keys alone, and by touch at 375 by 720 and 740 by 360 with no scrolling.
+
+### Homemade puzzles
+
+- "Finish", for a ready draft only, gives a link that holds the whole puzzle in at most 150 letters, digits and hyphens. The same size, paint, pins and ties always give the same link. It hides the answer from a glance, and not from someone who decodes it.
+- A link that can't be read, or that fails a check, is treated like any other bad link.
+- It opens as "A homemade puzzle", and Next puzzle deals a tricky one.
+- Puzzles lists each one that was finished or played in this browser. It counts as played once a move has been saved, and not when its link is only opened.
+- Finish rules out that puzzle's star in this browser, unless it's already won. Solving it from then on, with hints or without, earns the tick "Solved by its maker".
+
 ## The rules it keeps
 
 **Proved,** for calls that return:
