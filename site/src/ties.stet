@@ -1,5 +1,6 @@
 // A tie works out a partner's pose from its piece's pose and from nothing else, so the path that
 // the piece took can't matter. Both trays lie on square grids of the same `size`.
+import json { Json }
 import ./grid { Cell, Pose, to_turn }
 
 // How the partner answers a step.
@@ -12,6 +13,8 @@ pub table Slide | meaning: Str {
   crab          | "Veers to its right"
 }
 
+Slide is Json
+
 // How the partner turns.
 pub table Spin | meaning: Str {
   along        | "turns the same way"
@@ -19,6 +22,8 @@ pub table Spin | meaning: Str {
   rolling      | "tumbles as it goes"
   orbiting     | "swings round its tray"
 }
+
+Spin is Json
 
 // A partner that copied both steps and turns wouldn't be contrary, so there's no such tie.
 pub data Tie { slide: Slide, spin: Spin } where slide != :shadow or spin != :along

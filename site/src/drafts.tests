@@ -1,0 +1,48 @@
+// The drafts that several tests use. A painting has a word for each row, and a dot for a blank.
+import ./draft { Color, Draft, GridSize, Plan }
+import ./grid { Cell }
+import ./kit { Side }
+import ./samples { at }
+
+pub const sample_painting = ("AAB. ABB. ABB. CCCC", "CCCC BBBC AAAC ....")
+
+pub const large_painting = (
+  "E....B EAABBB EADDDC EADCCC .FFCC. ..FF..",
+  ".EEEE. FFACEB FAACBB FDDCBB ..DD.. ..DD..",
+)
+
+pub const sample_plans: List<Plan> = [
+  Plan { pose: at(0, 1), slide: :seesaw, spin: :along },
+  Plan { pose: at(1, 1, turn: 3), slide: :swap, spin: :orbiting },
+  Plan { pose: at(1, 3), slide: :seesaw, spin: :against },
+]
+
+pub fn painted(left: Str, right: Str) -> Draft {
+  var made = Draft(left.words().list().size)
+  for pair in 0..6 {
+    for cell in grid.drawn(left, mark: "ABCDEF"[pair]) { made.paint(:left, cell, pair) }
+    for cell in grid.drawn(right, mark: "ABCDEF"[pair]) { made.paint(:right, cell, pair) }
+  }
+
+  made
+}
+
+pub fn painting_of(made: Draft) -> (Text, Text) { (drawing(made, :left), drawing(made, :right)) }
+
+fn drawing(made: Draft, side: Side) -> Text {
+  letters = made.grid().map(cell => "{Char("ABCDEF."[made.color_at(side, cell) else 6])}")
+  letters.chunks(made.size).map(row => row.join("")).join(" ")
+}
+
+pub fn sample_draft() -> Draft {
+  var made = painted(sample_painting.0, sample_painting.1)
+  for pair, plan in sample_plans { made.set_plan(pair, plan) }
+  made
+}
+
+// The sample, except that Blue turns the other way.
+pub fn ambiguous_draft() -> Draft {
+  var made = sample_draft()
+  made.set_plan(1, Plan { ..made.plans[1], spin: :against })
+  made
+}
