@@ -1,14 +1,24 @@
-// Counts the ways to pack a kit, so that the dealer can pick the puzzles that are worth playing.
+// Finds the ways to pack a kit, which tell whether it's a puzzle that's worth playing.
 import ./grid { Cell, Pose }
-import ./kit { Kit, Side }
+import ./kit { Kit, Placement, Side }
 
 // A way to set a pair down. The squares of both trays are numbered in one series.
-data Move { pair: Int, squares: List<Int> }
+data Move { pair: Int, pose: Pose, squares: List<Int> }
 
 // The number of placements that fill both trays. It stops counting at two.
-pub fn count_answers(parts: Kit) -> Int {
+pub fn count_answers(parts: Kit) -> Int { find_answers(parts).size }
+
+// A placement that fills both trays, other than `known`.
+pub fn another_answer(parts: Kit, known: Placement) -> Placement? {
+  find_answers(parts).first_where(answer => answer != known)
+}
+
+// It stops looking at two.
+fn find_answers(parts: Kit) -> List<Placement> {
   squares = Side.all.flat_map(side => numbered(parts, side, parts.tray(side)))
-  count_packings(squares, opening_moves(parts, Side.all))
+  find_packings(squares, opening_moves(parts, Side.all)).map(packing => {
+    List.filled_by(parts.pairs.size, pair => packing.first_where(move => move.pair == pair)?.pose)
+  })
 }
 
 // Whether one tray could be packed in more than one way, if the other didn't matter. Exchanging
@@ -18,10 +28,12 @@ pub fn has_false_trail(parts: Kit, side: Side) -> Bool {
 
   // A piece that covers the same squares in two poses doesn't make a second way.
   for move in opening_moves(parts, [side]) {
-    if not moves.has(move) { moves.push(move) }
+    if not moves.any(other => other.pair == move.pair and other.squares == move.squares) {
+      moves.push(move)
+    }
   }
 
-  count_packings(numbered(parts, side, parts.tray(side)), moves) > 1
+  find_packings(numbered(parts, side, parts.tray(side)), moves).size > 1
 }
 
 fn opening_moves(parts: Kit, sides: [Side]) -> List<Move> {
@@ -32,7 +44,7 @@ fn opening_moves(parts: Kit, sides: [Side]) -> List<Move> {
         pose = parts.pair_pose(pair, sides[0], Pose { pin, turn })
         if not sides.all(side => parts.half_fits([], pair, side, pose)) { continue }
         squares = sides.flat_map(side => numbered(parts, side, parts.cells(pair, side, pose)))
-        moves.push(Move { pair, squares: squares.sorted() })
+        moves.push(Move { pair, pose, squares: squares.sorted() })
       }
     }
   }
@@ -45,14 +57,16 @@ fn numbered(parts: Kit, side: Side, cells: [Cell]) -> List<Int> {
 }
 
 // Always fills the most awkward square next, which keeps the search small.
-fn count_packings(empty: [Int], moves: [Move]) -> Int {
-  awkward = empty.min_by(square => moves.count(move => move.squares.has(square))) else return 1
-  var packings = 0
+fn find_packings(empty: [Int], moves: [Move]) -> List<List<Move>> {
+  awkward = empty.min_by(square => moves.count(move => move.squares.has(square))) else return [[]]
+  var packings = List<List<Move>>()
   for move in moves {
     if not move.squares.has(awkward) { continue }
     still_empty = empty.filter(square => not move.squares.has(square))
-    packings += count_packings(still_empty, moves.filter(other => move.leaves_room_for(other)))
-    if packings >= 2 { return 2 }
+    for rest in find_packings(still_empty, moves.filter(other => move.leaves_room_for(other))) {
+      packings.push(rest + [move])
+      if packings.size == 2 { return packings }
+    }
   }
 
   packings
