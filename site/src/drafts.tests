@@ -1,4 +1,6 @@
 // The drafts that several tests use. A painting has a word for each row, and a dot for a blank.
+import random { Rng }
+import ./checks
 import ./draft { Color, Draft, GridSize, Plan }
 import ./grid { Cell }
 import ./kit { Side }
@@ -45,4 +47,34 @@ pub fn ambiguous_draft() -> Draft {
   var made = sample_draft()
   made.set_plan(1, Plan { ..made.plans[1], spin: :against })
   made
+}
+
+// A painting that passes checks 1 to 4. Its halves are grown at random, each from a square that's
+// beside those before it.
+pub fn random_painting(edit rng: Rng) -> Draft {
+  loop {
+    size = rng.between(3, 6)
+    pairs = rng.between(2, min(2 * size - 4, 6))
+    for _ in 0..20 {
+      var made = Draft(size)
+      for side in Side.all {
+        for pair in 0..pairs { grow(edit made, side, pair, edit rng) }
+      }
+
+      if checks.paint_fault(made) is none { return made }
+    }
+  }
+}
+
+fn grow(edit made: Draft, side: Side, pair: Color, edit rng: Rng) {
+  for _ in 0..rng.between(3, 6) {
+    half = made.half(pair, side)
+    near = if half.is_empty() { made.tray(side) } else { half }
+    free = made.grid().filter(cell => {
+      made.color_at(side, cell) is none
+        and (near.is_empty() or near.any(it => (it.x - cell.x).abs() + (it.y - cell.y).abs() == 1))
+    })
+
+    made.paint(side, rng.choice(free) else return, pair)
+  }
 }

@@ -1,0 +1,47 @@
+import ./board { Board }
+import ./drafts { large_painting, painted, painting_of, random_painting }
+import ./fairness
+
+fn outcome_for(painting: Draft, seed: Int = 0) -> Outcome {
+  var rng = random.new(seed)
+  tie_up(painting, edit rng, () => true)
+}
+
+test "the ticket's large painting is tied, with varied ties and pointers" (seed: u32) {
+  set_time_limit(120s)
+  :tied(made) = outcome_for(painted(large_painting.0, large_painting.1), seed: seed)
+    else panic("it should be tied")
+
+  expect painting_of(made.draft) == large_painting
+  expect Set.of(made.draft.plans.map(plan => plan.tie())).size >= 4
+  expect Set.of(made.draft.plans.map(plan => plan.pose?.turn)).size >= 3
+}
+
+test "the first pair that no tie can join is named" {
+  expect outcome_for(painted("BBB. .AA. .AA. ....", "AAA. BBB. .B.. ....")) == :unjoinable(0)
+  expect outcome_for(painted("AAA. .BB. .BB. ....", "BBB. AAA. .A.. ....")) == :unjoinable(1)
+}
+
+test "whatever is tied has its paint, and just one answer by brute force" (seed: u32) {
+  set_time_limit(120s)
+  var rng = random.new(seed)
+  painting = random_painting(edit rng)
+  if outcome_for(painting, seed: seed) is :tied(made) {
+    expect homemade.repainted(made.draft, made.puzzle.solution).squares == painting.squares
+    expect fairness.count_answers(Board(made.puzzle)) == 1
+  }
+}
+
+// Amber's pin has to be in the middle of the grid, where a half turn changes neither of its halves.
+test "nothing is found if every tie leaves a second answer" {
+  painting = painted("..... BBB.. AAAAA ..... .....", "..... BB... BAAA. ..... .....")
+  expect outcome_for(painting) == :nothing_found
+
+  var rng = random.new(0), asked = 0
+  expect tie_up(painting, edit rng, () => {
+    asked += 1
+    asked < 3
+  }) == :nothing_found
+
+  expect asked == 3
+}
