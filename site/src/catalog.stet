@@ -3,6 +3,7 @@ import random { Rng }
 import time
 import ./course { lessons }
 import ./dealer { Recipe }
+import ./homemade { Homemade }
 import ./puzzle { Puzzle }
 import ./ties { Slide, Spin, Tie }
 import ./trays { Tray }
@@ -20,7 +21,11 @@ pub table Level | title: Str | size: Int | pairs: Int {
 // Lessons are numbered from 1.
 pub type LessonNumber = Int where 1 <= it <= lessons.size
 
-pub type Name = lesson(LessonNumber) | daily(time.Date) | surprise(level: Level, seed: u32)
+pub type Name =
+  | lesson(LessonNumber)
+  | daily(time.Date)
+  | surprise(level: Level, seed: u32)
+  | homemade(Homemade)
 
 // How a name is written in the page's address, and in what's saved.
 pub fn Name.code(self) -> Text {
@@ -28,12 +33,14 @@ pub fn Name.code(self) -> Text {
     :lesson(number) => "{number}"
     :daily(date) => "{date}"
     :surprise(level, seed) => "{level.name}-{seed}"
+    :homemade(made) => made.code()
   }
 }
 
 pub fn Name.parse(code: Str) -> Name? {
   if code.to_int() is some(number) { return :lesson(try LessonNumber.of(number)) }
   if time.Date.parse(code) is some(date) { return :daily(date) }
+  if Homemade.parse(code) is some(made) { return :homemade(made) }
   (level, some(seed)) = code.cut('-') else return none
   :surprise(try Level.from_name(level), try u32.of(try seed.to_int()))
 }
@@ -43,34 +50,32 @@ pub fn Name.title(self) -> Text {
     :lesson(number) => "{number}. {lessons[number - 1].title}"
     :daily(date) => "Daily puzzle, {date}"
     :surprise(level, seed) => "{level.title} no. {seed}"
+    :homemade(_) => "A homemade puzzle"
   }
 }
 
 pub fn Name.puzzle(self) -> Puzzle {
-  var rng = random.new(@seed())
+  match self {
+    :lesson(number) => deal(number, _ => lesson_recipe(lessons[number - 1]))
+    :daily(date) => deal(daily_seed(date), rng => random_recipe(:tricky, edit rng))
+    :surprise(level, seed) => deal(seed, rng => random_recipe(level, edit rng))
+    :homemade(made) => made.puzzle
+  }
+}
+
+fn deal(seed: Int, next_recipe: fn(edit Rng) -> Recipe) -> Puzzle {
+  var rng = random.new(seed)
   for _ in 0..most_recipes {
-    recipe = @recipe(edit rng)
+    recipe = next_recipe(edit rng)
     if dealer.deal(recipe, edit rng, attempts_per_recipe) is some(dealt) { return dealt }
   }
 
   panic("no recipe gave a puzzle")
 }
 
-fn Name.seed(self) -> Int {
-  match self {
-    :lesson(number) => number
-    // It's negative so that no surprise is the same as a daily puzzle.
-    :daily(date) => -(Int(date.year) * 10_000 + Int(date.month) * 100 + Int(date.day))
-    :surprise(_, seed) => seed
-  }
-}
-
-fn Name.recipe(self, edit rng: Rng) -> Recipe {
-  match self {
-    :lesson(number) => lesson_recipe(lessons[number - 1])
-    :daily(_) => random_recipe(:tricky, edit rng)
-    :surprise(level, _) => random_recipe(level, edit rng)
-  }
+// It's negative so that no surprise is the same as a daily puzzle.
+fn daily_seed(date: time.Date) -> Int {
+  -(Int(date.year) * 10_000 + Int(date.month) * 100 + Int(date.day))
 }
 
 fn lesson_recipe(lesson: course.Lesson) -> Recipe {

@@ -33,7 +33,9 @@ pub fn Fault.pair(self) -> Int? {
 
 // Checks 1 to 4, as the rules word them.
 pub spec fn is_well_painted(made: Draft) -> Bool {
-  (any first in 0..6 { made.uses(first) and any second in 0..first { made.uses(second) } })
+  (any first in 0..6 {
+    made.uses(first) and any second in 0..first { made.uses(second) }
+  })
     and (every pair in 0..made.pair_count() {
       every side: Side {
         3 <= made.half(pair, side).size <= 6 and grid.is_connected(made.half(pair, side))
@@ -72,7 +74,9 @@ pub fn paint_fault(made: Draft) -> Fault? {
   }
 
   for pair in 0..pairs {
-    if grid.are_alike(made.half(pair, :left), made.half(pair, :right)) { return :alike_halves(pair) }
+    if grid.are_alike(made.half(pair, :left), made.half(pair, :right)) {
+      return :alike_halves(pair)
+    }
   }
 
   if not grid.is_connected(made.tray(:left)) { return :broken_tray(:left) }

@@ -75,6 +75,11 @@ pub fn Draft.new(size: GridSize) -> Draft {
   Draft { size, squares, plans: List.filled(most_pairs, Plan {}) }
 }
 
+// Returns none if the parts don't make a draft.
+pub fn Draft.checked(size: GridSize, take squares: List<Color?>, take plans: List<Plan>) -> Draft? {
+  if is_sound(size, squares, plans) { Draft { size, squares, plans } } else { none }
+}
+
 pub fn Draft.is_blank(self) -> Bool {
   @squares.all(color => color is none) and @plans.all(plan => plan == Plan {})
 }
@@ -112,6 +117,16 @@ pub fn Draft.pair_count(self) -> Int {
   }
 
   0
+}
+
+// The draft without the ties that are left over from colors past the last.
+pub fn Draft.tidied(self) -> Draft {
+  claim result.size == @size and result.squares == @squares
+  claim every pair in 0..@pair_count() { result.plans[pair] == @plans[pair] }
+
+  pairs = @pair_count()
+  plans = List.filled_by(most_pairs, pair => if pair < pairs { @plans[pair] } else { Plan {} })
+  Draft { ..self, plans }
 }
 
 // One half's pin and pointer. A partner's are wherever its tie puts them, even off the partner.

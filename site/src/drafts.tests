@@ -8,10 +8,8 @@ import ./samples { at }
 
 pub const sample_painting = ("AAB. ABB. ABB. CCCC", "CCCC BBBC AAAC ....")
 
-pub const large_painting = (
-  "E....B EAABBB EADDDC EADCCC .FFCC. ..FF..",
-  ".EEEE. FFACEB FAACBB FDDCBB ..DD.. ..DD..",
-)
+pub const large_painting =
+  ("E....B EAABBB EADDDC EADCCC .FFCC. ..FF..", ".EEEE. FFACEB FAACBB FDDCBB ..DD.. ..DD..")
 
 pub const sample_plans: List<Plan> = [
   Plan { pose: at(0, 1), slide: :seesaw, spin: :along },
@@ -78,3 +76,8 @@ fn grow(edit made: Draft, side: Side, pair: Color, edit rng: Rng) {
     made.paint(side, rng.choice(free) else return, pair)
   }
 }
+
+pub const sample_code = "made-vL1dCa8PaQYoojGIaZF0t5wxXRlbQK2ed5j268ws0GVbJNaUJ9TNxJA"
+
+// These solve the sample.
+pub const sample_keys = "a left enter b shift+r enter c down down enter"

@@ -34,9 +34,9 @@ pub view Help(on.close) {
       </li>
     </ul>
     <p>
-      "Each tray can be packed in more than one way, if only by exchanging two pieces of the same "
-      "shape, but just one way fills both. In the course and the daily puzzle, finding it without "
-      "hints earns a star."
+      "Just one way fills both trays. Unless the puzzle is homemade, each tray by itself can be "
+      "packed in more than one way, if only by exchanging two pieces of the same shape. In the "
+      "course, the daily puzzle and a friend’s puzzle, finding the answer without hints earns a star."
     </p>
     <details>
       <summary>"Keys"</summary>

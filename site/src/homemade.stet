@@ -2,6 +2,7 @@
 import ./checks { Fault }
 import ./draft { Draft, Plan }
 import ./kit { Kit, Pair, Placement, Side }
+import ./link
 import ./puzzle { Puzzle }
 import ./solver
 
@@ -12,7 +13,8 @@ pub type Homemade { pub readonly draft: Draft, pub readonly puzzle: Puzzle }
 pub type Verdict = ready(Homemade) | faulty(Fault)
 
 // This is the only way to make a Homemade. Otherwise it gives the first fault.
-pub fn judge(made: Draft) -> Verdict {
+pub fn judge(untidy: Draft) -> Verdict {
+  made = untidy.tidied()
   if checks.paint_fault(made) is some(fault) { return :faulty(fault) }
   for pair in 0..made.pair_count() {
     if checks.tie_fault(made, pair) is some(fault) { return :faulty(fault) }
@@ -24,6 +26,16 @@ pub fn judge(made: Draft) -> Verdict {
   }
 
   :ready(Homemade { draft: made, puzzle: dealt })
+}
+
+pub fn Homemade.code(self) -> Text { link.write(@draft) }
+
+// Returns none for a code that Finish couldn't have written.
+pub fn Homemade.parse(code: Str) -> Homemade? {
+  claim if result is some(made) { made.code() == code }
+
+  written = try link.read(code)
+  if judge(written) is :ready(made) and made.draft == written { made } else { none }
 }
 
 // Each half's shape is taken with its pointer up, which is how its card shows it.

@@ -28,13 +28,13 @@ pub fn open_surprise(level: Level) {
   router.push(address_of(:surprise(level, u32(Random.below(1_000_000)))))
 }
 
-// After the course, and after a daily puzzle, the surprises go on for ever.
+// After the course, and after a daily or a homemade puzzle, the surprises go on for ever.
 pub fn open_next() {
   match play.name {
     :lesson(number) if LessonNumber.of(number + 1) is some(next) =>
       router.push(address_of(:lesson(next)))
     :lesson(_) => open_surprise(:fiendish)
-    :daily(_) => open_surprise(:tricky)
+    :daily(_) | :homemade(_) => open_surprise(:tricky)
     :surprise(level, _) => open_surprise(level)
   }
 }

@@ -1,0 +1,93 @@
+// Writes a whole draft in letters and digits, and reads it back. People keep these links, so the
+// way that they're written mustn't change.
+//
+// After the prefix comes a digit for the size, one for each square of both grids at once, and three
+// for each pair. The digits are in base 62. Each is shifted by an amount that goes by its place, so
+// that a run of one color doesn't show.
+import ./draft { Color, Draft, GridSize, Plan, most_pairs, widest }
+import ./grid { Cell, Pose }
+import ./ties { Slide, Spin }
+
+const prefix = "made-"
+const base = 62
+const area = widest * widest
+const digit_count = 1 + area + 3 * most_pairs
+
+type Digit = Int where 0 <= it < base
+
+pub fn write(made: Draft) -> Text {
+  claim result.size <= 150
+  claim every byte in result.bytes { byte is '0'..='9' | 'A'..='Z' | 'a'..='z' | '-' }
+
+  var code = Text(prefix)
+  for place in 0..digit_count {
+    code.push(symbol((digit_at(made, place) + shift(place)) % base))
+  }
+
+  code
+}
+
+// It reads only what `write` writes, so a draft has just one code.
+pub fn read(code: Str) -> Draft? {
+  claim if result is some(made) { write(made) == code }
+
+  if code.size != prefix.size + digit_count { return none }
+  digits = List.filled_by(digit_count, place => {
+    (value_of(code[prefix.size + place]) - shift(place)).floor_mod(base)
+  })
+
+  squares = List.filled_by(2 * area, index => {
+    color_of(if index < area { digits[1 + index] / 7 } else { digits[1 + index - area] % 7 })
+  })
+
+  plans = List.filled_by(most_pairs, pair => {
+    first = 1 + area + 3 * pair
+    plan_of(digits[first], digits[first + 1], digits[first + 2])
+  })
+
+  made = try Draft.checked(try GridSize.of(digits[0]), squares, plans)
+  if write(made) == code { made } else { none }
+}
+
+// Wherever something may be missing, 0 stands for none, and the rest count from 1.
+fn digit_at(made: Draft, place: Int) -> Digit {
+  if place == 0 { return made.size }
+  if place <= area {
+    return number_of(made.squares[place - 1]) * 7 + number_of(made.squares[place - 1 + area])
+  }
+
+  plan = made.plans[(place - 1 - area) / 3]
+  match (place - 1 - area) % 3 {
+    0 => plan.pose.map(pose => 1 + pose.pin.y * widest + pose.pin.x) else 0
+    1 => plan.slide.map(slide => 1 + Int(slide)) else 0
+    else => (plan.spin.map(spin => 1 + Int(spin)) else 0) * 4 + (plan.pose?.turn else 0)
+  }
+}
+
+fn number_of(color: Color?) -> Int { color.map(pair => pair + 1) else 0 }
+
+fn color_of(number: Int) -> Color? { Color.of(number - 1) }
+
+fn plan_of(square: Int, steps: Int, turns: Int) -> Plan {
+  pin = Cell((square - 1) % widest, (square - 1) / widest)
+  Plan {
+    pose: if square == 0 { none } else { Pose { pin, turn: grid.to_turn(turns) } },
+    slide: Slide.all.get(steps - 1),
+    spin: Spin.all.get(turns / 4 - 1),
+  }
+}
+
+fn shift(place: Int) -> Digit {
+  ((place + 5) * (place + 11) * (place + 23)).floor_mod(101) % base
+}
+
+fn symbol(digit: Digit) -> u8 {
+  u8(if digit < 10 { 48 + digit } else if digit < 36 { 55 + digit } else { 61 + digit })
+}
+
+// A byte that's no symbol gets some value too, but `read` then finds that it wasn't written so.
+fn value_of(byte: u8) -> Int {
+  Int(byte) - if byte < 'A' { 48 } else if byte < 'a' { 55 } else { 61 }
+}
+
+pub proof fn reads_back(made: Draft) { claim read(write(made)) == made }

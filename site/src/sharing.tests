@@ -1,0 +1,58 @@
+// Opening and playing a homemade puzzle's link.
+import test_tabs { BrowserTab, css, open_tab }
+import ./drafts { ambiguous_draft, sample_code, sample_keys }
+import ./link
+import ./playing { advice, gauges, picture, press_keys }
+
+with test_tabs
+
+fn heading(tab: BrowserTab) -> Text { tab.texts(css(".masthead h2")).join("") }
+
+fn open_sample() -> BrowserTab { open_tab("/?puzzle={sample_code}") }
+
+test "the sample's link opens with nothing given away, and its answer is what was painted" {
+  set_time_limit(120s)
+  tab = open_sample()
+  expect heading(tab) == "A homemade puzzle" and gauges(tab) == "0 of 13, 0 of 12"
+  expect tab.count(css(".pair")) == 0 and tab.texts(css(".answer")).join("") == "?????????"
+  press_keys(tab, sample_keys)
+  expect advice(tab) == "Both trays are full!"
+  expect picture(tab, "left", size: 4) == "aab. abb. abb. cccc"
+  expect picture(tab, "right", size: 4) == "cccc bbbc aaac ...."
+  tab.click("Next puzzle")
+  expect heading(tab).starts_with("Tricky no. ")
+}
+
+test "a card shows its halves with their pointers up" {
+  tab = open_sample()
+
+  // Blue's partner is painted lying down, with its pointer to the right.
+  squares = tab.bounding_boxes(css("[aria-label='Blue partner'] .square"))
+  pin = tab.bounding_box(css("[aria-label='Blue partner'] .pin"))
+  expect squares.size == 3 and squares.all(box => box.x == squares[0].x)
+  expect (squares.min_by(box => box.y) else panic("it has squares")).overlaps(pin)
+}
+
+test "a homemade puzzle has hints, is saved, and is one game in every tab" {
+  set_time_limit(120s)
+  (first, second) = (open_sample(), open_sample())
+  first.click("Hint")
+  expect gauges(second) == "4 of 13, 3 of 12"
+  press_keys(second, "b shift+r enter")
+  first.reload()
+  expect gauges(first) == "9 of 13, 6 of 12"
+}
+
+test "a link that's cut, changed, added to or fails a check is a bad link" {
+  set_time_limit(120s)
+  code = each(
+    Text(sample_code[..sample_code.size - 1]),
+    sample_code.replace("vL1", "vL%FF"),
+    sample_code + "a".repeat(5000),
+    link.write(ambiguous_draft()),
+  )
+
+  tab = open_tab("/?puzzle={code}")
+  expect heading(tab) == "1. Looking Glass" and tab.address() == "/?puzzle=1"
+  expect tab.has_text(css(".toast"), "That link doesn’t name a puzzle, so here’s another.")
+}
