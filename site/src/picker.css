@@ -2,7 +2,7 @@
 
 .lessons, .others { display: grid; grid-template-columns: repeat(4, 1fr); gap: 0.5rem; }
 
-.lesson {
+.tile {
   position: relative;
   display: grid;
   justify-items: center;
@@ -16,8 +16,8 @@
   text-decoration: none;
 }
 
-.lesson:hover, .lesson[aria-current] { border-color: var(--left-ink); }
-.lesson > svg { width: auto; height: 2.5rem; }
+.tile:hover, .tile[aria-current] { border-color: var(--left-ink); }
+.tile > svg { width: auto; height: 2.5rem; }
 .left { fill: var(--left-ink); }
 .right { fill: var(--right-ink); }
 
@@ -38,5 +38,5 @@
 
 @media (width < 44rem) {
   .lessons, .others { grid-template-columns: 1fr 1fr; }
-  .lesson > svg { height: 1.7rem; }
+  .tile > svg { height: 1.7rem; }
 }

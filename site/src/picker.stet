@@ -4,17 +4,28 @@ import locale
 import widgets/dialog
 import ./catalog { Level, Name }
 import ./course { lessons }
+import ./grid { Cell }
 import ./navigation
 import ./outline
 import ./play
 
 pub view Picker(on.close) {
   var today = locale.local_date(Clock.now())
+  live homemade = play.saved.homemade()
 
   <dialog.Dialog class="picker" aria-label="Choose a puzzle" on.close={on.close()}>
     <h2>"The course"</h2>
     <div class="lessons">
-      for number in 1..=lessons.size { <LessonLink number={number} on.click={on.close()}/> }
+      for index, lesson in lessons key index {
+        (left, right) = lesson.trays
+        <Tile
+          class="lesson"
+          name={:lesson(index + 1)}
+          size={left.size()}
+          trays={(left.cells(), right.cells())}
+          on.click={on.close()}
+        />
+      }
     </div>
     <h2>"Something new"</h2>
     <div class="others">
@@ -36,28 +47,38 @@ pub view Picker(on.close) {
         </button>
       }
     </div>
+    if not @homemade.is_empty() {
+      <h2>"Homemade"</h2>
+      <div class="lessons">
+        for made in @homemade key made.code() {
+          parts = made.puzzle.kit
+          <Tile
+            class="homemade"
+            name={:homemade(made)}
+            size={parts.size}
+            trays={(parts.left, parts.right)}
+            on.click={on.close()}
+          />
+        }
+      </div>
+    }
     <footer><button type="button" on.click={on.close()}>"Close"</button></footer>
   </dialog.Dialog>
 }
 
-view LessonLink(number: catalog.LessonNumber, ...a) {
-  name = Name.lesson(number)
-  (left, right) = lessons[number - 1].trays
-  size = left.size()
+// A link to a puzzle, drawn by its trays.
+view Tile(name: Name, size: Int, trays: (List<Cell>, List<Cell>), ...a) {
+  (left, right) = trays
 
   <a
-    class="lesson"
+    class="tile"
     href={navigation.address_of(name)}
     aria-current={if name == play.name { "page" }}
     ...
   >
     <svg viewBox="-0.5 -0.5 {2 * size + 1} {size}" aria-hidden="true">
-      <path class="left" d={outline.path(left.cells(), 0.0, 0.3)}/>
-      <path
-        class="right"
-        d={outline.path(right.cells(), 0.0, 0.3)}
-        transform="translate({size + 1})"
-      />
+      <path class="left" d={outline.path(left, 0.0, 0.3)}/>
+      <path class="right" d={outline.path(right, 0.0, 0.3)} transform="translate({size + 1})"/>
     </svg>
     <span>{name.title()}</span>
     <Medal name={name}/>
@@ -68,6 +89,7 @@ view Medal(name: Name) {
   match play.saved.medal(name) {
     :unsolved => {}
     :solved => <span class="medal" role="img" aria-label="Solved with hints">"✓"</span>
+    :solved_by_maker => <span class="medal" role="img" aria-label="Solved by its maker">"✓"</span>
     :solved_unaided => <span class="medal gold" role="img" aria-label="Solved without hints">
       "★"
     </span>

@@ -4,9 +4,10 @@ import ./catalog { LessonNumber, Name }
 import ./course { lessons }
 import ./game { Game, Trial }
 import ./grid { Pose }
+import ./homemade { Homemade }
 
 // These go from worst to best.
-pub type Medal = unsolved | solved | solved_unaided
+pub type Medal = unsolved | solved | solved_by_maker | solved_unaided
 Medal is Json
 
 pub data Record {
@@ -14,6 +15,8 @@ pub data Record {
   tried: List<Trial> = [],
   hints_taken: Size = 0,
   medal: Medal = :unsolved,
+  // Whether the puzzle was finished in this browser's maker, so that its answer is known here.
+  is_own: Bool = false,
 }
 
 Record is Json
@@ -26,6 +29,7 @@ pub fn Record.of(current: Game) -> Record {
   claim (result.medal == :unsolved) == not current.board.is_solved()
   claim (result.medal == :solved_unaided)
     == (current.board.is_solved() and current.hints_taken == 0)
+  claim result.medal != :solved_by_maker and not result.is_own
   claim result.placement == current.board.placement
   claim result.tried == current.tried and result.hints_taken == current.hints_taken
 
@@ -50,7 +54,13 @@ pub fn Progress.keep(edit self, code: Str, take record: Record) {
     and (kept.medal == :unsolved) == (saved.medal == :unsolved and played.medal == :unsolved)
     and (kept.medal == :solved_unaided)
       == (saved.medal == :solved_unaided
-        or (played.medal == :solved_unaided and kept.hints_taken == 0))
+        or (played.medal == :solved_unaided and kept.hints_taken == 0 and not kept.is_own))
+    and kept.is_own == (saved.is_own or played.is_own)
+    and (kept.medal == :solved_by_maker)
+      == (kept.medal != :solved_unaided
+        and (saved.medal == :solved_by_maker
+          or played.medal == :solved_by_maker
+          or (kept.is_own and played.medal != :unsolved)))
 
   claim every other: Text {
     other == code or @records.get(other) == (old @records).get(other)
@@ -58,6 +68,11 @@ pub fn Progress.keep(edit self, code: Str, take record: Record) {
 
   // Nobody wins a star after a hint, even one that was taken in another tab.
   claim if saved.hints_taken > 0 and saved.medal != :solved_unaided {
+    @records.get(code)?.medal != :solved_unaided
+  }
+
+  // Nor does anyone win one for a puzzle that they've made.
+  claim if saved.is_own and saved.medal != :solved_unaided {
     @records.get(code)?.medal != :solved_unaided
   }
 
@@ -72,9 +87,21 @@ pub fn Progress.keep(edit self, code: Str, take record: Record) {
   earlier = @records.get(code) else Record {}
   record.tried = earlier.tried + record.tried.filter(trial => not earlier.tried.has(trial))
   record.hints_taken = max(record.hints_taken, earlier.hints_taken)
+  record.is_own = record.is_own or earlier.is_own
+  if record.is_own and record.medal != :unsolved { record.medal = :solved_by_maker }
   if record.hints_taken > 0 and record.medal == :solved_unaided { record.medal = :solved }
   if Int(earlier.medal) > Int(record.medal) { record.medal = earlier.medal }
   @records[code] = record
+}
+
+// Notes that a puzzle was made here. `unplayed` is its record if it hasn't one yet.
+pub fn Progress.mark_own(edit self, code: Str, unplayed: Record) {
+  claim @records.get(code) == Record { ..((old @records).get(code) else unplayed), is_own: true }
+  claim every other: Text {
+    other == code or @records.get(other) == (old @records).get(other)
+  }
+
+  @records.get_or_insert(code, unplayed).is_own = true
 }
 
 // Takes in the records that were rescued from damaged text, and leaves the others alone.
@@ -93,6 +120,11 @@ pub fn Progress.resume(self, name: Name) -> Game {
 }
 
 pub fn Progress.medal(self, name: Name) -> Medal { @records.get(name.code())?.medal else :unsolved }
+
+// The homemade puzzles that were finished or played here, with the newest first.
+pub fn Progress.homemade(self) -> List<Homemade> {
+  @records.keys().filter_map(code => Homemade.parse(code)).reversed()
+}
 
 // The first lesson that hasn't been solved, or the last if they all have.
 pub fn Progress.next_lesson(self) -> LessonNumber {

@@ -74,3 +74,21 @@ test "a tab that was left open doesn't wipe out the trays and notes from another
   busy.reload()
   expect gauges(busy) == "4 of 7, 3 of 8" and busy.texts(css(".answer")).join("") == "←↓↺←??"
 }
+
+test "a puzzle's maker earns a tick for it, and keeps a star that was won before" {
+  (before, played, after) = each(
+    (Medal.unsolved, Medal.unsolved, Medal.unsolved),
+    (Medal.unsolved, Medal.solved_unaided, Medal.solved_by_maker),
+    (Medal.unsolved, Medal.solved, Medal.solved_by_maker),
+    (Medal.solved, Medal.unsolved, Medal.solved),
+    (Medal.solved, Medal.solved, Medal.solved_by_maker),
+    (Medal.solved_unaided, Medal.solved_unaided, Medal.solved_unaided),
+  )
+
+  var saved = Progress {}
+  saved.keep("1", Record { medal: before })
+  saved.mark_own("1", Record {})
+  expect saved.medal(:lesson(1)) == before
+  saved.keep("1", Record { medal: played })
+  expect saved.medal(:lesson(1)) == after
+}

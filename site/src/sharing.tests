@@ -1,7 +1,9 @@
 // Opening and playing a homemade puzzle's link.
 import test_tabs { BrowserTab, css, open_tab }
 import ./drafts { ambiguous_draft, sample_code, sample_keys }
+import ./grid
 import ./link
+import ./outline
 import ./playing { advice, gauges, picture, press_keys }
 
 with test_tabs
@@ -41,6 +43,38 @@ test "a homemade puzzle has hints, is saved, and is one game in every tab" {
   press_keys(second, "b shift+r enter")
   first.reload()
   expect gauges(first) == "9 of 13, 6 of 12"
+}
+
+test "Puzzles lists a homemade puzzle once it's been played, by its trays and with its medal" {
+  set_time_limit(120s)
+  tab = open_sample()
+  tab.click("Puzzles")
+  expect tab.count(css(".homemade")) == 0 and not tab.is_visible("Homemade")
+  tab.click("Close")
+  tab.visit("/?puzzle={sample_code}")
+  press_keys(tab, sample_keys)
+  tab.visit("/?puzzle=2")
+  tab.click("Hint")
+  tab.click("Puzzles")
+  expect tab.count(css(".homemade")) == 1 and tab.is_visible("Homemade")
+  expect tab.name_of(css(".homemade .medal")) == "Solved without hints"
+  for (side, drawing) in [("left", "###. ###. ###. ####"), ("right", "#### #### #### ....")] {
+    expect tab.attribute(css(".homemade .{side}"), "d")
+      == outline.path(grid.drawn(drawing), 0.0, 0.3)
+  }
+
+  tab.click(css(".homemade"))
+  expect gauges(tab) == "13 of 13, 12 of 12"
+}
+
+test "damage to another record doesn't cost a homemade puzzle its own" {
+  tab = open_sample()
+  press_keys(tab, sample_keys)
+  text = tab.stored(:local, "two-trays-progress") else panic("nothing is saved")
+  tab.store(:local, "two-trays-progress", text.replace(`{"records":{`, `{"records":{"1":{{,`))
+  tab.reload()
+  expect gauges(tab) == "13 of 13, 12 of 12"
+  expect tab.is_visible("Some saved progress couldn't be read")
 }
 
 test "a link that's cut, changed, added to or fails a check is a bad link" {
