@@ -63,7 +63,7 @@ pub fn press_card(event: PointerEvent, pair: Int, side: Side) {
 
 pub fn press_stage(event: PointerEvent) {
   if not can_begin(event) { return }
-  point = on_stage(event) else return
+  point = on_stage(event, @size) else return
   for side in Side.all {
     pair = play.current.pair_at(side, layout.cell_at(@size, side, point)) else continue
     reach = point.minus(pin_point(pair, side) else point)
@@ -76,7 +76,7 @@ pub fn press_stage(event: PointerEvent) {
 
 pub fn move(event: PointerEvent) {
   pressed = grip_of(event) else return
-  point = on_stage(event) else return
+  point = on_stage(event, @size) else return
   target = point.minus(pressed.reach)
   pin = layout.cell_at(@size, pressed.side, target)
   if @pulled_to is none {
@@ -152,9 +152,10 @@ fn pin_point(pair: Int, side: Side) -> Point? {
 
 fn in_window(event: PointerEvent) -> Point { Point { x: event.client_x, y: event.client_y } }
 
-fn on_stage(event: PointerEvent) -> Point? {
+// Where the pointer is, on a stage whose grids have `size` squares each way.
+pub fn on_stage(event: PointerEvent, size: Int) -> Point? {
   box = try page.rect("#stage")
-  scale = layout.width(@size) / box.width
+  scale = layout.width(size) / box.width
   Point {
     x: layout.corner + (event.client_x - box.x) * scale,
     y: layout.corner + (event.client_y - box.y) * scale,

@@ -1,9 +1,10 @@
 // Pat stands between the trays, patting a head and rubbing a belly for as long as a pair is held.
+import ./grid { Cell }
 import ./kit { Side }
 import ./layout
 import ./play
 
-type Mood = calm | straining | hopeful | delighted
+pub type Mood = calm | straining | hopeful | delighted
 
 live mood: Mood = if play.current.hand is not none {
   if play.current.hand_fits() { :hopeful } else { :straining }
@@ -20,11 +21,21 @@ table mouth(feeling: Mood) -> Str {
   :delighted => "M-10,-70 q10,20 20,0 z"
 }
 
+// Each eye follows its own half of the held pair.
 pub view Mascot() {
-  feet = layout.between_trays(play.current.kit().size)
+  parts = play.current.kit()
+  pins = Side.all.map(side => {
+    play.current.hand.map(held => parts.half_pose(held.pair, side, held.pose).pin)
+  })
+
+  <Pat size={parts.size} feeling={@mood} watching={(pins[0], pins[1])}/>
+}
+
+pub view Pat(size: Int, feeling: Mood, watching: (Cell?, Cell?)) {
+  feet = layout.between_trays(size)
 
   <g
-    class="mascot mood-{@mood.name}"
+    class="mascot mood-{feeling.name}"
     transform="translate({feet.svg()}) scale(0.0125)"
     aria-hidden="true"
   >
@@ -35,9 +46,9 @@ pub view Mascot() {
       d="M0,-112 C26,-112 33,-88 36,-56 C39,-24 24,-11 0,-11 C-24,-11 -39,-24 -36,-56 C-33,-88 -26,-112 0,-112"
     />
     <ellipse class="belly" cy="-37" rx="23" ry="19"/>
-    <Eye side={:left} x={-12}/>
-    <Eye side={:right} x={12}/>
-    <path class="mouth" d={mouth(@mood)}/>
+    <Eye x={-12} pin={watching.0} size={size}/>
+    <Eye x={12} pin={watching.1} size={size}/>
+    <path class="mouth" d={mouth(feeling)}/>
     <g class="patting">
       <path class="limb" d="M-33,-64 C-58,-82 -46,-122 -14,-119"/>
       <ellipse class="paw" cx="-6" cy="-118" rx="12" ry="6.5"/>
@@ -49,12 +60,9 @@ pub view Mascot() {
   </g>
 }
 
-// Each eye follows its own half of the held pair.
-view Eye(side: Side, x: Int) {
-  parts = play.current.kit()
-  pin = play.current.hand.map(held => parts.half_pose(held.pair, side, held.pose).pin)
-  across = pin.map(it => glance(it.x, parts.size)) else 0.0
-  down = pin.map(it => glance(it.y, parts.size)) else 0.0
+view Eye(x: Int, pin: Cell?, size: Int) {
+  across = pin.map(it => glance(it.x, size)) else 0.0
+  down = pin.map(it => glance(it.y, size)) else 0.0
 
   <circle class="eye" cx={x} cy="-85" r="10"/>
   <circle class="pupil" cx={x} cy="-85" r="4.5" style.translate="{across}px {down}px"/>

@@ -1,7 +1,7 @@
 // The drawing of both trays, and of the pairs that are in them or over them.
 import ./confetti { Confetti }
 import ./gestures
-import ./grid
+import ./grid { Cell }
 import ./kit { Side }
 import ./layout
 import ./mascot { Mascot }
@@ -12,37 +12,49 @@ import ./play
 live parts = play.current.kit()
 
 pub view Stage() {
-  (width, height) = (layout.width(@parts.size), layout.height(@parts.size))
+  <Table
+    size={@parts.size}
+    is_lifted={gestures.is_dragging}
+    aria-label="The two trays"
+    on.pointerdown={gestures.press_stage(event)}
+    on.pointermove={gestures.move(event)}
+    on.pointerup={gestures.release(event)}
+    on.pointercancel={gestures.cancel(event)}
+  >
+    for side in Side.all {
+      <Tray size={@parts.size} side={side} cells={@parts.tray(side)}/>
+    }
+    <Mascot/>
+    <Pairs/>
+    if play.current.board.is_solved() { <Confetti size={@parts.size}/> }
+  </Table>
+}
 
-  <div class="table-top" class.dragging={gestures.is_dragging}>
+// An empty drawing with room for two grids, for the game or the maker.
+pub view Table(size: Int, is_lifted: Bool = false, children: view(), ...svg) {
+  (width, height) = (layout.width(size), layout.height(size))
+
+  <div class="table-top" class.dragging={is_lifted}>
     <svg
       id="stage"
       viewBox="{layout.corner} {layout.corner} {width} {height}"
       style.--aspect={width / height}
       style.--squares={width}
       role="application"
-      aria-label="The two trays"
       tabindex="0"
-      on.pointerdown={gestures.press_stage(event)}
-      on.pointermove={gestures.move(event)}
-      on.pointerup={gestures.release(event)}
-      on.pointercancel={gestures.cancel(event)}
+      ...
     >
-      for side in Side.all { <Tray side={side}/> }
-      <Mascot/>
-      <Pairs/>
-      if play.current.board.is_solved() { <Confetti size={@parts.size}/> }
+      children()
     </svg>
   </div>
 }
 
-view Tray(side: Side) {
-  cells = @parts.tray(side)
+pub view Tray(size: Int, side: Side, cells: [Cell]) {
   rim = outline.path(cells, -0.24, 0.26)
 
   <g
     class="tray tray-{side.name}"
-    transform="translate({layout.center(@parts.size, side, grid.origin).svg()})"
+    transform="translate({layout.center(size, side, grid.origin).svg()})"
   >
     <path class="base" d={rim}/>
     <path class="rim" d={rim}/>
