@@ -5,6 +5,8 @@ import widgets/tooltips
 import ./commands
 import ./controls { Controls, Standing }
 import ./help { Help }
+import ./maker { Maker }
+import ./navigation
 import ./picker { Picker }
 import ./play
 import ./shelf { Shelf }
@@ -14,12 +16,20 @@ import ./stage { Stage }
 const config = site.Config { base: "./" }
 
 view Page() {
-  <main class="workshop" on.keydown={commands.press(event)}>
+  <main
+    class="workshop"
+    class.making={navigation.is_making}
+    on.keydown={if not navigation.is_making { commands.press(event) }}
+  >
     <Masthead/>
-    <Stage key={play.name.code()}/>
-    <Standing/>
-    <Shelf key={play.name.code()}/>
-    <Controls/>
+    if navigation.is_making {
+      <Maker/>
+    } else {
+      <Stage key={play.name.code()}/>
+      <Standing/>
+      <Shelf key={play.name.code()}/>
+      <Controls/>
+    }
     <toasts.ToastList/>
     <tooltips.Tooltips/>
   </main>
@@ -35,7 +45,9 @@ view Masthead() {
     if play.is_damaged {
       <p class="damage" role="alert">"Some saved progress couldn't be read"</p>
     }
-    <h2>{play.name.title()}</h2>
+    <h2>
+      if navigation.is_making { "Make a puzzle" } else { {play.name.title()} }
+    </h2>
     // A click leaves the focus where it was, so that Enter still sets a held pair down.
     <div class="menu" on.mousedown={event.prevent_default()}>
       <button class="ghost" on.click={@is_choosing = true}>

@@ -55,14 +55,14 @@
 
 @media (width < 44rem) {
   .standing { grid-template-columns: 1fr 1fr; }
-  .advice { grid-area: 1 / 1 / 2 / 3; min-height: 3.6rem; padding-block: 0; line-height: 1.3; }
+  .standing .advice { grid-area: 1 / 1 / 2 / 3; min-height: 3.6rem; padding-block: 0; line-height: 1.3; }
   .next, .hand > * { height: 3.4rem; }
   .hand > * { flex-direction: column; gap: 0.2rem; padding: 0; }
 }
 
 @media (width >= 40rem) and (height < 30rem) {
   .standing { grid-template-columns: 1fr 1fr; gap: 0.35rem 1rem; }
-  .advice { grid-area: 1 / 1 / 2 / 3; min-height: 2.6rem; padding: 0 0.6rem; }
+  .standing .advice { grid-area: 1 / 1 / 2 / 3; min-height: 2.6rem; padding: 0 0.6rem; }
   .advice, .gauge { font-size: 0.875rem; line-height: 1.25; }
   .controls { flex-wrap: nowrap; gap: 0.6rem; }
   .cluster { gap: 0.25rem; }

@@ -16,10 +16,12 @@ live message = if gestures.is_off_tray {
 pub view Standing() {
   <div class="standing">
     <Gauge side={:left}/>
-    <p class="advice" role="status">{@message}</p>
+    <Advice>{@message}</Advice>
     <Gauge side={:right}/>
   </div>
 }
+
+pub view Advice(children: view(), ...p) {<p class="advice" role="status" ...>children()</p>}
 
 view Gauge(side: Side) {
   (filled, total) = (play.current.filled(side), play.current.kit().tray(side).size)

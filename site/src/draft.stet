@@ -35,7 +35,7 @@ pub type Draft {
 }
   claim is_sound(@size, @squares, @plans)
 
-Draft is Json
+pub Draft is Json
 
 pub const square_count = 2 * widest * widest
 

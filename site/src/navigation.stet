@@ -1,12 +1,22 @@
-// The address says which puzzle is open, as in `?puzzle=3`.
+// The address says which puzzle is open, as in `?puzzle=3`, or is `?make` for the maker.
 import router
 import widgets/toasts
 import ./catalog { LessonNumber, Level, Name }
 import ./gestures
 import ./play
+import ./strokes
+
+pub const maker_address: Href = "?make"
+
+pub live is_making = router.query("make") is not none and router.query("puzzle") is none
 
 task follow_address {
-  restart on router.query("puzzle")
+  restart on router.query("puzzle"), @is_making
+
+  if @is_making {
+    strokes.forget()
+    return
+  }
 
   code = router.query("puzzle") else ""
   name = Name.parse(code) else {

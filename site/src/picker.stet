@@ -62,7 +62,12 @@ pub view Picker(on.close) {
         }
       </div>
     }
-    <footer><button type="button" on.click={on.close()}>"Close"</button></footer>
+    <footer>
+      <a class="button primary" href={navigation.maker_address} on.click={on.close()}>
+        <Icon name={icons.paintbrush}/>"Make a puzzle"
+      </a>
+      <button type="button" on.click={on.close()}>"Close"</button>
+    </footer>
   </dialog.Dialog>
 }
 
@@ -73,7 +78,7 @@ view Tile(name: Name, size: Int, trays: (List<Cell>, List<Cell>), ...a) {
   <a
     class="tile"
     href={navigation.address_of(name)}
-    aria-current={if name == play.name { "page" }}
+    aria-current={if name == play.name and not navigation.is_making { "page" }}
     ...
   >
     <svg viewBox="-0.5 -0.5 {2 * size + 1} {size}" aria-hidden="true">

@@ -1,0 +1,17 @@
+.easel { cursor: crosshair; }
+
+.sheet-left { color: var(--left-ink); }
+.sheet-right { color: var(--right-ink); }
+.paper { fill: var(--card); stroke: var(--border); stroke-width: 0.04; }
+.blank { fill: currentColor; opacity: 0.16; }
+
+.letter { opacity: 0.5; }
+
+.fault {
+  fill: none;
+  stroke: #b3132b;
+  stroke-width: 0.1;
+  stroke-dasharray: 0.18 0.2;
+  stroke-linecap: round;
+  filter: drop-shadow(0 0 0.03px white) drop-shadow(0 0 0.03px white);
+}

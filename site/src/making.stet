@@ -1,0 +1,75 @@
+// The draft that's being made, and the tool that's in the maker's hand.
+import storage
+import extra/undo
+import ./draft { Color, Draft }
+import ./grid { Cell }
+import ./homemade
+import ./kit { Side }
+
+pub type Tool = brush | eraser
+
+// It has a slot of its own, so damage to it can't cost any progress.
+live slot = storage.slot("two-trays-draft", Draft(4), on.outside_change: catch_up())
+
+pub live current = @slot.value
+pub live verdict = homemade.judge(@current)
+pub live culprit = if @verdict is :faulty(fault) { fault.pair() } else { none }
+
+var history = undo.History<Draft>.new()
+pub live can_undo = @history.can_undo()
+
+// Whether the stroke that's under way has its step in the history yet.
+var is_stroke_recorded = false
+
+pub var tool = Tool.brush
+pub var chosen_pair: Color = 0
+
+pub fn choose_color(pair: Color) {
+  @chosen_pair = pair
+  @tool = :brush
+}
+
+pub fn choose_tool(chosen: Tool) { @tool = chosen }
+
+// Undo would wipe out what another tab has done.
+fn catch_up() {
+  @history.clear()
+  end_stroke()
+}
+
+// Paints or erases these squares, as part of the stroke that's under way.
+pub fn continue_stroke(squares: [(Side, Cell)]) {
+  color: Color? = if @tool == :eraser { none } else { @chosen_pair }
+  apply(it => {
+    for (side, cell) in squares { it.paint(side, cell, color) }
+  })
+}
+
+pub fn end_stroke() { @is_stroke_recorded = false }
+
+// Makes a change that's one step to undo.
+pub fn change(make_change: fn(edit Draft)) {
+  end_stroke()
+  apply(make_change)
+  end_stroke()
+}
+
+fn apply(make_change: fn(edit Draft)) {
+  // A tab that was frozen hasn't heard what the others saved meanwhile.
+  @slot.read_again()
+  var next = copy @current
+  make_change(edit next)
+  if next == @current { return }
+  if not @is_stroke_recorded { @history.record(@current) }
+  @is_stroke_recorded = true
+  save(next)
+}
+
+pub fn undo_change() {
+  @slot.read_again()
+  end_stroke()
+  var earlier = copy @current
+  if @history.undo(edit earlier) { save(earlier) }
+}
+
+fn save(next: Draft) { @slot.set(next) }

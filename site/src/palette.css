@@ -1,0 +1,41 @@
+.palette { display: grid; justify-items: center; gap: 0.6rem; }
+
+.colors { display: grid; grid-template-columns: repeat(6, minmax(0, 1fr)); gap: 0.6rem; width: min(100%, 66rem); }
+
+.color-card {
+  position: relative;
+  display: grid;
+  grid-template-columns: auto auto;
+  place-content: center;
+  place-items: center;
+  gap: 0.25rem 0.5rem;
+  height: auto;
+  padding: 0.5rem 0.2rem;
+  border: 2px solid var(--border);
+  border-radius: 1rem;
+  background: var(--card);
+}
+
+.color-card svg { width: 2rem; height: auto; }
+.chosen { border-color: var(--paint); }
+
+.color-card[aria-pressed=true] {
+  background: color-mix(in oklab, var(--paint) 22%, var(--card));
+  box-shadow: 0 0 0 2px var(--paint);
+}
+
+.warning-mark {
+  position: absolute;
+  inset: -0.45rem -0.3rem auto auto;
+  width: 1.3rem;
+  border-radius: 50%;
+  background: #b3132b;
+  color: white;
+  font-weight: 700;
+  line-height: 1.3rem;
+  text-align: center;
+}
+
+.tools { display: flex; justify-content: center; gap: 0.4rem; }
+.tools button { background: var(--card); box-shadow: 0 1px 3px rgb(60 30 10 / 0.2); }
+.tools button[aria-pressed=true] { background: var(--foreground); color: var(--card); }
