@@ -5,6 +5,7 @@ import ./draft { Color, Draft, GridSize, Plan }
 import ./grid { Cell }
 import ./kit { Side }
 import ./samples { at }
+import ./tying
 
 pub const sample_painting = ("AAB. ABB. ABB. CCCC", "CCCC BBBC AAAC ....")
 
@@ -81,3 +82,10 @@ pub const sample_code = "made-vL1dCa8PaQYoojGIaZF0t5wxXRlbQK2ed5j268ws0GVbJNaUJ9
 
 // These solve the sample.
 pub const sample_keys = "a left enter b shift+r enter c down down enter"
+
+// A link to the large painting.
+pub fn large_code() -> Text {
+  var rng = random.new(0)
+  outcome = tying.tie_up(painted(large_painting.0, large_painting.1), edit rng, () => true)
+  if outcome is :tied(made) { made.code() } else { panic("it should be tied") }
+}

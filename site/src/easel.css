@@ -15,3 +15,6 @@
   stroke-linecap: round;
   filter: drop-shadow(0 0 0.03px white) drop-shadow(0 0 0.03px white);
 }
+
+.placed-pin { transition: translate 0.14s ease-out; }
+.crowded { scale: 0.7; }

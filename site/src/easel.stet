@@ -1,17 +1,21 @@
 // Draws the maker's two grids. A tray forms round whatever has been painted.
-import ./draft { Draft }
-import ./grid { Cell }
+import ./grid { Cell, Pose }
 import ./kit { Side }
 import ./layout { Point }
 import ./making
 import ./mascot { Mood, Pat }
 import ./outline
 import ./paints
-import ./piece { Initial, Slab }
+import ./pairs { Thread }
+import ./piece { Initial, Pin, Slab }
 import ./stage { Table, Tray }
 import ./strokes
 
 live shown = making.current
+
+live chosen_pins = (pin_of(making.chosen_pair, :left), pin_of(making.chosen_pair, :right))
+
+fn pin_of(pair: Int, side: Side) -> Cell? { @shown.pose_of(pair, side)?.pin }
 
 live mood: Mood = match making.verdict {
   :ready(_) => :hopeful
@@ -33,7 +37,14 @@ pub view Easel() {
       <Tray size={@shown.size} side={side} cells={@shown.tray(side)}/>
       <Painting side={side}/>
     }
-    <Pat size={@shown.size} feeling={@mood} watching={(none, none)}/>
+    <Pat size={@shown.size} feeling={@mood} watching={@chosen_pins}/>
+    if @chosen_pins is (some(piece), some(partner)) {
+      <Thread
+        from={layout.center(@shown.size, :left, piece)}
+        to={layout.center(@shown.size, :right, partner)}
+      />
+    }
+    for side in Side.all { <Pins side={side}/> }
   </Table>
 }
 
@@ -73,5 +84,39 @@ view Painting(side: Side) {
         d={outline.path(@shown.half(pair, side), 0.03, 0.18)}
       />
     }
+  </g>
+}
+
+view Pins(side: Side) {
+  pairs = List.filled_by(@shown.pair_count(), pair => pair)
+
+  <g class="pins-{side.name}" transform="translate({corner_of(side)})">
+    for pair in pairs {
+      pose = @shown.pose_of(pair, side) else continue
+      is_crowded = pairs.any(other => other != pair and pin_of(other, side) == pose.pin)
+      <PlacedPin pair={pair} pose={pose} is_crowded={is_crowded}/>
+    }
+  </g>
+}
+
+// Ties can put several pins on one square. They then shrink, and each stands in its own part of it.
+view PlacedPin(pair: Int, pose: Pose, is_crowded: Bool) {
+  var quarters = Int(pose.turn)
+  task wind {
+    restart on pose.turn
+
+    @quarters = grid.wound_to(@quarters, pose.turn)
+  }
+
+  place = Point { x: F64(pair % 3 - 1) * 0.3, y: F64(pair / 3) * 0.5 - 0.2 }
+  point = Point.of(pose.pin).plus(if is_crowded { place } else { Point {} })
+
+  <g
+    class="placed-pin pin-{paints.of(pair).name}"
+    class.crowded={is_crowded}
+    style.color={paints.of(pair).color}
+    style.translate="{point.x}px {point.y}px"
+  >
+    <Pin pair={pair} quarters={@quarters}/>
   </g>
 }

@@ -1,12 +1,12 @@
 // The draft that's being made, and the tool that's in the maker's hand.
 import storage
 import extra/undo
-import ./draft { Color, Draft }
+import ./draft { Color, Draft, Plan }
 import ./grid { Cell }
 import ./homemade
 import ./kit { Side }
 
-pub type Tool = brush | eraser
+pub type Tool = brush | eraser | pin
 
 // It has a slot of its own, so damage to it can't cost any progress.
 live slot = storage.slot("two-trays-draft", Draft(4), on.outside_change: catch_up())
@@ -23,6 +23,7 @@ var is_stroke_recorded = false
 
 pub var tool = Tool.brush
 pub var chosen_pair: Color = 0
+pub live chosen_plan = @current.plans[@chosen_pair]
 
 pub fn choose_color(pair: Color) {
   @chosen_pair = pair
@@ -37,8 +38,32 @@ fn catch_up() {
   end_stroke()
 }
 
+// Uses the tool on one square. For the brush and the eraser, that begins a stroke.
+pub fn press(side: Side, cell: Cell) {
+  end_stroke()
+  if @tool == :pin { press_with_pin(side, cell) } else { continue_stroke([(side, cell)]) }
+}
+
+// This chooses the pair that's there. On its piece it moves the pin, or turns one that's there.
+fn press_with_pin(side: Side, cell: Cell) {
+  @chosen_pair = @current.color_at(side, cell) else return
+  if side == :right { return }
+  if @chosen_plan.pose?.pin == cell { turn_pointer(1) } else { change(it => it.put_pin(cell)) }
+}
+
+pub fn turn_pointer(quarters: Int) { change(it => it.turn_pointer(@chosen_pair, quarters)) }
+
+pub fn change_plan(make_change: fn(edit Plan)) {
+  change(it => {
+    var plan = copy it.plans[@chosen_pair]
+    make_change(edit plan)
+    it.set_plan(@chosen_pair, plan)
+  })
+}
+
 // Paints or erases these squares, as part of the stroke that's under way.
 pub fn continue_stroke(squares: [(Side, Cell)]) {
+  if @tool == :pin { return }
   color: Color? = if @tool == :eraser { none } else { @chosen_pair }
   apply(it => {
     for (side, cell) in squares { it.paint(side, cell, color) }

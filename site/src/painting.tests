@@ -1,5 +1,8 @@
 // Steps and questions that the maker's page tests share. Rows and columns count from 1.
-import test_tabs { BrowserTab, css, open_blank_tab }
+import json
+import test_tabs { BrowserTab, css, open_blank_tab, wait }
+import ./draft { Draft }
+import ./drafts { sample_painting }
 import ./grid
 import ./kit { Side }
 import ./paints { Paint }
@@ -48,6 +51,58 @@ pub fn paint(tab: BrowserTab, painting: (Str, Str)) {
   for pair in 0..6 {
     if painting.0.has("ABCDEF"[pair]) { paint_pair(tab, pair, painting) }
   }
+}
+
+// Puts a pair's pin on a square, turns its pointer clockwise from up, and chooses its tie.
+pub fn tie_pair(tab: BrowserTab, row: Int, column: Int, quarters: Int, steps: Str, turns: Str) {
+  tab.click("Pin")
+  click_square(tab, :left, row, column)
+  for _ in 0..quarters { tab.click("Turn pointer") }
+  tab.type("Steps", steps)
+  tab.type("Turns", turns)
+}
+
+pub fn make_sample(tab: BrowserTab, order: [Int] = [0, 1, 2]) {
+  for pair in order {
+    paint_pair(tab, pair, sample_painting)
+    match pair {
+      0 => tie_pair(tab, 2, 1, 0, "Trades up for down", "turns the same way")
+      1 => tie_pair(tab, 2, 2, 3, "Swaps across for down", "swings round its tray")
+      else => tie_pair(tab, 4, 2, 0, "Trades up for down", "turns the other way")
+    }
+  }
+}
+
+// Opens the maker on a draft that was saved earlier, which is quicker than making it.
+pub fn open_draft(made: Draft) -> BrowserTab {
+  tab = open_maker()
+  tab.store(:local, draft_key, json.encode(made))
+  tab
+}
+
+// Where a pin is drawn and which way it points, as in "3,1 up".
+pub fn pin_at(tab: BrowserTab, side: Side, paint: Paint) -> Text {
+  wait(1s)
+  drawn = ".pins-{side.name} .pin-{paint.name}"
+  if tab.count(css(drawn)) == 0 { return "none" }
+  (pin, tip) = (tab.bounding_box(css("{drawn} .pin")), tab.bounding_box(css("{drawn} .pointer")))
+  (row, column) = square_under(tab, side, pin)
+  across = tip.x + tip.width / 2.0 - pin.x - pin.width / 2.0
+  down = tip.y + tip.height / 2.0 - pin.y - pin.height / 2.0
+  if across.abs() > down.abs() {
+    return "{row},{column} {if across < 0.0 { "left" } else { "right" }}"
+  }
+
+  "{row},{column} {if down < 0.0 { "up" } else { "down" }}"
+}
+
+// The pairs that are marked as at fault, both on the grids and on their cards.
+pub fn marked(tab: BrowserTab) -> List<Paint> {
+  on_grids = Paint.all.filter(paint => tab.count(css(".fault-{paint.name}")) > 0)
+  on_cards =
+    Paint.all.filter(paint => tab.count(css("[aria-label={paint.title}] .warning-mark")) > 0)
+  expect on_grids == on_cards
+  on_grids
 }
 
 // The row and the column of the square that's under the middle of something.

@@ -69,7 +69,7 @@ view Clash(at: Point) {
 }
 
 // It's tied under each pin, and sags between them.
-view Thread(from: Point, to: Point) {
+pub view Thread(from: Point, to: Point) {
   sag = Point { x: (from.x + to.x) / 2.0, y: (from.y + to.y) / 2.0 + 1.3 }
   (start, end) = (from.along(grid.south, 0.23), to.along(grid.south, 0.23))
   curve = "M{start.svg()} Q{sag.svg()} {end.svg()}"

@@ -17,6 +17,8 @@
 }
 
 .color-card svg { width: 2rem; height: auto; }
+.tie-words { grid-column: 1 / 3; color: var(--muted-foreground); font-size: clamp(0.62rem, 1.1vw, 0.8rem); font-weight: 400; line-height: 1.25; text-align: center; }
+.tie-words span { display: block; white-space: nowrap; }
 .chosen { border-color: var(--paint); }
 
 .color-card[aria-pressed=true] {
@@ -39,3 +41,6 @@
 .tools { display: flex; justify-content: center; gap: 0.4rem; }
 .tools button { background: var(--card); box-shadow: 0 1px 3px rgb(60 30 10 / 0.2); }
 .tools button[aria-pressed=true] { background: var(--foreground); color: var(--card); }
+
+.tie { display: grid; grid-template-columns: repeat(2, minmax(0, 13.5rem)); gap: 0.4rem; }
+.tie select { width: 100%; border: 2px solid var(--paint); background-color: var(--card); }

@@ -21,7 +21,7 @@ pub fn press(event: PointerEvent) {
   point = gestures.on_stage(event, @size) else return
   making.end_stroke()
   @stroke = Stroke { pointer: event.id, last: point }
-  making.continue_stroke(squares_along(point, point))
+  if square_at(point) is some((side, cell)) { making.press(side, cell) }
 }
 
 pub fn move(event: PointerEvent) {
