@@ -6,6 +6,7 @@ import ./homemade { Verdict }
 import ./kit { Kit, Side }
 import ./paints
 import ./solver
+import ./tying { Setback }
 
 pub fn about(current: Game, hint: Hint?) -> Text {
   if current.hand is some(held) {
@@ -48,6 +49,13 @@ pub fn about_draft(judged: Verdict) -> Text {
   match judged {
     :ready(made) => "The draft is ready!{giveaways(made.puzzle.kit)}"
     :faulty(fault) => complaint(fault)
+  }
+}
+
+pub fn about_tying(why: Setback) -> Text {
+  match why {
+    :unjoinable(pair) => "No tie can join {paints.of(pair).title}’s halves. Move or reshape one."
+    :nothing_found => "Nothing was found that leaves just one answer. Try changing the paint."
   }
 }
 

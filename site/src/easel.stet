@@ -11,7 +11,7 @@ import ./piece { Initial, Pin, Slab }
 import ./stage { Table, Tray }
 import ./strokes
 
-live shown = making.current
+live shown = making.shown
 
 live chosen_pins = (pin_of(making.chosen_pair, :left), pin_of(making.chosen_pair, :right))
 
@@ -19,6 +19,7 @@ fn pin_of(pair: Int, side: Side) -> Cell? { @shown.pose_of(pair, side)?.pin }
 
 live mood: Mood = match making.verdict {
   :ready(_) => :hopeful
+  :faulty(:another_answer(_)) => :straining
   :faulty(_) => :calm
 }
 

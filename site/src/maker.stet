@@ -7,13 +7,36 @@ import ./easel { Easel }
 import ./making
 import ./palette { Palette }
 
-live message = advice.about_draft(making.verdict)
+live message = if making.is_showing_another {
+  "Here’s another answer. Your draft hasn’t changed."
+} else if making.setback is some(why) {
+  advice.about_tying(why)
+} else {
+  advice.about_draft(making.verdict)
+}
 
 pub view Maker() {
   <Easel/>
-  <Advice class="verdict">{@message}</Advice>
+  <Verdict/>
   <Palette/>
   <Actions/>
+}
+
+view Verdict() {
+  <div class="verdict">
+    <Advice class="bubble">{@message}</Advice>
+    if making.verdict is :faulty(:another_answer(_)) {
+      <button
+        type="button"
+        class="another"
+        on.click={
+          if making.is_showing_another { making.show_draft() } else { making.show_another() }
+        }
+      >
+        if making.is_showing_another { "Back to the draft" } else { "Show another" }
+      </button>
+    }
+  </div>
 }
 
 view Actions() {
@@ -37,6 +60,11 @@ view Actions() {
         on.click={making.change(it => it = Draft(it.size))}
       >
         <Icon name={icons.trash_2}/>"Clear"
+      </button>
+    </div>
+    <div class="group last-steps">
+      <button type="button" disabled={not making.can_tie} on.click={making.tie_up()}>
+        <Icon name={icons.wand_sparkles}/>"Tie them for me"
       </button>
     </div>
   </div>

@@ -1,9 +1,9 @@
 // Pins, ties and the advice.
 import test_tabs { BrowserTab, css }
-import ./drafts { large_code, sample_draft, sample_painting }
+import ./drafts { large_code, painted, sample_draft, sample_painting }
 import ./kit
 import ./painting {
-  click_square, draft_key, grids, make_sample, marked, open_draft, open_maker, pin_at,
+  click_square, draft_key, grids, make_sample, marked, open_draft, open_maker, paint, pin_at,
 }
 import ./paints { Paint }
 import ./playing { solve_first_lesson }
@@ -13,7 +13,7 @@ with test_tabs
 const ready = "The draft is ready!"
 
 fn pins(tab: BrowserTab, side: kit.Side) -> List<Text> {
-  Paint.all[..3].map(paint => pin_at(tab, side, paint))
+  Paint.all[..3].map(color => pin_at(tab, side, color))
 }
 
 test "the sample is ready, and its partners' pins show where the ties put them" {
@@ -97,4 +97,55 @@ test "the draft outlasts a change of size, a reload and other puzzles, and damag
   expect tab.count(css(".damage")) == 0
   tab.click("Puzzles")
   expect tab.name_of(css(".lesson .medal")) == "Solved without hints"
+}
+
+test "Show another displays a second answer, and leaves the draft as it was" {
+  set_time_limit(120s)
+  tab = open_draft(sample_draft())
+  expect not tab.is_visible("Show another")
+  tab.click("Blue")
+  tab.type("Turns", "turns the other way")
+  expect playing.advice(tab).starts_with("There’s more than one answer.") and marked(tab) == []
+  saved = tab.stored(:local, draft_key)
+  tab.click("Show another")
+  expect grids(tab) == ("BBA. BBA. BAA. CCCC", sample_painting.1)
+  expect playing.advice(tab).starts_with("Here’s another answer.")
+  if each(true, false) { tab.click("Back to the draft") } else { click_square(tab, :left, 1, 4) }
+  expect grids(tab) == sample_painting and tab.stored(:local, draft_key) == saved
+  tab.click("Show another")
+  tab.click("Undo")
+  expect grids(tab) == sample_painting and playing.advice(tab) == ready
+}
+
+test "Tie them for me names a pair that can't be joined, and ties a painting that can be" {
+  set_time_limit(120s)
+  tab = open_maker()
+  expect tab.is_disabled("Tie them for me")
+  paint(tab, ("BBB. .AA. .AA. ....", "AAA. BBB. .B.. ...."))
+  saved = tab.stored(:local, draft_key)
+  tab.click("Tie them for me")
+  expect playing.advice(tab).starts_with("No tie can join Amber’s halves.")
+  expect marked(tab) == [:amber] and tab.stored(:local, draft_key) == saved
+  tab.click("Clear")
+  expect playing.advice(tab).starts_with("Paint at least two pairs.")
+  tab.click("3 by 3")
+  paint(tab, ("AAA BBB BB.", "AA. ABB .BB"))
+  tab.click("Tie them for me")
+  expect playing.advice(tab) == "{ready} The left tray packs only one way by itself."
+  expect grids(tab) == ("AAA BBB BB.", "AA. ABB .BB") and tab.count(css(".placed-pin")) == 4
+  tab.click("Undo")
+  expect grids(tab) == ("AAA BBB BB.", "AA. ABB .BB") and tab.count(css(".placed-pin")) == 0
+}
+
+test "Tie them for me says when it finds nothing, and the advice names either tray or both" {
+  (left, right, words) = each(
+    ("..... BBB.. AAAAA ..... .....", "..... BB... BAAA. ..... .....", "Nothing was found"),
+    ("AA. ABB .BB", "AAA BBB BB.", "{ready} The right tray packs only one way by itself."),
+    ("AAAA BB.. B... ....", "AAA. .ABB ...B ...B", "by itself, and so does the right tray."),
+  )
+
+  tab = open_draft(painted(left, right))
+  tab.click("Tie them for me")
+  expect playing.advice(tab).contains(words)
+  expect tab.is_enabled("Undo") == playing.advice(tab).starts_with(ready)
 }

@@ -1,10 +1,16 @@
 // The draft that's being made, and the tool that's in the maker's hand.
+import random
 import storage
 import extra/undo
+import ./checks
 import ./draft { Color, Draft, Plan }
 import ./grid { Cell }
 import ./homemade
 import ./kit { Side }
+import ./tying { Setback }
+
+// This leaves time for a slow phone to finish its last attempt, and draw, within two seconds.
+const time_for_tying = 1s
 
 pub type Tool = brush | eraser | pin
 
@@ -13,7 +19,25 @@ live slot = storage.slot("two-trays-draft", Draft(4), on.outside_change: catch_u
 
 pub live current = @slot.value
 pub live verdict = homemade.judge(@current)
-pub live culprit = if @verdict is :faulty(fault) { fault.pair() } else { none }
+pub live can_tie = checks.paint_fault(@current) is none
+
+// Why "Tie them for me" has just failed. The next change clears it.
+pub var setback: Setback? = none
+
+pub live culprit: Int? = match (@setback, @verdict) {
+  (some(:unjoinable(pair)), _) => pair
+  (none, :faulty(fault)) => fault.pair()
+  else => none
+}
+
+pub var is_showing_another = false
+
+// What's on the grids, which is the draft unless another of its answers is being shown.
+pub live shown = if @is_showing_another and @verdict is :faulty(:another_answer(other)) {
+  homemade.repainted(@current, other)
+} else {
+  @current
+}
 
 var history = undo.History<Draft>.new()
 pub live can_undo = @history.can_undo()
@@ -27,15 +51,31 @@ pub live chosen_plan = @current.plans[@chosen_pair]
 
 pub fn choose_color(pair: Color) {
   @chosen_pair = pair
-  @tool = :brush
+  choose_tool(:brush)
 }
 
-pub fn choose_tool(chosen: Tool) { @tool = chosen }
+pub fn choose_tool(chosen: Tool) {
+  @tool = chosen
+  show_draft()
+}
+
+pub fn show_another() {
+  @is_showing_another = @verdict is :faulty(:another_answer(_))
+  @setback = none
+}
+
+pub fn show_draft() { @is_showing_another = false }
 
 // Undo would wipe out what another tab has done.
 fn catch_up() {
   @history.clear()
   end_stroke()
+  forget_findings()
+}
+
+fn forget_findings() {
+  @setback = none
+  show_draft()
 }
 
 // Uses the tool on one square. For the brush and the eraser, that begins a stroke.
@@ -97,4 +137,19 @@ pub fn undo_change() {
   if @history.undo(edit earlier) { save(earlier) }
 }
 
-fn save(next: Draft) { @slot.set(next) }
+fn save(next: Draft) {
+  @slot.set(next)
+  forget_findings()
+}
+
+pub fn tie_up() {
+  @slot.read_again()
+  if not @can_tie { return }
+  forget_findings()
+  var rng = random.new(Random.below(1 << 32))
+  start = Clock.monotonic()
+  match tying.tie_up(@current, edit rng, () => Clock.monotonic() - start < time_for_tying) {
+    :tied(made) => change(it => it = made.draft)
+    :stuck(why) => @setback = why
+  }
+}

@@ -19,6 +19,9 @@ live size = making.current.size
 pub fn press(event: PointerEvent) {
   if event.button != 0 or (@stroke is some(begun) and begun.pointer != event.id) { return }
   point = gestures.on_stage(event, @size) else return
+
+  // Nobody should paint on a draft that they can't see.
+  if making.is_showing_another { return making.show_draft() }
   making.end_stroke()
   @stroke = Stroke { pointer: event.id, last: point }
   if square_at(point) is some((side, cell)) { making.press(side, cell) }

@@ -9,7 +9,8 @@ import ./ties { Slide, Spin }
 
 const most_attempts = 400
 
-pub type Outcome = tied(Homemade) | unjoinable(pair: Int) | nothing_found
+pub type Setback = unjoinable(pair: Int) | nothing_found
+pub type Outcome = tied(Homemade) | stuck(Setback)
 
 // The paint has to pass checks 1 to 4. The search gives up early once `has_time` returns false.
 pub fn tie_up(painted: Draft, edit rng: Rng, has_time: fn() -> Bool) -> Outcome {
@@ -20,7 +21,7 @@ pub fn tie_up(painted: Draft, edit rng: Rng, has_time: fn() -> Bool) -> Outcome 
   var choices = List<List<Plan>>()
   for pair in 0..painted.pair_count() {
     choices.push(joining_plans(painted, pair))
-    if choices[pair].is_empty() { return :unjoinable(pair) }
+    if choices[pair].is_empty() { return :stuck(:unjoinable(pair)) }
   }
 
   var trial = painted
@@ -46,7 +47,7 @@ pub fn tie_up(painted: Draft, edit rng: Rng, has_time: fn() -> Bool) -> Outcome 
     trial.set_plan(moved, pick(plans, edit rng))
   }
 
-  :nothing_found
+  :stuck(:nothing_found)
 }
 
 // Every pin, pointer and tie with which this pair passes check 5.

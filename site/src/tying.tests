@@ -18,8 +18,10 @@ test "the ticket's large painting is tied, with varied ties and pointers" (seed:
 }
 
 test "the first pair that no tie can join is named" {
-  expect outcome_for(painted("BBB. .AA. .AA. ....", "AAA. BBB. .B.. ....")) == :unjoinable(0)
-  expect outcome_for(painted("AAA. .BB. .BB. ....", "BBB. AAA. .A.. ....")) == :unjoinable(1)
+  expect outcome_for(painted("BBB. .AA. .AA. ....", "AAA. BBB. .B.. ...."))
+    == :stuck(:unjoinable(0))
+  expect outcome_for(painted("AAA. .BB. .BB. ....", "BBB. AAA. .A.. ...."))
+    == :stuck(:unjoinable(1))
 }
 
 test "whatever is tied has its paint, and just one answer by brute force" (seed: u32) {
@@ -35,13 +37,13 @@ test "whatever is tied has its paint, and just one answer by brute force" (seed:
 // Amber's pin has to be in the middle of the grid, where a half turn changes neither of its halves.
 test "nothing is found if every tie leaves a second answer" {
   painting = painted("..... BBB.. AAAAA ..... .....", "..... BB... BAAA. ..... .....")
-  expect outcome_for(painting) == :nothing_found
+  expect outcome_for(painting) == :stuck(:nothing_found)
 
   var rng = random.new(0), asked = 0
   expect tie_up(painting, edit rng, () => {
     asked += 1
     asked < 3
-  }) == :nothing_found
+  }) == :stuck(:nothing_found)
 
   expect asked == 3
 }
