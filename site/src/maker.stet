@@ -4,6 +4,7 @@ import ./advice
 import ./controls { Advice }
 import ./draft { Draft, GridSize, widest }
 import ./easel { Easel }
+import ./finished { Finished }
 import ./making
 import ./palette { Palette }
 
@@ -20,6 +21,7 @@ pub view Maker() {
   <Verdict/>
   <Palette/>
   <Actions/>
+  if making.finished is some(made) { <Finished made={made} on.close={making.close_link()}/> }
 }
 
 view Verdict() {
@@ -65,6 +67,14 @@ view Actions() {
     <div class="group last-steps">
       <button type="button" disabled={not making.can_tie} on.click={making.tie_up()}>
         <Icon name={icons.wand_sparkles}/>"Tie them for me"
+      </button>
+      <button
+        type="button"
+        class="primary"
+        disabled={making.verdict is not :ready(_)}
+        on.click={making.finish()}
+      >
+        <Icon name={icons.check}/>"Finish"
       </button>
     </div>
   </div>

@@ -5,8 +5,9 @@ import extra/undo
 import ./checks
 import ./draft { Color, Draft, Plan }
 import ./grid { Cell }
-import ./homemade
+import ./homemade { Homemade }
 import ./kit { Side }
+import ./play
 import ./tying { Setback }
 
 // This leaves time for a slow phone to finish its last attempt, and draw, within two seconds.
@@ -153,3 +154,15 @@ pub fn tie_up() {
     :stuck(why) => @setback = why
   }
 }
+
+// The puzzle whose link is being shown.
+pub var finished: Homemade? = none
+
+pub fn finish() {
+  @slot.read_again()
+  :ready(made) = @verdict else return
+  play.mark_own(made)
+  @finished = made
+}
+
+pub fn close_link() { @finished = none }

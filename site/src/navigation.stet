@@ -3,6 +3,7 @@ import router
 import widgets/toasts
 import ./catalog { LessonNumber, Level, Name }
 import ./gestures
+import ./making
 import ./play
 import ./strokes
 
@@ -15,6 +16,8 @@ task follow_address {
 
   if @is_making {
     strokes.forget()
+    making.close_link()
+    making.show_draft()
     return
   }
 

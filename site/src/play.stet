@@ -4,6 +4,7 @@ import ./catalog { Name }
 import ./game { Game }
 import ./grid { Cell }
 import ./hints { Hint }
+import ./homemade { Homemade }
 import ./kit { Side }
 import ./progress { Progress, Record }
 import ./rescue
@@ -79,6 +80,17 @@ fn save() {
   @slot.change(it => {
     it.restore(others)
     it.keep(code, record)
+  })
+}
+
+// Lists a puzzle that has just been made, and rules out its star.
+pub fn mark_own(made: Homemade) {
+  @slot.read_again()
+  @source.read_again()
+  (code, unplayed, others) = (made.code(), Record.of(Game(made.puzzle)), @rescued)
+  @slot.change(it => {
+    it.restore(others)
+    it.mark_own(code, unplayed)
   })
 }
 

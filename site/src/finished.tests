@@ -1,0 +1,106 @@
+// Finishing a puzzle, and what that does to its medal.
+import test_tabs { BrowserTab, css, open_tab }
+import ./drafts { ambiguous_draft, sample_code, sample_draft, sample_keys }
+import ./painting { click_square, make_sample, open_draft, open_maker }
+import ./playing { advice, gauges, press_keys, solve_first_lesson }
+
+with test_tabs
+
+// Finishes the draft, and gives its link without the host.
+pub fn finish(tab: BrowserTab) -> Text {
+  tab.click("Finish")
+  whole = tab.value("Link")
+  expect whole.starts_with("http") and whole.size <= 150
+  "/?{whole.cut_text("/?").1 else panic("the link should have a query")}"
+}
+
+// The medal of each homemade puzzle that's listed, and how many are.
+fn listing(tab: BrowserTab) -> (Int, Text) {
+  tab.click("Puzzles")
+  medal = css(".homemade .medal")
+  found = (tab.count(css(".homemade")), if tab.count(medal) == 0 { "" } else { tab.name_of(medal) })
+  tab.click("Close")
+  found
+}
+
+test "Finish gives the link, which can be copied, and a friend can win its star" {
+  set_time_limit(120s)
+  tab = open_draft(sample_draft())
+  address = finish(tab)
+  expect address == "/?puzzle={sample_code}"
+  tab.click("Copy")
+  expect tab.copied() == tab.value("Link") and tab.is_visible("Copied.")
+  friend = open_tab(address, browser: "friend")
+  press_keys(friend, sample_keys)
+  expect listing(friend) == (1, "Solved without hints")
+}
+
+test "Finish can't be used while a check fails" {
+  set_time_limit(120s)
+  tab = open_draft(sample_draft())
+  expect tab.is_enabled("Finish")
+  tab.click("Eraser")
+  for (row, column) in [(2, 3), (1, 2), (4, 4), (4, 2)] {
+    click_square(tab, :left, row, column)
+    expect tab.is_disabled("Finish")
+    tab.click("Undo")
+  }
+
+  expect open_draft(ambiguous_draft()).is_disabled("Finish")
+    and open_maker(browser: "new").is_disabled("Finish")
+}
+
+test "the same draft gives the same link, is listed once, and earns its maker a tick" {
+  set_time_limit(120s)
+  tab = open_draft(sample_draft())
+  first = finish(tab)
+  tab.click("Close")
+  expect listing(tab) == (1, "")
+  tab.click("Clear")
+  make_sample(tab, order: [2, 1, 0])
+  expect finish(tab) == first
+  tab.click("Play")
+  press_keys(tab, sample_keys)
+  expect advice(tab) == "Both trays are full!" and listing(tab) == (1, "Solved by its maker")
+  tab.reload()
+  expect listing(tab) == (1, "Solved by its maker")
+}
+
+test "a star that was won before Finish stays, and so do the trays" {
+  set_time_limit(120s)
+  tab = open_draft(sample_draft())
+  tab.visit("/?puzzle={sample_code}")
+  press_keys(tab, sample_keys)
+  tab.visit("/?make")
+  tab.click("Finish")
+  tab.click("Play")
+  expect gauges(tab) == "13 of 13, 12 of 12" and listing(tab) == (1, "Solved without hints")
+  tab.click("Start over")
+  press_keys(tab, sample_keys)
+  expect listing(tab) == (1, "Solved without hints")
+}
+
+test "Finish in one tab rules out the star in another, and leaves its game alone" {
+  set_time_limit(120s)
+  (maker, player) = (open_draft(sample_draft()), open_tab("/?puzzle={sample_code}"))
+  player.press("a")
+  maker.click("Finish")
+  expect player.count(css(".held")) == 1
+  press_keys(player, sample_keys)
+  expect listing(player) == (1, "Solved by its maker")
+}
+
+test "Finish keeps the progress that was rescued from damage" {
+  set_time_limit(120s)
+  tab = open_draft(sample_draft())
+  tab.visit("/?puzzle=1")
+  solve_first_lesson(tab)
+  tab.visit("/?make")
+  text = tab.stored(:local, "two-trays-progress") else panic("nothing is saved")
+  tab.store(:local, "two-trays-progress", "{text},", is_heard: each(true, false))
+  tab.click("Finish")
+  tab.reload()
+  tab.click("Puzzles")
+  expect tab.name_of(css(".lesson .medal")) == "Solved without hints"
+  expect tab.count(css(".homemade")) == 1
+}
