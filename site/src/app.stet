@@ -4,6 +4,7 @@ import widgets/toasts
 import widgets/tooltips
 import ./commands
 import ./controls { Controls, Standing }
+import ./cursor
 import ./help { Help }
 import ./maker { Maker }
 import ./navigation
@@ -19,7 +20,7 @@ view Page() {
   <main
     class="workshop"
     class.making={navigation.is_making}
-    on.keydown={if not navigation.is_making { commands.press(event) }}
+    on.keydown={if navigation.is_making { cursor.press(event) } else { commands.press(event) }}
   >
     <Masthead/>
     if navigation.is_making {

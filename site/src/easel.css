@@ -18,3 +18,6 @@
 
 .placed-pin { transition: translate 0.14s ease-out; }
 .crowded { scale: 0.7; }
+
+.cursor { fill: none; stroke: #33232b; stroke-width: 0.08; filter: drop-shadow(0 0 0.03px white) drop-shadow(0 0 0.03px white); }
+.easel:not(:focus) .cursor { opacity: 0.35; }

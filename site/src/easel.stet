@@ -1,4 +1,5 @@
 // Draws the maker's two grids. A tray forms round whatever has been painted.
+import ./cursor
 import ./grid { Cell, Pose }
 import ./kit { Side }
 import ./layout { Point }
@@ -46,7 +47,18 @@ pub view Easel() {
       />
     }
     for side in Side.all { <Pins side={side}/> }
+    if cursor.is_showing { <Cursor/> }
   </Table>
+  <p class="sr-only cursor-words" aria-live="polite">
+    if cursor.is_showing { {cursor.description} }
+  </p>
+}
+
+view Cursor() {
+  (side, cell) = cursor.square
+  point = layout.center(@shown.size, side, cell)
+
+  <rect class="cursor" x={point.x - 0.5} y={point.y - 0.5} width="1" height="1" rx="0.16"/>
 }
 
 fn corner_of(side: Side) -> Text { layout.center(@shown.size, side, grid.origin).svg() }

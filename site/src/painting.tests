@@ -1,11 +1,12 @@
 // Steps and questions that the maker's page tests share. Rows and columns count from 1.
 import json
-import test_tabs { BrowserTab, css, open_blank_tab, wait }
+import test_tabs { BrowserTab, css, open_blank_tab, open_tab, wait }
 import ./draft { Draft }
 import ./drafts { sample_painting }
 import ./grid
 import ./kit { Side }
 import ./paints { Paint }
+import ./playing
 
 pub const draft_key = "two-trays-draft"
 
@@ -130,4 +131,14 @@ fn drawn_grid(tab: BrowserTab, side: Side) -> Text {
   }
 
   rows.map(row => row.join("")).join(" ")
+}
+
+// Opens a whole link in another browser, and takes six hints.
+pub fn expect_hints_paint(whole_link: Str, painting: (Str, Str)) {
+  query = whole_link.cut('?').1 else panic("the link should have a query")
+  friend = open_tab("/?{query}", browser: "friend")
+  for _ in 0..6 { friend.click("Hint") }
+  expect playing.advice(friend) == "Both trays are full, with 6 hints."
+  expect playing.picture(friend, "left", size: 6).upper_ascii() == painting.0
+  expect playing.picture(friend, "right", size: 6).upper_ascii() == painting.1
 }

@@ -41,7 +41,7 @@ pub fn picture(tab: BrowserTab, side: Str, size: Int = 3) -> Text {
     x = ((socket.x - left) / pitch).round().to_int_clamped(0, 99)
     y = ((socket.y - sockets[0].y) / pitch).round().to_int_clamped(0, 99)
     rows[y][x] = "-"
-    for paint in ["amber", "blue", "coral", "dusk"] {
+    for paint in ["amber", "blue", "coral", "dusk", "emerald", "flamingo"] {
       squares = css(".pair-{paint} .half-{side} .square")
       if tab.count(squares) > 0 and tab.bounding_boxes(squares).any(box => box.overlaps(socket)) {
         rows[y][x] = paint.first_bytes(1)

@@ -1,4 +1,5 @@
 // Follows a mouse or a finger over the maker's grids.
+import ./cursor
 import ./gestures
 import ./grid { Cell }
 import ./kit { Side }
@@ -24,7 +25,10 @@ pub fn press(event: PointerEvent) {
   if making.is_showing_another { return making.show_draft() }
   making.end_stroke()
   @stroke = Stroke { pointer: event.id, last: point }
-  if square_at(point) is some((side, cell)) { making.press(side, cell) }
+  if square_at(point) is some((side, cell)) {
+    cursor.hide_at(side, cell)
+    making.press(side, cell)
+  }
 }
 
 pub fn move(event: PointerEvent) {
