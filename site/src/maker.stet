@@ -30,7 +30,7 @@ view Verdict() {
     if making.verdict is :faulty(:another_answer(_)) {
       <button
         type="button"
-        class="another"
+        class="primary another"
         on.click={
           if making.is_showing_another { making.show_draft() } else { making.show_another() }
         }

@@ -4,10 +4,10 @@
 
 .color-card {
   position: relative;
-  display: grid;
-  grid-template-columns: auto auto;
-  place-content: center;
-  place-items: center;
+  display: flex;
+  flex-wrap: wrap;
+  align-items: center;
+  justify-content: center;
   gap: 0.25rem 0.5rem;
   height: auto;
   padding: 0.5rem 0.2rem;
@@ -17,7 +17,7 @@
 }
 
 .color-card svg { width: 2rem; height: auto; }
-.tie-words { grid-column: 1 / 3; color: var(--muted-foreground); font-size: clamp(0.62rem, 1.1vw, 0.8rem); font-weight: 400; line-height: 1.25; text-align: center; }
+.tie-words { width: 100%; color: var(--muted-foreground); font-size: clamp(0.62rem, 1.1vw, 0.8rem); font-weight: 400; line-height: 1.25; text-align: center; }
 .tie-words span { display: block; white-space: nowrap; }
 .chosen { border-color: var(--paint); }
 
@@ -44,3 +44,18 @@
 
 .tie { display: grid; grid-template-columns: repeat(2, minmax(0, 13.5rem)); gap: 0.4rem; }
 .tie select { width: 100%; border: 2px solid var(--paint); background-color: var(--card); }
+
+@media (width < 44rem), (width >= 40rem) and (height < 30rem) {
+  .colors { grid-template-columns: repeat(3, minmax(0, 1fr)); gap: 0.4rem; }
+  .color-card { gap: 0.15rem 0.35rem; padding: 0.3rem 0; border-radius: 0.8rem; }
+  .color-card svg { width: 1.5rem; }
+  .color-card b { font-size: 0.9rem; }
+  .tie-words { font-size: 0.62rem; }
+  .tools { display: grid; grid-template-columns: 1fr 1fr auto; width: 100%; }
+  .tie { grid-column: 1 / 4; grid-template-columns: minmax(0, 11fr) minmax(0, 10fr); }
+  .tie select { padding-inline: 0.35rem 1.6rem; font-size: 0.8rem; }
+}
+
+@media (width >= 40rem) and (height < 30rem) {
+  .palette { grid-area: shelf; align-content: center; gap: 0.45rem; }
+}

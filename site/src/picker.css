@@ -21,6 +21,10 @@
 .left { fill: var(--left-ink); }
 .right { fill: var(--right-ink); }
 
+/* The maker stays in reach however far the list has been scrolled. */
+.picker { padding-bottom: 0; scroll-padding-bottom: 5rem; }
+footer { position: sticky; bottom: 0; margin: 0.75rem -0.5rem 0; padding: 0.6rem 0.5rem 1rem; background: inherit; }
+
 .others a { position: relative; }
 
 .medal {

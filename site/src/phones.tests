@@ -1,0 +1,131 @@
+// Making a puzzle with the mouse, and by touch on a phone that's upright or on its side.
+import json
+import test_tabs { BrowserTab, css, open_blank_tab }
+import ./draft { Draft, Plan }
+import ./drafts { ambiguous_draft, large_painting, painted, sample_draft }
+import ./grid { Cell }
+import ./kit { Side }
+import ./painting { draft_key, expect_hints_paint, grids, middle_of, open_maker, paint, pin_at }
+import ./paints { Paint }
+import ./playing { advice }
+
+with test_tabs
+
+fn open_phone(window: (Int, Int)) -> BrowserTab {
+  tab = open_blank_tab()
+  tab.add_touch_screen()
+  tab.resize(window.0, window.1)
+  tab.set_reduced_motion(true)
+  tab.visit("/")
+  tab.tap("Puzzles")
+  expect_in_window(tab, "dialog footer > *", window)
+  tab.tap("Make a puzzle")
+  tab
+}
+
+// They're all in the window, and none is on another.
+fn expect_in_window(tab: BrowserTab, selector: Str, window: (Int, Int)) {
+  boxes = tab.bounding_boxes(css(selector))
+  for index, box in boxes {
+    expect box.x >= 0.0 and box.x + box.width <= F64(window.0)
+    expect box.y >= 0.0 and box.y + box.height <= F64(window.1)
+    expect not boxes[..index].any(other => other.overlaps(box))
+  }
+}
+
+fn expect_all_in_view(tab: BrowserTab, window: (Int, Int)) {
+  expect_in_window(tab, ".sheet, .advice, button:not(.another), select", window)
+  expect tab.bounding_box(css("html")).height <= F64(window.1)
+  expect not tab.overflows_horizontally(css("html, .advice, .tie-words, .tools button, .actions"))
+  expect tab.bounding_boxes(css(".blank")).all(square => square.width / 0.9 >= 20.0)
+}
+
+// Drags a finger from each square to the next that's beside it, and lifts it to reach any other.
+fn stroke(tab: BrowserTab, side: Side, cells: [Cell]) {
+  for index, cell in cells {
+    (x, y) = middle_of(tab, side, cell.y + 1, cell.x + 1)
+    if index > 0 and grid.is_connected(cells[index - 1..index + 1]) {
+      tab.finger_move(css("#stage"), x, y)
+      continue
+    }
+
+    if index > 0 { tab.finger_up() }
+    tab.finger_down(css("#stage"), x, y)
+  }
+
+  tab.finger_up()
+}
+
+test "the large painting can be made, tied and finished with the mouse" {
+  set_time_limit(240s)
+  tab = open_maker()
+  tab.click("6 by 6")
+  paint(tab, large_painting)
+  tab.click("Tie them for me")
+  expect advice(tab).starts_with("The draft is ready!") and grids(tab) == large_painting
+  tab.click("Finish")
+  expect_hints_paint(tab.value("Link"), large_painting)
+}
+
+test "so can it by touch, with no scrolling" {
+  set_time_limit(240s)
+  window = each((375, 720), (740, 360))
+  tab = open_phone(window)
+  tab.tap("6 by 6")
+  for pair, color in Paint.all {
+    tab.tap(color.title)
+    stroke(tab, :left, grid.drawn(large_painting.0, mark: "ABCDEF"[pair]))
+    stroke(tab, :right, grid.drawn(large_painting.1, mark: "ABCDEF"[pair]))
+  }
+
+  tab.tap("Pin")
+  for _ in 0..2 { stroke(tab, :left, [Cell(1, 1)]) }
+  expect pin_at(tab, :left, :amber) == "2,2 right"
+  tab.tap("Tie them for me")
+  expect advice(tab).starts_with("The draft is ready!") and grids(tab) == large_painting
+  expect_all_in_view(tab, window)
+  tab.tap("Finish")
+  tab.tap("Copy")
+  expect_in_window(tab, "dialog h2, textarea, dialog footer > *", window)
+  expect_hints_paint(tab.value("Link"), large_painting)
+}
+
+test "the longest advice and ties fit, and don't move the grids" {
+  set_time_limit(120s)
+  window = each((375, 720), (740, 360), (1280, 620))
+  tab = open_phone(window)
+  stage = tab.bounding_box(css("#stage"))
+  var far = sample_draft()
+  far.put_pin(Cell(0, 3))
+  for pair in 3..6 { far.set_plan(pair, Plan { slide: :swap, spin: :orbiting }) }
+  for made in [
+    Draft(4),
+    far,
+    ambiguous_draft(),
+    painted("AAAA BB.. B... ....", "AAA. .ABB ...B ...B"),
+  ] {
+    tab.store(:local, draft_key, json.encode(made))
+    if made.plans[0].pose is none and tab.is_enabled("Tie them for me") {
+      tab.tap("Tie them for me")
+    }
+
+    expect_all_in_view(tab, window)
+    expect tab.bounding_box(css("#stage")) == stage
+    expect tab.bounding_box(css(".advice")) == tab.bounding_box(css(".verdict"))
+  }
+}
+
+test "a second finger doesn't paint, and a stroke that's interrupted is one step" {
+  set_time_limit(120s)
+  tab = open_phone((375, 720))
+  tab.finger_down(css("#stage"), 0.0, 0.0)
+  tab.finger_down(css("#stage"), 3.0, 3.0, finger: 2)
+  tab.finger_move(css("#stage"), 2.0, 3.0, finger: 2)
+  tab.finger_up(finger: 2)
+  tab.finger_move(css("#stage"), 2.0, 0.0)
+  tab.cancel_touch()
+  stroke(tab, :left, [Cell(0, 2)])
+  expect grids(tab).0 == "AAA. .... A... ...."
+  for _ in 0..2 { tab.tap("Undo") }
+  expect tab.is_disabled("Clear")
+}
