@@ -57,7 +57,7 @@ view Masthead() {
       <button
         class="ghost icon"
         aria-label="Help"
-        data-tip="How to play"
+        data-tip={if navigation.is_making { "How to make a puzzle" } else { "How to play" }}
         on.click={@is_reading_help = true}
       >
         <Icon name={icons.circle_question_mark}/>

@@ -1,3 +1,3 @@
 h2 { outline: none; }
-ul { display: grid; gap: 0.4rem; padding-left: 1.2rem; }
+ul, ol { display: grid; gap: 0.4rem; padding-left: 1.2rem; }
 .example { font-weight: 700; white-space: nowrap; }

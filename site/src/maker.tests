@@ -149,3 +149,21 @@ test "Tie them for me says when it finds nothing, and the advice names either tr
   expect playing.advice(tab).contains(words)
   expect tab.is_enabled("Undo") == playing.advice(tab).starts_with(ready)
 }
+
+test "the help explains making, and promises a second packing only of puzzles that are dealt" {
+  tab = open_maker()
+  tab.click("Help")
+  expect tab.texts(css("dialog li b")).has("Tie them for me")
+  tab.click("Keys")
+  expect tab.has_text(css("dialog dl"), "Turn the pointer right")
+  tab.visit("/?puzzle={drafts.sample_code}")
+  tab.click("Help")
+  expect tab.has_text(css("dialog"), "Unless the puzzle is homemade, each tray by itself can be")
+  tab.click("Make a puzzle of your own")
+  expect tab.has_text(css("dialog ol"), "A tray may pack only one way by itself")
+}
+
+test "random use never breaks the maker" {
+  set_time_limit(120s)
+  open_draft(each(sample_draft(), drafts.ambiguous_draft())).run_random_steps(60)
+}
