@@ -77,6 +77,11 @@ pub fn Draft.new(size: GridSize) -> Draft {
 
 // Returns none if the parts don't make a draft.
 pub fn Draft.checked(size: GridSize, take squares: List<Color?>, take plans: List<Plan>) -> Draft? {
+  claim (result is not none) == is_sound(size, old squares, old plans)
+  claim if result is some(made) {
+    made.size == size and made.squares == old squares and made.plans == old plans
+  }
+
   if is_sound(size, squares, plans) { Draft { size, squares, plans } } else { none }
 }
 
@@ -86,7 +91,14 @@ pub fn Draft.is_blank(self) -> Bool {
 
 // Every square of one grid, row by row.
 pub fn Draft.grid(self) -> List<Cell> {
-  List.filled_by(widest * widest, cell_of).filter(cell => cell.is_within(@size))
+  claim every cell: Cell { result.has(cell) == cell.is_within(@size) }
+
+  widest_grid = List.filled_by(widest * widest, cell_of)
+  prove every cell: Cell {
+    if cell.is_within(widest) { widest_grid[index_of(:left, cell)] == cell }
+  }
+
+  widest_grid.filter(cell => cell.is_within(@size))
 }
 
 pub fn Draft.color_at(self, side: Side, cell: Cell) -> Color? {

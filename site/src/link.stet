@@ -16,6 +16,8 @@ const digit_count = 1 + area + 3 * most_pairs
 type Digit = Int where 0 <= it < base
 
 pub fn write(made: Draft) -> Text {
+  claim result.size == prefix.size + digit_count
+  claim every place in 0..digit_count { digit_in(result, place) == digit_at(made, place) }
   claim result.size <= 150
   claim every byte in result.bytes { byte is '0'..='9' | 'A'..='Z' | 'a'..='z' | '-' }
 
@@ -32,21 +34,14 @@ pub fn read(code: Str) -> Draft? {
   claim if result is some(made) { write(made) == code }
 
   if code.size != prefix.size + digit_count { return none }
-  digits = List.filled_by(digit_count, place => {
-    (value_of(code[prefix.size + place]) - shift(place)).floor_mod(base)
-  })
-
-  squares = List.filled_by(2 * area, index => {
-    color_of(if index < area { digits[1 + index] / 7 } else { digits[1 + index - area] % 7 })
-  })
-
-  plans = List.filled_by(most_pairs, pair => {
-    first = 1 + area + 3 * pair
-    plan_of(digits[first], digits[first + 1], digits[first + 2])
-  })
-
-  made = try Draft.checked(try GridSize.of(digits[0]), squares, plans)
+  squares = List.filled_by(2 * area, index => square_in(code, index))
+  plans = List.filled_by(most_pairs, pair => plan_in(code, pair))
+  made = try Draft.checked(try GridSize.of(digit_in(code, 0)), squares, plans)
   if write(made) == code { made } else { none }
+}
+
+fn digit_in(code: Str, place: Int) -> Digit {
+  (value_of(code[prefix.size + place]) - shift(place)).floor_mod(base)
 }
 
 // Wherever something may be missing, 0 stands for none, and the rest count from 1.
@@ -66,9 +61,15 @@ fn digit_at(made: Draft, place: Int) -> Digit {
 
 fn number_of(color: Color?) -> Int { color.map(pair => pair + 1) else 0 }
 
-fn color_of(number: Int) -> Color? { Color.of(number - 1) }
+fn square_in(code: Str, index: Int) -> Color? {
+  both = digit_in(code, 1 + index % area)
+  Color.of((if index < area { both / 7 } else { both % 7 }) - 1)
+}
 
-fn plan_of(square: Int, steps: Int, turns: Int) -> Plan {
+fn plan_in(code: Str, pair: Int) -> Plan {
+  first = 1 + area + 3 * pair
+  (square, steps, turns) =
+    (digit_in(code, first), digit_in(code, first + 1), digit_in(code, first + 2))
   pin = Cell((square - 1) % widest, (square - 1) / widest)
   Plan {
     pose: if square == 0 { none } else { Pose { pin, turn: grid.to_turn(turns) } },
@@ -90,4 +91,10 @@ fn value_of(byte: u8) -> Int {
   Int(byte) - if byte < 'A' { 48 } else if byte < 'a' { 55 } else { 61 }
 }
 
-pub proof fn reads_back(made: Draft) { claim read(write(made)) == made }
+pub proof fn reads_back(made: Draft) {
+  claim read(write(made)) == made
+
+  spec code = write(made)
+  prove every index in 0..2 * area { square_in(code, index) == made.squares[index] }
+  prove every pair in 0..most_pairs { plan_in(code, pair) == made.plans[pair] }
+}
