@@ -62,6 +62,7 @@ pub spec fn is_well_tied(made: Draft, pair: Int) -> Bool {
 // The first thing that's wrong with the paint.
 pub fn paint_fault(made: Draft) -> Fault? {
   claim (result is none) == is_well_painted(made)
+  claim result is not some(:another_answer(_))
 
   pairs = made.pair_count()
   if not List.filled_by(max(pairs - 1, 0), pair => pair).any(pair => made.uses(pair)) {
@@ -93,6 +94,7 @@ fn half_fault(made: Draft, pair: Int, side: Side) -> Fault? {
 // The first thing that's wrong with one pair's pin and tie.
 pub fn tie_fault(made: Draft, pair: Int) -> Fault? {
   claim (result is none) == is_well_tied(made, pair)
+  claim if result is some(fault) { fault.pair() == pair }
 
   piece = made.pose_of(pair, :left) else return :no_pin(pair)
   if pin_fault(made, pair, :left, piece.pin) is some(fault) { return fault }

@@ -135,6 +135,7 @@ pub fn Draft.pair_count(self) -> Int {
 pub fn Draft.tidied(self) -> Draft {
   claim result.size == @size and result.squares == @squares
   claim every pair in 0..@pair_count() { result.plans[pair] == @plans[pair] }
+  claim every pair in @pair_count()..most_pairs { result.plans[pair] == Plan {} }
 
   pairs = @pair_count()
   plans = List.filled_by(most_pairs, pair => if pair < pairs { @plans[pair] } else { Plan {} })

@@ -68,6 +68,8 @@ pub fn Pose.footprint(self, shape: [Cell]) -> List<Cell> {
 
 // The shape that covers these squares in this pose.
 pub fn Pose.shape_covering(self, cells: [Cell]) -> Shape {
+  claim if @footprint(result) returns covered { covered == cells }
+
   cells.map(cell => cell.minus(@pin).turned(to_turn(-@turn)))
 }
 
