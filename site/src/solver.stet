@@ -75,14 +75,7 @@ fn opening_moves(parts: Kit, sides: [Side]) -> List<Move> {
   }
 
   var moves = List<Move>()
-  for pair in 0..parts.pairs.size {
-    invariant every move in moves { is_measured(parts, sides, move) }
-    invariant if sides[0] == :left {
-      every done in 0..pair { offers(parts, sides, moves, done, parts.left) }
-    }
-
-    moves.extend(moves_of(parts, sides, pair))
-  }
+  for pair in 0..parts.pairs.size { moves.extend(moves_of(parts, sides, pair)) }
 
   moves
 }
@@ -95,11 +88,7 @@ fn moves_of(parts: Kit, sides: [Side], pair: Int) -> List<Move> {
   var moves = List<Move>()
   pins = parts.tray(sides[0])
   for index, pin in pins {
-    invariant every move in moves { move.pair == pair and is_measured(parts, sides, move) }
-    invariant if sides[0] == :left { offers(parts, sides, moves, pair, pins[..index]) }
-
     for turn in 0..4 {
-      invariant every move in moves { move.pair == pair and is_measured(parts, sides, move) }
       invariant if sides[0] == :left {
         offers(parts, sides, moves, pair, pins[..index]) and every pose: Pose {
           if pose.pin == pin and pose.turn < turn { offers_pose(parts, sides, moves, pair, pose) }
@@ -148,7 +137,6 @@ fn find_packings(pairs: Size, empty: [Int], moves: [Move]) -> List<Placement> {
 
   var packings = List<Placement>()
   for index, move in moves {
-    invariant packings.size < 2 and every packing in packings { packing.size == pairs }
     invariant every placement: Placement {
       if packs(placement, empty, moves) and any tried in moves[..index] {
         makes(placement, tried) and tried.squares.has(awkward)

@@ -138,11 +138,6 @@ pub proof fn answer_is_found(
   claim any packing in found { packing == placement }
 
   answer_is_packing(dealt, placement, empty, moves)
-  prove every packing in found {
-    if includes(packing, placement, moves) { packing == placement }
-  } by {
-    if includes(packing, placement, moves) { same_moves_same_placement(packing, placement, moves) }
-  }
 }
 
 proof fn answer_is_packing(dealt: Puzzle, placement: [Pose?], empty: [Int], moves: [Move]) {
@@ -245,10 +240,4 @@ proof fn numbers_differ(size: Int) {
       side == other_side and cell == other
     }
   }
-}
-
-proof fn same_moves_same_placement(packing: [Pose?], placement: [Pose?], moves: [Move]) {
-  require packing.size == placement.size
-  require moves_every_pair(placement, moves) and includes(packing, placement, moves)
-  claim packing == placement
 }
