@@ -64,6 +64,7 @@ pub fn paint_fault(made: Draft) -> Fault? {
   claim (result is none) == is_well_painted(made)
   claim result is not some(:another_answer(_))
 
+  // The last color is one pair, so there are two if any color before it is used.
   pairs = made.pair_count()
   if not List.filled_by(max(pairs - 1, 0), pair => pair).any(pair => made.uses(pair)) {
     return :too_few_pairs

@@ -1,6 +1,8 @@
 import ./board { Board }
-import ./drafts { large_painting, painted, painting_of, random_painting }
+import ./drafts { large_painting, painted, painting_of, random_painting, sample_draft }
 import ./fairness
+import ./kit
+import ./puzzle
 
 fn outcome_for(painting: Draft, seed: Int = 0) -> Outcome {
   var rng = random.new(seed)
@@ -46,4 +48,29 @@ test "nothing is found if every tie leaves a second answer" {
   }) == :stuck(:nothing_found)
 
   expect asked == 3
+}
+
+test "whatever one of the sample's pairs is tied by, check 6 agrees with brute force" {
+  set_time_limit(120s)
+  :ready(sample) = homemade.judge(sample_draft()) else panic("the sample should be ready")
+  pair = each(0..3)
+  for plan in joining_plans(sample.draft, pair) {
+    (some(pose), some(tie)) = (plan.pose, plan.tie()) else panic("it should be whole")
+    var made = copy sample.draft, parts = sample.puzzle.kit, solution = sample.puzzle.solution
+    made.set_plan(pair, plan)
+    piece = pose.shape_covering(made.half(pair, :left))
+    partner = tie.follow(pose, made.size).shape_covering(made.half(pair, :right))
+    parts.pairs[pair] = kit.Pair { piece, partner, tie }
+    solution[pair] = pose
+    var played = Board(puzzle.Puzzle.checked(parts, solution) else panic("it should be a puzzle"))
+    answers = fairness.count_answers(played)
+    match homemade.judge(made) {
+      :ready(_) => expect answers == 1
+      :faulty(:another_answer(other)) => {
+        for moved, place in other { expect place is some(spot) and played.set_down(moved, spot) }
+        expect answers > 1 and played.is_solved() and other != solution
+      }
+      :faulty(_) => panic("it should pass the other checks")
+    }
+  }
 }
