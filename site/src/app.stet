@@ -19,7 +19,6 @@ const config = site.Config { base: "./" }
 view Page() {
   <main
     class="workshop"
-    class.making={navigation.is_making}
     on.keydown={if navigation.is_making { cursor.press(event) } else { commands.press(event) }}
   >
     <Masthead/>

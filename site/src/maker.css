@@ -20,6 +20,11 @@
   .last-steps > * { flex: 1; height: 3rem; }
 }
 
+@media (width < 23.4rem) {
+  .group .ghost :global(svg) { display: none; }
+  .group button { padding-inline: 0.35rem; }
+}
+
 @media (width >= 40rem) and (height < 30rem) {
   .verdict { grid-area: standing; height: 3.5rem; }
   .verdict .bubble { padding-inline: 0.6rem; line-height: 1.2; }

@@ -18,7 +18,7 @@
 
 .color-card svg { width: 2rem; height: auto; }
 .tie-words { width: 100%; color: var(--muted-foreground); font-size: clamp(0.62rem, 1.1vw, 0.8rem); font-weight: 400; line-height: 1.25; text-align: center; }
-.tie-words span { display: block; white-space: nowrap; }
+.tie-words span { display: block; overflow: hidden; text-overflow: ellipsis; white-space: nowrap; }
 .chosen { border-color: var(--paint); }
 
 .color-card[aria-pressed=true] {
@@ -45,12 +45,16 @@
 .tie { display: grid; grid-template-columns: repeat(2, minmax(0, 13.5rem)); gap: 0.4rem; }
 .tie select { width: 100%; border: 2px solid var(--paint); background-color: var(--card); }
 
-@media (width < 44rem), (width >= 40rem) and (height < 30rem) {
-  .colors { grid-template-columns: repeat(3, minmax(0, 1fr)); gap: 0.4rem; }
+@media (width < 56rem), (height < 30rem) {
+  .colors { gap: 0.4rem; }
   .color-card { gap: 0.15rem 0.35rem; padding: 0.3rem 0; border-radius: 0.8rem; }
   .color-card svg { width: 1.5rem; }
   .color-card b { font-size: 0.9rem; }
   .tie-words { font-size: 0.62rem; }
+}
+
+@media (width < 44rem), (width >= 40rem) and (height < 30rem) {
+  .colors { grid-template-columns: repeat(3, minmax(0, 1fr)); }
   .tools { display: grid; grid-template-columns: 1fr 1fr auto; width: 100%; }
   .tie { grid-column: 1 / 4; grid-template-columns: minmax(0, 11fr) minmax(0, 10fr); }
   .tie select { padding-inline: 0.35rem 1.6rem; font-size: 0.8rem; }

@@ -36,7 +36,9 @@ fn expect_in_window(tab: BrowserTab, selector: Str, window: (Int, Int)) {
 fn expect_all_in_view(tab: BrowserTab, window: (Int, Int)) {
   expect_in_window(tab, ".sheet, .advice, button:not(.another), select", window)
   expect tab.bounding_box(css("html")).height <= F64(window.1)
-  expect not tab.overflows_horizontally(css("html, .advice, .tie-words, .tools button, .actions"))
+  expect not tab.overflows_horizontally(
+    css("html, .advice, .tie-words span, .tools button, .actions")
+  )
   expect tab.bounding_boxes(css(".blank")).all(square => square.width / 0.9 >= 20.0)
 }
 
@@ -128,4 +130,9 @@ test "a second finger doesn't paint, and a stroke that's interrupted is one step
   expect grids(tab).0 == "AAA. .... A... ...."
   for _ in 0..2 { tab.tap("Undo") }
   expect tab.is_disabled("Clear")
+}
+
+test "the maker's controls shrink to fit a narrow phone" {
+  tab = open_phone((each(320, 360), 720))
+  expect not tab.overflows_horizontally(css("html, .actions, .tools, .colors"))
 }
