@@ -4,7 +4,7 @@ A packing puzzle for people who like to pat their head while rubbing their belly
 
 Drag either half of a pair from the shelf, and tap it to turn it. It drops in when both halves fit, and goes back to the shelf if you drag it away. Each pair's card fills in as you discover its tie. With the keys, A to F pick a pair up, the arrows move it, R turns it and Enter sets it down.
 
-There's a course of twelve puzzles, a daily puzzle, and random ones in three sizes. Each has an address that you can share. Progress is kept in the browser. Tabs that have the same puzzle open share one game, and when one changes the trays, the others drop their held pair and their Undo.
+There's a course of twelve puzzles, a daily puzzle, random ones in three sizes, and a maker for your own. Each puzzle has an address that you can share. Progress is kept in the browser. Tabs that have the same puzzle open share one game, and when one changes the trays, the others drop their held pair and their Undo.
 
     stet run --watch    # serves it on this computer
     stet test           # needs Node 22.15 or later, and Chromium
@@ -41,7 +41,9 @@ It's written in Stet, whose pages are experimental. It has been tried only in Ch
 - "Tie them for me" needs checks 1 to 4 to pass. It replaces every pin and tie, differently each time, and leaves the paint alone. Within two seconds the draft is ready, or else it's unchanged, and the advice names a pair that no tie can join, or says that nothing was found.
 - Undo takes back one change: a whole stroke, a pin, a turn, a choice of steps or turns, "Tie them for me", Clear, or a change of size, which drops what no longer fits. Clear keeps the size.
 - The draft is saved by itself, under `two-trays-draft`, and outlasts a reload, though its Undo doesn't. If it can't be read, the maker is blank, and no progress is lost. Tabs share one draft, and when one changes it, the others drop their Undo. Opening a link never touches it.
-- Making works by keys alone, and by touch at 375 by 720 and 740 by 360 with no scrolling.
+- With Pin chosen, a tap on a piece puts its pin there, and a tap on the pin turns it. Either one also chooses that pair, whose steps and turns are below the colours.
+- While another answer is showing, a tap on the grids only brings the draft back.
+- Making works by touch at 375 by 720 and 740 by 360 with no scrolling, and by keys alone. A to F choose a colour, X the eraser and P the pin. The arrows move a cursor, Enter or Space uses the tool, Shift with the arrows paints a stroke, and R turns the pointer. Tab reaches the rest.
 
 ### Homemade puzzles
 
@@ -49,7 +51,7 @@ It's written in Stet, whose pages are experimental. It has been tried only in Ch
 - A link that can't be read, or that fails a check, is treated like any other bad link.
 - It opens as "A homemade puzzle", and Next puzzle deals a tricky one.
 - Puzzles lists each one that was finished or played in this browser. It counts as played once a move has been saved, and not when its link is only opened.
-- Finish rules out that puzzle's star in this browser, unless it's already won. Solving it from then on, with hints or without, earns the tick "Solved by its maker".
+- Finish rules out that puzzle's star in this browser, unless it's already won. Solving it from then on, with hints or without, earns the tick "Solved by its maker". That's kept in the puzzle's record, so it's lost if that record is.
 
 ## The rules it keeps
 
@@ -64,7 +66,12 @@ It's written in Stet, whose pages are experimental. It has been tried only in Ch
 - Undo puts a held pair back. Otherwise, straight after setting down, shelving or starting over, it brings back the trays as they were. It never gives back a hint. (game.stet)
 - A hint takes out one pair that isn't where the puzzle's answer has it, or if there's none, sets one down in its place. So hints always reach the answer, and never cost the player a pair that they had set down in its place. If they've lifted such a pair, it's first put back. Any other pair in the hand is first set down or shelved. Every hint is counted, up to 2^56, where the count stops. (hints.stet, game.stet)
 - Resuming a game brings back any trays that could have been played, and never sets down a pair that doesn't fit. So does catching up with another tab, which leaves nothing to undo if the trays have changed. (game.stet)
-- A puzzle earns a medal just when it's solved, and a star just when no hint was taken first, in this game or in what's saved from any tab. Saving never lowers a medal, forgets a card's note, or touches another puzzle's record. Taking in rescued records keeps each of them, and touches no other. (progress.stet)
+- A puzzle earns a medal just when it's solved, and a star just when no hint was taken first, in this game or in what's saved from any tab, and its record doesn't say that it was made here. If it does say so, solving it earns the maker's tick, and a star that was already won stays. Saving never lowers a medal, forgets a card's note, or touches another puzzle's record. Taking in rescued records keeps each of them, and touches no other. (progress.stet)
+- Whatever its link, a homemade puzzle passes all six checks. For check 6, no other way of setting every pair down fills both trays. A draft that passes the first five is never said to fail one of them. (checks.stet, homemade.stet, solver.stet, uniqueness.stet)
+- A homemade puzzle's trays are the painted squares, and its answer puts each half on its own paint, with the pin, pointer and tie that were chosen. (homemade.stet)
+- A finished puzzle's code opens that same puzzle, and no other code does. It's at most 150 letters, digits and hyphens. (link.stet, homemade.stet)
+- Painting changes just that square, and a change of size drops just what no longer fits. A pin is always on its own piece, and goes just when its square changes colour. (draft.stet)
+- If "Tie them for me" succeeds, the draft is ready, with the same size and paint. (tying.stet)
 - Winding the drawing's running count of turns brings it to the turn that's asked for, by the shorter way. (grid.stet)
 
 The proofs stop at those files. They take as given which squares a half covers in a pose (`Kit.cells`), and which saved record belongs to a puzzle's name. They don't say that the page calls the right rule or draws its answer. Those are tested.
@@ -75,13 +82,13 @@ The proofs stop at those files. They take as given which squares a half covers i
 - The trays have different shapes, and so do each piece and its partner, even if they're turned or flipped.
 - Each piece and each partner is all in one part.
 
-Telling whether shapes differ, and whether one is in one part, is only tested, mainly by counting the shapes of up to five squares.
+Telling whether shapes differ, and whether one is in one part, is only tested, mainly by counting the shapes of up to five squares. Checks 2 to 4 of a homemade puzzle rest on that too.
 
 **Only tested:**
 
 - A name deals the puzzle that it always has. Every lesson, the days of 2027 and a hundred random puzzles of each size are pinned. (deals.tests)
 - The dealer finds a puzzle for every lesson, and for a sample of days and random ones.
-- A puzzle has just one answer, though each tray by itself can be packed in more than one way. The dealer's solver checks that for each puzzle, but isn't proved. Brute force confirms it for every lesson, and for a sample of days and random ones. (fairness.tests)
+- A dealt puzzle has just one answer, though each tray by itself can be packed in more than one way. The dealer checks that for each puzzle with the solver, but no claim covers the dealer. Brute force confirms it for every lesson, and for a sample of days and random ones. (fairness.tests)
 - Undoing a hint or several steps, the gauges' counts, which pair is on a square, and saving as JSON, against a plain model of the game. (model.tests)
 - Apart from Undo, moves that are shared among several tabs come to the same as they do in one. That rests on each tab catching up before it moves, since saving replaces the trays. (tabs.tests)
 - Damage to one puzzle's record never costs another its medal, trays or notes. Finding the records that can still be read is tested with random damage, with every cut, and with a dozen changes to each character. There are two exceptions: a record that is given another's name and fits that puzzle too, and a tab that missed other tabs' saves while its own were being refused. (damage.tests, rescue.tests)
@@ -90,6 +97,10 @@ Telling whether shapes differ, and whether one is in one part, is only tested, m
 - A dragged pair's card notes only the steps that the pair was seen to take. (gestures.tests)
 - The advice, the gauges, the cards and the buttons take the pointer wherever a held pair crosses them, as it goes round its tray in windows of several sizes. That they can be read was checked by eye. (stage.tests)
 - At 740 by 360, six pairs and all of their notes fit the window, for all 23 ties. (sideways.tests)
+- Which fault a draft's advice gives first, and which pair and tray it names. What "Show another" displays really is another answer. (homemade.tests, tying.tests, maker.tests)
+- "Tie them for me" finds ties, varies them, and names a pair that none can join. Its search is random, so it could miss ties that exist. It stops after a second. That, and the time to open a link, were measured by hand: with the processor slowed six times, the slowest tried took 0.8 and 0.3 seconds. (tying.tests)
+- The sample's link stays as it was first written, and a ready draft's link opens without a panic. (link.tests)
+- The maker's strokes, keys and Undo, its saved draft, its tabs, its fit on phones, Finish, and the list in Puzzles. (strokes.tests, cursor.tests, maker.tests, phones.tests, finished.tests, sharing.tests)
 - The rest of the page: the keys, the mouse and touch, interrupted drags, the advice, addresses and saving.
 
 Which notes a step plays is tested, but nobody has listened to them. The animations aren't tested.
@@ -99,13 +110,16 @@ Which notes a step plays is tested, but nobody has listened to them. The animati
 | Part | Files |
 |-|-|
 | Rules | grid, ties, kit, puzzle, board, together, game, hints, discovery, progress, rescue |
-| Making puzzles | trays, course, catalog, dealer, solver |
+| Dealing puzzles | trays, course, catalog, dealer, solver, uniqueness |
+| Homemade puzzles | draft, checks, homemade, tying, link |
 | Geometry, words and notes | layout, outline, paints, advice, tunes |
 | State and input | play, commands, gestures, navigation, sound |
 | Views | app, stage, pairs, piece, shelf, notes, controls, mascot, confetti, picker, help |
+| The maker's state and input | making, strokes, cursor |
+| The maker's views | maker, easel, palette, finished |
 
-Puzzles are dealt from their names. So a change to the dealer, the trays or the course can change which puzzle a link opens, and deals.tests is there to stop that.
+Puzzles are dealt from their names. So a change to the dealer, the trays or the course can change which puzzle a link opens, and deals.tests is there to stop that. A homemade puzzle's name is the puzzle itself, so its links depend on link.stet, and on the order of the ties' tables.
 
 ## Stet's parts
 
-The page uses the starter's look, icons, extra/undo, and the dialog, shortcuts, toasts and tooltips widgets. It leaves out extra/sortable, which puts lists in order. Its dragging helper makes a finger rest before it lifts anything, and reports no taps. Here a piece has to move at once, and a tap turns it. The message about damaged progress isn't a toast, since it has to stay until a move is saved, and a toast would lie over the buttons.
+The page uses the starter's look, icons, extra/undo, and the dialog, shortcuts, toasts and tooltips widgets. It leaves out extra/sortable, which puts lists in order. Its dragging helper makes a finger rest before it lifts anything, and reports no taps. Here a piece has to move at once, and a tap turns it. The message about damaged progress isn't a toast, since it has to stay until a move is saved, and a toast would lie over the buttons. A tie is chosen with the browser's own selects, since the menus widget's is for options that need markup.
