@@ -47,11 +47,23 @@ It's written in Stet, whose pages are experimental. It has been tried only in Ch
 
 ### Homemade puzzles
 
-- "Finish", for a ready draft only, gives a link that holds the whole puzzle in at most 150 letters, digits and hyphens. The same size, paint, pins and ties always give the same link. It hides the answer from a glance, and not from someone who decodes it.
+- "Finish", for a ready draft only, gives a link that holds the whole puzzle, with its title, in at most 150 letters, digits and hyphens. The same size, paint, pins, ties and title always give the same link. It hides the answer from a glance, and not from someone who decodes it.
 - A link that can't be read, or that fails a check, is treated like any other bad link.
-- It opens as "A homemade puzzle", and Next puzzle deals a tricky one.
+- It opens under its title, or else as "A homemade puzzle", and Next puzzle deals a tricky one.
 - Puzzles lists each one that was finished or played in this browser. It counts as played once a move has been saved, and not when its link is only opened.
 - Finish rules out that puzzle's star in this browser, unless it's already won. Solving it from then on, with hints or without, earns the tick "Solved by its maker". That's kept in the puzzle's record, so it's lost if that record is.
+
+### Titles
+
+- The dialog that Finish opens has a Title box, which starts with the title that Puzzles shows for that puzzle, or else empty. The link and the list in Puzzles follow it as it's typed. With no title, the link is the same as it was before there were titles.
+- A title is one line of up to 24 Unicode code points. Spaces at either end are dropped, and one of nothing but spaces or invisible characters is no title.
+- The box turns a tab or a line break into a space, and leaves out other control characters and the marks that change the direction of text. It takes everything else.
+- What doesn't fit in the box is cut from the end of what was just typed or pasted, and never from what was there. A word that an input method is still composing is cut once it's done.
+- A link whose title is cut short, can't be read, or isn't one that the box could give is a bad link.
+- A title is shown as plain text, with its spaces as they were typed, and ends in an ellipsis where there isn't room. The heading always goes by the link that was opened.
+- A title doesn't make it another puzzle. Under any title or none, it has the same trays, notes, hints, medal and maker, and is listed once.
+- Puzzles lists it by the title that it was last given in the box or played under. Only opening a link changes nothing, and playing one with no title leaves the title that's listed. Emptying the box takes it away.
+- A saved title that can't be read counts as none, and the rest of its record stands.
 
 ## The rules it keeps
 
