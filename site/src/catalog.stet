@@ -27,7 +27,7 @@ pub type Name =
   | surprise(level: Level, seed: u32)
   | homemade(Homemade)
 
-// How a name is written in the page's address, and in what's saved.
+// How a name is written in the page's address.
 pub fn Name.code(self) -> Text {
   match self {
     :lesson(number) => "{number}"
@@ -36,6 +36,9 @@ pub fn Name.code(self) -> Text {
     :homemade(made) => made.code()
   }
 }
+
+// How it's written in what's saved, which is the same under any title.
+pub fn Name.key(self) -> Text { if self is :homemade(made) { made.key() } else { @code() } }
 
 pub fn Name.parse(code: Str) -> Name? {
   if code.to_int() is some(number) { return :lesson(try LessonNumber.of(number)) }
@@ -50,7 +53,7 @@ pub fn Name.title(self) -> Text {
     :lesson(number) => "{number}. {lessons[number - 1].title}"
     :daily(date) => "Daily puzzle, {date}"
     :surprise(level, seed) => "{level.title} no. {seed}"
-    :homemade(_) => "A homemade puzzle"
+    :homemade(made) => made.title?.text() else "A homemade puzzle"
   }
 }
 

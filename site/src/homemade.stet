@@ -6,9 +6,10 @@ import ./kit { Kit, Pair, Placement, Side }
 import ./link
 import ./puzzle { Puzzle }
 import ./solver
+import ./titles { Title }
 import ./uniqueness
 
-pub type Homemade { pub readonly draft: Draft, pub readonly puzzle: Puzzle }
+pub type Homemade { pub readonly draft: Draft, pub readonly puzzle: Puzzle, pub readonly title: Title? = none }
   claim checks.is_well_painted(@draft)
   claim every pair in 0..@draft.pair_count() { checks.is_well_tied(@draft, pair) }
   claim uniqueness.has_one_answer(@puzzle)
@@ -48,7 +49,7 @@ fn judge_tidy(made: Draft) -> Verdict {
   spec passes_five = checks.is_well_painted(made)
     and every pair in 0..made.pair_count() { checks.is_well_tied(made, pair) }
   claim (result is :ready(_) | :faulty(:another_answer(_))) == passes_five
-  claim if result is :ready(finished) { finished.draft == made }
+  claim if result is :ready(finished) { finished.draft == made and finished.title is none }
 
   if checks.paint_fault(made) is some(fault) { return :faulty(fault) }
   for pair in 0..made.pair_count() {
@@ -61,13 +62,24 @@ fn judge_tidy(made: Draft) -> Verdict {
   :ready(Homemade { draft: made, puzzle: dealt })
 }
 
-pub fn Homemade.code(self) -> Text { link.write(@draft) }
+pub fn Homemade.titled(self, title: Title?) -> Homemade { Homemade { ..self, title } }
+
+// What it's saved under. That leaves the title out, or a new one would bring a new chance of a star.
+pub fn Homemade.key(self) -> Text { link.write(@draft) }
+
+pub fn Homemade.code(self) -> Text { @key() + link.write_title(@title) }
 
 // Returns none for a code that Finish couldn't have written.
 pub fn Homemade.parse(code: Str) -> Homemade? {
   claim if result is some(made) { made.code() == code }
 
-  written = try link.read(code)
+  untitled = try Homemade.from_key(try code.slice(0, link.draft_size))
+  made = untitled.titled(link.read_title(code[link.draft_size..]))
+  if made.code() == code { made } else { none }
+}
+
+pub fn Homemade.from_key(key: Str) -> Homemade? {
+  written = try link.read(key)
   if judge(written) is :ready(made) and made.draft == written { made } else { none }
 }
 

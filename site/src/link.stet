@@ -4,14 +4,23 @@
 // After the prefix comes a digit for the size, one for each square of both grids at once, and three
 // for each pair. The digits are in base 62. Each is shifted by an amount that goes by its place, so
 // that a run of one color doesn't show.
+//
+// A title adds a hyphen, a digit for its length, and seven digits for each two code points. With
+// four for each one, the longest title would take a code past 150 characters.
 import ./draft { Color, Draft, GridSize, Plan, most_pairs, widest }
 import ./grid { Cell, Pose }
 import ./ties { Slide, Spin }
+import ./titles { Title }
 
 const prefix = "made-"
 const base = 62
 const area = widest * widest
 const digit_count = 1 + area + 3 * most_pairs
+const code_points = 0x110000
+const place_values = [1, base, base.pow(2), base.pow(3), base.pow(4), base.pow(5), base.pow(6)]
+
+// A title's part of a code starts here.
+pub const draft_size = prefix.size + digit_count
 
 type Digit = Int where 0 <= it < base
 
@@ -97,4 +106,47 @@ pub proof fn reads_back(made: Draft) {
   spec code = write(made)
   prove every index in 0..2 * area { square_in(code, index) == made.squares[index] }
   prove every pair in 0..most_pairs { plan_in(code, pair) == made.plans[pair] }
+}
+
+// With no title there's nothing to add.
+pub fn write_title(title: Title?) -> Text {
+  claim draft_size + result.size <= 150
+  claim every byte in result.bytes { byte is '0'..='9' | 'A'..='Z' | 'a'..='z' | '-' }
+
+  given = title else return ""
+  var code = Text("-")
+  code.push(symbol(given.chars.size))
+  for place in 0..title_digit_count(given.chars.size) {
+    code.push(symbol(couple_at(given, place / 7) / place_values[place % 7] % base))
+  }
+
+  code
+}
+
+// It reads only what `write_title` writes, so a title has just one code.
+pub fn read_title(code: Str) -> Title? {
+  claim if result is not none { write_title(result) == code }
+
+  length = value_of(try code.get(1))
+  if length < 1 or code.size != 2 + title_digit_count(length) { return none }
+  var chars = List<Char>()
+  for index in 0..length { chars.push(try char_in(code, index)) }
+
+  title = Title.checked(chars)
+  if write_title(title) == code { title } else { none }
+}
+
+fn title_digit_count(length: Int) -> Int { (length + 1) / 2 * 7 }
+
+// Two code points as one number. A title of odd length is padded with 0.
+fn couple_at(title: Title, couple: Int) -> Int {
+  second = title.chars.get(2 * couple + 1).map(c => Int(u32(c))) else 0
+  Int(u32(title.chars[2 * couple])) + second * code_points
+}
+
+fn char_in(code: Str, index: Int) -> Char? {
+  var both = 0
+  for place, worth in place_values { both += value_of(code[2 + index / 2 * 7 + place]) * worth }
+
+  Char.of(try u32.of(if index % 2 == 0 { both % code_points } else { both / code_points }))
 }

@@ -1,9 +1,7 @@
-import test_tabs { BrowserTab, css, open_blank_tab, open_tab, role }
-import ./playing { gauges, press_keys, solve_first_lesson }
+import test_tabs { css, open_blank_tab, open_tab, role }
+import ./playing { gauges, heading, press_keys, solve_first_lesson }
 
 with test_tabs
-
-fn heading(tab: BrowserTab) -> Text { tab.texts(css(".masthead h2")).join("") }
 
 test "a solved puzzle leads to the next" {
   tab = open_tab("/")

@@ -50,7 +50,7 @@ pub view Picker(on.close) {
     if not @homemade.is_empty() {
       <h2>"Homemade"</h2>
       <div class="lessons">
-        for made in @homemade key made.code() {
+        for made in @homemade key made.key() {
           parts = made.puzzle.kit
           <Tile
             class="homemade"
@@ -78,7 +78,7 @@ view Tile(name: Name, size: Int, trays: (List<Cell>, List<Cell>), ...a) {
   <a
     class="tile"
     href={navigation.address_of(name)}
-    aria-current={if name == play.name and not navigation.is_making { "page" }}
+    aria-current={if name.key() == play.name.key() and not navigation.is_making { "page" }}
     ...
   >
     <svg viewBox="-0.5 -0.5 {2 * size + 1} {size}" aria-hidden="true">

@@ -57,7 +57,7 @@ pub fn open(chosen: Name) {
 }
 
 fn catch_up() {
-  record = @saved.records.get(@name.code()) else return
+  record = @saved.records.get(@name.key()) else return
   if record.placement != @current.board.placement { @hint = none }
   @current.catch_up(record.placement, record.tried, record.hints_taken)
 }
@@ -76,7 +76,7 @@ pub fn change(make_move: fn(edit Game)) {
 }
 
 fn save() {
-  (code, record, others) = (@name.code(), Record.of(@current), @rescued)
+  (code, record, others) = (@name.key(), Record.of(@current), @rescued)
   @slot.change(it => {
     it.restore(others)
     it.keep(code, record)
@@ -87,7 +87,7 @@ fn save() {
 pub fn mark_own(made: Homemade) {
   @slot.read_again()
   @source.read_again()
-  (code, unplayed, others) = (made.code(), Record.of(Game(made.puzzle)), @rescued)
+  (code, unplayed, others) = (made.key(), Record.of(Game(made.puzzle)), @rescued)
   @slot.change(it => {
     it.restore(others)
     it.mark_own(code, unplayed)

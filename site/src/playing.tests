@@ -22,6 +22,8 @@ pub fn solve_first_lesson(tab: BrowserTab) {
   press_keys(tab, "a left up r enter b left down r enter")
 }
 
+pub fn heading(tab: BrowserTab) -> Text { tab.texts(css(".masthead h2")).join("") }
+
 pub fn advice(tab: BrowserTab) -> Text { tab.texts(css(".advice")).join("") }
 
 // The two gauges, as in "4 of 7, 3 of 8".

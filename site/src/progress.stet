@@ -21,7 +21,7 @@ pub data Record {
 
 Record is Json
 
-// There's a record for each puzzle that has been touched, under its name's code.
+// There's a record for each puzzle that has been touched, under its name's key.
 pub data Progress { records: Map<Text, Record> = Map() }
 Progress is Json
 
@@ -115,15 +115,15 @@ pub fn Progress.restore(edit self, rescued: Progress) {
 }
 
 pub fn Progress.resume(self, name: Name) -> Game {
-  record = @records.get(name.code()) else Record {}
+  record = @records.get(name.key()) else Record {}
   Game.resume(name.puzzle(), record.placement, record.tried, record.hints_taken)
 }
 
-pub fn Progress.medal(self, name: Name) -> Medal { @records.get(name.code())?.medal else :unsolved }
+pub fn Progress.medal(self, name: Name) -> Medal { @records.get(name.key())?.medal else :unsolved }
 
 // The homemade puzzles that were finished or played here, with the newest first.
 pub fn Progress.homemade(self) -> List<Homemade> {
-  @records.keys().filter_map(code => Homemade.parse(code)).reversed()
+  @records.keys().filter_map(code => Homemade.from_key(code)).reversed()
 }
 
 // The first lesson that hasn't been solved, or the last if they all have.

@@ -4,11 +4,14 @@ import ./drafts { ambiguous_draft, sample_code, sample_keys }
 import ./grid
 import ./link
 import ./outline
-import ./playing { advice, gauges, picture, press_keys }
+import ./playing { advice, gauges, heading, picture, press_keys }
+import ./titles { typed }
 
 with test_tabs
 
-fn heading(tab: BrowserTab) -> Text { tab.texts(css(".masthead h2")).join("") }
+pub fn titled_address(title: Str) -> Text {
+  "/?puzzle={sample_code}{link.write_title(typed(title))}"
+}
 
 fn open_sample() -> BrowserTab { open_tab("/?puzzle={sample_code}") }
 
@@ -84,9 +87,27 @@ test "a link that's cut, changed, added to or fails a check is a bad link" {
     sample_code.replace("vL1", "vL%FF"),
     sample_code + "a".repeat(5000),
     link.write(ambiguous_draft()),
+    link.write(ambiguous_draft()) + link.write_title(typed("Tea")),
+    "{sample_code}-Tea",
   )
 
   tab = open_tab("/?puzzle={code}")
   expect heading(tab) == "1. Looking Glass" and tab.address() == "/?puzzle=1"
   expect tab.has_text(css(".toast"), "That link doesn’t name a puzzle, so here’s another.")
+}
+
+test "the heading goes by the link, and the game is the same under any title" {
+  set_time_limit(120s)
+  (first, second) = (open_tab(titled_address("For Ann")), open_tab(titled_address("For Bob")))
+  plain = open_sample()
+  first.click("Hint")
+  expect gauges(second) == "4 of 13, 3 of 12" and gauges(plain) == "4 of 13, 3 of 12"
+  second.click("Start over")
+  press_keys(second, sample_keys)
+  first.reload()
+  expect advice(first) == "Both trays are full, with 1 hint."
+  expect [first, second, plain].map(heading) == ["For Ann", "For Bob", "A homemade puzzle"]
+  second.click("Puzzles")
+  expect second.attribute(css(".homemade"), "aria-current") == "page"
+  expect second.name_of(css(".homemade .medal")) == "Solved with hints"
 }
