@@ -77,9 +77,11 @@ pub fn change(make_move: fn(edit Game)) {
 
 fn save() {
   (code, record, others) = (@name.key(), Record.of(@current), @rescued)
+  title = if @name is :homemade(made) { made.title } else { none }
   @slot.change(it => {
     it.restore(others)
     it.keep(code, record)
+    if title is not none { it.set_title(code, title) }
   })
 }
 

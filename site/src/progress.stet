@@ -5,6 +5,8 @@ import ./course { lessons }
 import ./game { Game, Trial }
 import ./grid { Pose }
 import ./homemade { Homemade }
+import ./link
+import ./titles { Title }
 
 // These go from worst to best.
 pub type Medal = unsolved | solved | solved_by_maker | solved_unaided
@@ -17,6 +19,9 @@ pub data Record {
   medal: Medal = :unsolved,
   // Whether the puzzle was finished in this browser's maker, so that its answer is known here.
   is_own: Bool = false,
+  // The title that it's listed by, as a link has it. As plain text it could have braces, and then
+  // the record couldn't be rescued from damage.
+  title_code: Text = "",
 }
 
 Record is Json
@@ -56,6 +61,7 @@ pub fn Progress.keep(edit self, code: Str, take record: Record) {
       == (saved.medal == :solved_unaided
         or (played.medal == :solved_unaided and kept.hints_taken == 0 and not kept.is_own))
     and kept.is_own == (saved.is_own or played.is_own)
+    and kept.title_code == saved.title_code
     and (kept.medal == :solved_by_maker)
       == (kept.medal != :solved_unaided
         and (saved.medal == :solved_by_maker
@@ -88,6 +94,7 @@ pub fn Progress.keep(edit self, code: Str, take record: Record) {
   record.tried = earlier.tried + record.tried.filter(trial => not earlier.tried.has(trial))
   record.hints_taken = max(record.hints_taken, earlier.hints_taken)
   record.is_own = record.is_own or earlier.is_own
+  record.title_code = earlier.title_code
   if record.is_own and record.medal != :unsolved { record.medal = :solved_by_maker }
   if record.hints_taken > 0 and record.medal == :solved_unaided { record.medal = :solved }
   if Int(earlier.medal) > Int(record.medal) { record.medal = earlier.medal }
@@ -102,6 +109,27 @@ pub fn Progress.mark_own(edit self, code: Str, unplayed: Record) {
   }
 
   @records.get_or_insert(code, unplayed).is_own = true
+}
+
+// Lists a puzzle by this title, or by none. One that has no record isn't listed.
+pub fn Progress.set_title(edit self, code: Str, title: Title?) {
+  claim @records.has(code) == (old @records).has(code)
+  claim if @records.has(code) { @title(code) == title }
+
+  // A title never costs or wins anything, here or in another puzzle.
+  claim if (old @records).get(code) is some(before) {
+    @records.get(code) is some(after) and after == Record { ..before, title_code: after.title_code }
+  }
+
+  claim every other: Text {
+    other == code or @records.get(other) == (old @records).get(other)
+  }
+
+  if edit @records.get(code) is some(record) { record.title_code = link.write_title(title) }
+}
+
+pub fn Progress.title(self, code: Str) -> Title? {
+  link.read_title(try @records.get(code)?.title_code)
 }
 
 // Takes in the records that were rescued from damaged text, and leaves the others alone.
@@ -123,7 +151,7 @@ pub fn Progress.medal(self, name: Name) -> Medal { @records.get(name.key())?.med
 
 // The homemade puzzles that were finished or played here, with the newest first.
 pub fn Progress.homemade(self) -> List<Homemade> {
-  @records.keys().filter_map(code => Homemade.from_key(code)).reversed()
+  @records.keys().filter_map(code => Homemade.from_key(code)?.titled(@title(code))).reversed()
 }
 
 // The first lesson that hasn't been solved, or the last if they all have.

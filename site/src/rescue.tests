@@ -1,4 +1,6 @@
 import ./damage { played_records }
+import ./drafts { sample_code }
+import ./titles { typed }
 
 fn played() -> Progress {
   Progress { records: Map.of(played_records(), entry => entry) }
@@ -42,6 +44,15 @@ test "of two records that both fit a puzzle, the one with the better medal is ke
   (star, blank) = (`"1":{"medal":"solved_unaided"}`, `"1":{}`)
   found = readable_records(each("{star},{blank}", "{blank},{star}"))
   expect found.medal(:lesson(1)) == :solved_unaided
+}
+
+test "a record is rescued with its title, whatever that has in it" {
+  title = typed(each(`{`, `}`, `"`, `\`, `"2":{}`, "🍵"))
+  var saved = played()
+  saved.keep(sample_code, Record { medal: :solved_unaided })
+  saved.set_title(sample_code, title)
+  found = readable_records("{json.encode(saved)},")
+  expect found == saved and found.title(sample_code) == title
 }
 
 test "any text at all can be searched" (text: Text) { _ = readable_records(text) }

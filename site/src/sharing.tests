@@ -13,6 +13,13 @@ pub fn titled_address(title: Str) -> Text {
   "/?puzzle={sample_code}{link.write_title(typed(title))}"
 }
 
+pub fn listed_titles(tab: BrowserTab) -> List<Text> {
+  tab.click("Puzzles")
+  listed = tab.texts(css(".homemade > span:not(.medal)"))
+  tab.click("Close")
+  listed
+}
+
 fn open_sample() -> BrowserTab { open_tab("/?puzzle={sample_code}") }
 
 test "the sample's link opens with nothing given away, and its answer is what was painted" {
@@ -110,4 +117,32 @@ test "the heading goes by the link, and the game is the same under any title" {
   second.click("Puzzles")
   expect second.attribute(css(".homemade"), "aria-current") == "page"
   expect second.name_of(css(".homemade .medal")) == "Solved with hints"
+}
+
+test "Puzzles lists a puzzle once, by the title that it was last played under" {
+  set_time_limit(120s)
+  tab = open_tab(titled_address("For Ann"))
+  expect listed_titles(tab).is_empty()
+  tab.click("Hint")
+  tab.visit(titled_address("For Bob"))
+  expect listed_titles(tab) == ["For Ann"]
+  tab.click("Hint")
+  tab.visit("/?puzzle={sample_code}")
+  tab.click("Start over")
+  expect heading(tab) == "A homemade puzzle" and listed_titles(tab) == ["For Bob"]
+  tab.click("Puzzles")
+  tab.click(css(".homemade"))
+  expect heading(tab) == "For Bob" and tab.address() == titled_address("For Bob")
+}
+
+test "a record with no title, or one that can't be read, is listed with its medal" {
+  set_time_limit(120s)
+  title = each("", `,"title_code":"-9Tea"`)
+  tab = playing.open_muted()
+  record = `{"medal":"solved_unaided"` + title + `}`
+  tab.store(:local, "two-trays-progress", `{"records":{"` + sample_code + `":` + record + `}}`)
+  tab.reload()
+  expect listed_titles(tab) == ["A homemade puzzle"] and tab.count(css(".damage")) == 0
+  tab.click("Puzzles")
+  expect tab.name_of(css(".homemade .medal")) == "Solved without hints"
 }
