@@ -6,7 +6,7 @@ import ./playing { advice, press_keys }
 
 with test_tabs
 
-fn tab_to(tab: BrowserTab, label: Str) {
+pub fn tab_to(tab: BrowserTab, label: Str) {
   for _ in 0..40 {
     if tab.is_focused(label) { return }
     tab.press("tab")
@@ -15,7 +15,7 @@ fn tab_to(tab: BrowserTab, label: Str) {
   panic("Tab doesn't reach {label}")
 }
 
-fn press_button(tab: BrowserTab, label: Str) {
+pub fn press_button(tab: BrowserTab, label: Str) {
   tab_to(tab, label)
   tab.press("enter")
 }

@@ -8,6 +8,7 @@ import ./grid { Cell }
 import ./homemade { Homemade }
 import ./kit { Side }
 import ./play
+import ./titles { Title }
 import ./tying { Setback }
 
 // This leaves time for a slow phone to finish its last attempt, and draw, within two seconds.
@@ -162,7 +163,13 @@ pub fn finish() {
   @slot.read_again()
   :ready(made) = @verdict else return
   play.mark_own(made)
-  @finished = made
+  @finished = made.titled(play.saved.title(made.key()))
+}
+
+pub fn set_title(title: Title?) {
+  made = @finished else return
+  play.set_title(made, title)
+  @finished = made.titled(title)
 }
 
 pub fn close_link() { @finished = none }

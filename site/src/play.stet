@@ -9,6 +9,7 @@ import ./kit { Side }
 import ./progress { Progress, Record }
 import ./rescue
 import ./sound
+import ./titles { Title }
 import ./tunes
 
 const slot_key = "two-trays-progress"
@@ -93,6 +94,16 @@ pub fn mark_own(made: Homemade) {
   @slot.change(it => {
     it.restore(others)
     it.mark_own(code, unplayed)
+  })
+}
+
+pub fn set_title(made: Homemade, title: Title?) {
+  @slot.read_again()
+  @source.read_again()
+  others = @rescued
+  @slot.change(it => {
+    it.restore(others)
+    it.set_title(made.key(), title)
   })
 }
 
