@@ -47,6 +47,9 @@ body {
 .masthead h2 { margin: 0; font-size: 1.15rem; text-align: center; }
 .masthead .menu { display: flex; justify-self: end; }
 
+/* The clip's margin is for tall letters. Marks that are piled higher still are cut off. */
+.puzzle-title { min-width: 0; max-width: 100%; overflow: clip; overflow-clip-margin: 0.2rem; text-overflow: ellipsis; white-space: pre; }
+
 /* This lies in the title's place. It can go in the middle of a drag, and mustn't move the trays. */
 .damage {
   position: absolute;
@@ -89,7 +92,7 @@ body {
     padding: 0.25rem 0.5rem 0.4rem;
   }
 
-  .masthead { grid-area: masthead; grid-template-columns: 1fr auto 1fr; gap: 0 0.5rem; }
+  .masthead { grid-area: masthead; grid-template-columns: minmax(11rem, 1fr) auto 1fr; gap: 0 0.5rem; }
   .masthead h1 { font-size: 1.15rem; }
   .masthead h2 { grid-area: 1 / 2; font-size: 1rem; }
   .damage { font-size: 0.8rem; }

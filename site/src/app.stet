@@ -45,7 +45,7 @@ view Masthead() {
     if play.is_damaged {
       <p class="damage" role="alert">"Some saved progress couldn't be read"</p>
     }
-    <h2>
+    <h2 class="puzzle-title" dir="auto">
       if navigation.is_making { "Make a puzzle" } else { {play.name.title()} }
     </h2>
     // A click leaves the focus where it was, so that Enter still sets a held pair down.

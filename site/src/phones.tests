@@ -7,7 +7,8 @@ import ./grid { Cell }
 import ./kit { Side }
 import ./painting { draft_key, expect_hints_paint, grids, middle_of, open_maker, paint, pin_at }
 import ./paints { Paint }
-import ./playing { advice }
+import ./playing { advice, heading }
+import ./sharing { titled_address }
 
 with test_tabs
 
@@ -135,4 +136,62 @@ test "a second finger doesn't paint, and a stroke that's interrupted is one step
 test "the maker's controls shrink to fit a narrow phone" {
   tab = open_phone((each(320, 360), 720))
   expect not tab.overflows_horizontally(css("html, .actions, .tools, .colors"))
+}
+
+fn is_within(inner: test_tabs.BoundingBox, outer: test_tabs.BoundingBox) -> Bool {
+  outer.x <= inner.x
+    and inner.x + inner.width <= outer.x + outer.width
+    and outer.y <= inner.y
+    and inner.y + inner.height <= outer.y + outer.height
+}
+
+// The heading covers nothing, the page doesn't scroll, and the tile is like a lesson's.
+fn expect_title_fits(tab: BrowserTab, window: (Int, Int)) {
+  expect_in_window(tab, "h1, .masthead h2, .menu button, #stage", window)
+  expect tab.bounding_box(css("html")).height <= F64(window.1)
+  expect not tab.overflows_horizontally(css("html"))
+  tab.tap("Puzzles")
+  tile = tab.bounding_box(css(".homemade"))
+  expect is_within(tab.bounding_box(css(".homemade .puzzle-title")), tile)
+  expect (tile.width - tab.bounding_box(css(".lesson:first-child")).width).abs() < 0.1
+}
+
+test "a long title can be typed and played with no scrolling" {
+  set_time_limit(240s)
+  window = each((375, 720), (740, 360))
+  tab = open_phone(window)
+  tab.store(:local, draft_key, json.encode(sample_draft()))
+  tab.tap("Finish")
+  tab.tap("Title")
+  empty_box = tab.bounding_box("Title")
+  tab.type("Title", "W".repeat(24))
+  expect tab.bounding_box("Title") == empty_box
+  parts = "dialog h2, dialog input, textarea, dialog footer > *"
+  expect_in_window(tab, parts, window)
+  expect tab.bounding_boxes(css(parts)).all(box => is_within(box, tab.bounding_box(css("dialog"))))
+  tab.tap("Play")
+  expect heading(tab) == "W".repeat(24)
+  expect_title_fits(tab, window)
+}
+
+test "a title that's wider than the window fits too" {
+  set_time_limit(240s)
+  window = each((375, 720), (740, 360))
+  tab = open_phone(window)
+  tab.store(:local, "two-trays-progress", "?")
+  tab.visit(titled_address("‱".repeat(24)))
+  expect_in_window(tab, ".damage, .menu button", window)
+  tab.tap("Hint")
+  expect_title_fits(tab, window)
+}
+
+test "the heading keeps the spaces inside a title" {
+  set_time_limit(120s)
+  tab = open_phone((740, 360))
+  widths = ["a b", "a     b"].map(title => {
+    tab.visit(titled_address(title))
+    tab.bounding_box(css(".masthead h2")).width
+  })
+
+  expect widths[1] > widths[0]
 }

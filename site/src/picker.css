@@ -16,6 +16,7 @@
   text-decoration: none;
 }
 
+.homemade { min-width: 0; grid-template-columns: minmax(0, 1fr); }
 .tile:hover, .tile[aria-current] { border-color: var(--left-ink); }
 .tile > svg { width: auto; height: 2.5rem; }
 .left { fill: var(--left-ink); }

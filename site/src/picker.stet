@@ -85,7 +85,7 @@ view Tile(name: Name, size: Int, trays: (List<Cell>, List<Cell>), ...a) {
       <path class="left" d={outline.path(left, 0.0, 0.3)}/>
       <path class="right" d={outline.path(right, 0.0, 0.3)} transform="translate({size + 1})"/>
     </svg>
-    <span>{name.title()}</span>
+    <span class.puzzle-title={name is :homemade(_)} dir="auto">{name.title()}</span>
     <Medal name={name}/>
   </a>
 }
