@@ -88,5 +88,9 @@ view Making() {
       <b>"Finish"</b>" gives a link to send. You know the answer, so solving it earns you a tick, "
       "and not a star."
     </li>
+    <li>
+      <b>"Give it a title"</b>" of up to 24 characters there, if you like. It travels in the link, "
+      "and shows above the trays and in Puzzles."
+    </li>
   </ol>
 }

@@ -155,3 +155,9 @@ test "typing a title keeps the progress that was rescued from damage" {
   tab.click("Puzzles")
   expect tab.name_of(css(".lesson .medal")) == "Solved with hints"
 }
+
+test "the help mentions titles" {
+  tab = open_maker()
+  tab.click("Help")
+  expect tab.has_text(css("dialog ol"), "Give it a title of up to 24 characters")
+}
