@@ -38,7 +38,9 @@ pub fn Name.code(self) -> Text {
 }
 
 // How it's written in what's saved, which is the same under any title.
-pub fn Name.key(self) -> Text { if self is :homemade(made) { made.key() } else { @code() } }
+pub fn Name.key(self) -> Text {
+  if self is :homemade(made) { made.key() } else { @code() }
+}
 
 pub fn Name.parse(code: Str) -> Name? {
   if code.to_int() is some(number) { return :lesson(try LessonNumber.of(number)) }

@@ -9,7 +9,11 @@ import ./solver
 import ./titles { Title }
 import ./uniqueness
 
-pub type Homemade { pub readonly draft: Draft, pub readonly puzzle: Puzzle, pub readonly title: Title? = none }
+pub type Homemade {
+  pub readonly draft: Draft,
+  pub readonly puzzle: Puzzle,
+  pub readonly title: Title? = none,
+}
   claim checks.is_well_painted(@draft)
   claim every pair in 0..@draft.pair_count() { checks.is_well_tied(@draft, pair) }
   claim uniqueness.has_one_answer(@puzzle)
@@ -64,10 +68,17 @@ fn judge_tidy(made: Draft) -> Verdict {
 
 pub fn Homemade.titled(self, title: Title?) -> Homemade { Homemade { ..self, title } }
 
-// What it's saved under. That leaves the title out, or a new one would bring a new chance of a star.
+// What it's saved under. That leaves the title out, or a new one would bring a new chance of a
+// star.
 pub fn Homemade.key(self) -> Text { link.write(@draft) }
 
-pub fn Homemade.code(self) -> Text { @key() + link.write_title(@title) }
+pub fn Homemade.code(self) -> Text {
+  claim result.size <= 150
+  claim every byte in result.bytes { byte is '0'..='9' | 'A'..='Z' | 'a'..='z' | '-' }
+  claim if @title is none { result == link.write(@draft) }
+
+  @key() + link.write_title(@title)
+}
 
 // Returns none for a code that Finish couldn't have written.
 pub fn Homemade.parse(code: Str) -> Homemade? {
@@ -83,14 +94,17 @@ pub fn Homemade.from_key(key: Str) -> Homemade? {
   if judge(written) is :ready(made) and made.draft == written { made } else { none }
 }
 
-pub proof fn finished_link_opens(made: Draft) {
+pub proof fn finished_link_opens(made: Draft, title: Title?) {
   claim if judge(made) returns verdict {
     if verdict is :ready(finished) {
-      if Homemade.parse(finished.code()) returns opened { opened == finished }
+      if Homemade.parse(finished.titled(title).code()) returns opened {
+        opened == Homemade { ..finished, title }
+      }
     }
   }
 
   link.reads_back(made.tidied())
+  link.title_reads_back(title)
   prove made.tidied().tidied() == made.tidied()
 }
 

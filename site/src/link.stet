@@ -110,6 +110,17 @@ pub proof fn reads_back(made: Draft) {
 
 // With no title there's nothing to add.
 pub fn write_title(title: Title?) -> Text {
+  claim never panics
+  claim terminates
+  claim if title is none { result.is_empty() }
+  claim if title is some(given) {
+    result.size == 2 + title_digit_count(given.chars.size)
+      and value_of(result[1]) == given.chars.size
+      and every place in 0..result.size - 2 {
+        value_of(result[2 + place]) == title_digit_at(given, place)
+      }
+  }
+
   claim draft_size + result.size <= 150
   claim every byte in result.bytes { byte is '0'..='9' | 'A'..='Z' | 'a'..='z' | '-' }
 
@@ -117,7 +128,9 @@ pub fn write_title(title: Title?) -> Text {
   var code = Text("-")
   code.push(symbol(given.chars.size))
   for place in 0..title_digit_count(given.chars.size) {
-    code.push(symbol(couple_at(given, place / 7) / place_values[place % 7] % base))
+    invariant code.size == 2 + place
+
+    code.push(symbol(title_digit_at(given, place)))
   }
 
   code
@@ -125,18 +138,21 @@ pub fn write_title(title: Title?) -> Text {
 
 // It reads only what `write_title` writes, so a title has just one code.
 pub fn read_title(code: Str) -> Title? {
+  claim never panics
+  claim terminates
   claim if result is not none { write_title(result) == code }
 
   length = value_of(try code.get(1))
   if length < 1 or code.size != 2 + title_digit_count(length) { return none }
-  var chars = List<Char>()
-  for index in 0..length { chars.push(try char_in(code, index)) }
-
-  title = Title.checked(chars)
+  title = Title.checked(List.filled_by(length, index => char_in(code, index)))
   if write_title(title) == code { title } else { none }
 }
 
 fn title_digit_count(length: Int) -> Int { (length + 1) / 2 * 7 }
+
+fn title_digit_at(title: Title, place: Int) -> Digit {
+  couple_at(title, place / 7) / place_values[place % 7] % base
+}
 
 // Two code points as one number. A title of odd length is padded with 0.
 fn couple_at(title: Title, couple: Int) -> Int {
@@ -144,9 +160,75 @@ fn couple_at(title: Title, couple: Int) -> Int {
   Int(u32(title.chars[2 * couple])) + second * code_points
 }
 
-fn char_in(code: Str, index: Int) -> Char? {
-  var both = 0
-  for place, worth in place_values { both += value_of(code[2 + index / 2 * 7 + place]) * worth }
+fn couple_in(code: Str, couple: Int) -> Int {
+  first = 2 + 7 * couple
+  three_digits_in(code, first)
+    + three_digits_in(code, first + 3) * place_values[3]
+    + value_of(code[first + 6]) * place_values[6]
+}
 
-  Char.of(try u32.of(if index % 2 == 0 { both % code_points } else { both / code_points }))
+fn three_digits_in(code: Str, at: Int) -> Int {
+  value_of(code[at]) + base * (value_of(code[at + 1]) + base * value_of(code[at + 2]))
+}
+
+// A number that's no code point gives a control character, which no title has.
+fn char_in(code: Str, index: Int) -> Char {
+  both = couple_in(code, index / 2)
+  point = u32.of(if index % 2 == 0 { both % code_points } else { both / code_points })
+  Char.of(point else 0) else '\u{0}'
+}
+
+pub proof fn title_reads_back(title: Title?) {
+  claim read_title(write_title(title)) == title
+
+  if title is some(given) {
+    spec code = write_title(title)
+    prove every couple in 0..(given.chars.size + 1) / 2 {
+      couple_in(code, couple) == couple_at(given, couple)
+    } by {
+      couple_reads_back(given, couple)
+    }
+
+    prove every index, c in given.chars { char_in(code, index) == c }
+    prove List.filled_by(given.chars.size, index => char_in(code, index)) == given.chars
+    prove Title.checked(given.chars) == title
+    spec length = value_of(code[1])
+    prove length == given.chars.size and code.get(1) == code[1]
+    prove every index in 0..length { char_in(code, index) returns _ }
+    spec chars = List.filled_by(length, index => char_in(code, index))
+    prove chars == given.chars
+    prove identical(Title.checked(chars), title)
+    prove write_title(Title.checked(chars)) == code
+  }
+}
+
+proof fn couple_reads_back(title: Title, couple: Int) {
+  require 0 <= couple < (title.chars.size + 1) / 2
+  claim couple_in(write_title(title), couple) == couple_at(title, couple)
+
+  spec code = write_title(title)
+  spec both = couple_at(title, couple)
+  prove 0 <= both < code_points * code_points
+  prove every place in 0..7 {
+    value_of(code[2 + 7 * couple + place]) == both / place_values[place] % base
+  }
+
+  digits_add_up(both)
+  spec first = 2 + 7 * couple
+  prove value_of(code[first]) == both % 62
+  prove value_of(code[first + 1]) == both / 62 % 62
+  prove value_of(code[first + 2]) == both / 3844 % 62
+  prove value_of(code[first + 3]) == both / 238328 % 62
+  prove value_of(code[first + 4]) == both / 14776336 % 62
+  prove value_of(code[first + 5]) == both / 916132832 % 62
+  prove value_of(code[first + 6]) == both / 56800235584 % 62
+}
+
+proof fn digits_add_up(number: Int) {
+  require 0 <= number < code_points * code_points
+  claim place_values.sum(worth => number / worth % base * worth) == number
+
+  prove every place in 0..6 {
+    number / place_values[place + 1] == number / place_values[place] / base
+  }
 }

@@ -125,6 +125,7 @@ pub fn Progress.set_title(edit self, code: Str, title: Title?) {
     other == code or @records.get(other) == (old @records).get(other)
   }
 
+  proof link.title_reads_back(title)
   if edit @records.get(code) is some(record) { record.title_code = link.write_title(title) }
 }
 

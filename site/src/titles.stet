@@ -38,7 +38,10 @@ pub type Entry { pub readonly chars: List<Char>, pub readonly caret: Int }
 // Takes what's on each side of the caret after an edit. What was just typed or pasted ends at the
 // caret, so that's where any excess is cut.
 pub fn Entry.new(before: [Char], after: [Char]) -> Entry {
-  claim if fits_box(before + after) { result.chars == before + after }
+  claim if before.all(is_allowed) and fits_box(after) {
+    result.caret == min(before.size, 24 - after.size)
+      and result.chars == before[..result.caret] + after
+  }
 
   tail = allowed_start(after, most_chars)
   head = allowed_start(before, most_chars - tail.size)
@@ -46,8 +49,14 @@ pub fn Entry.new(before: [Char], after: [Char]) -> Entry {
 }
 
 fn allowed_start(chars: [Char], room: Size) -> List<Char> {
+  claim result.size <= room and result.all(is_allowed)
+  claim if chars.all(is_allowed) { result == chars[..min(chars.size, room)] }
+
   var kept = List<Char>()
-  for c in chars {
+  for at, c in chars {
+    invariant kept.size <= room and kept.all(is_allowed)
+    invariant if chars.all(is_allowed) { kept == chars[..at] }
+
     if kept.size == room { break }
     if is_allowed(c) { kept.push(c) } else if c.is_space() { kept.push(' ') }
   }
