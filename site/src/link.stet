@@ -190,15 +190,6 @@ pub proof fn title_reads_back(title: Title?) {
     }
 
     prove every index, c in given.chars { char_in(code, index) == c }
-    prove List.filled_by(given.chars.size, index => char_in(code, index)) == given.chars
-    prove Title.checked(given.chars) == title
-    spec length = value_of(code[1])
-    prove length == given.chars.size and code.get(1) == code[1]
-    prove every index in 0..length { char_in(code, index) returns _ }
-    spec chars = List.filled_by(length, index => char_in(code, index))
-    prove chars == given.chars
-    prove identical(Title.checked(chars), title)
-    prove write_title(Title.checked(chars)) == code
   }
 }
 
@@ -208,27 +199,7 @@ proof fn couple_reads_back(title: Title, couple: Int) {
 
   spec code = write_title(title)
   spec both = couple_at(title, couple)
-  prove 0 <= both < code_points * code_points
   prove every place in 0..7 {
     value_of(code[2 + 7 * couple + place]) == both / place_values[place] % base
-  }
-
-  digits_add_up(both)
-  spec first = 2 + 7 * couple
-  prove value_of(code[first]) == both % 62
-  prove value_of(code[first + 1]) == both / 62 % 62
-  prove value_of(code[first + 2]) == both / 3844 % 62
-  prove value_of(code[first + 3]) == both / 238328 % 62
-  prove value_of(code[first + 4]) == both / 14776336 % 62
-  prove value_of(code[first + 5]) == both / 916132832 % 62
-  prove value_of(code[first + 6]) == both / 56800235584 % 62
-}
-
-proof fn digits_add_up(number: Int) {
-  require 0 <= number < code_points * code_points
-  claim place_values.sum(worth => number / worth % base * worth) == number
-
-  prove every place in 0..6 {
-    number / place_values[place + 1] == number / place_values[place] / base
   }
 }

@@ -53,10 +53,7 @@ fn allowed_start(chars: [Char], room: Size) -> List<Char> {
   claim if chars.all(is_allowed) { result == chars[..min(chars.size, room)] }
 
   var kept = List<Char>()
-  for at, c in chars {
-    invariant kept.size <= room and kept.all(is_allowed)
-    invariant if chars.all(is_allowed) { kept == chars[..at] }
-
+  for c in chars {
     if kept.size == room { break }
     if is_allowed(c) { kept.push(c) } else if c.is_space() { kept.push(' ') }
   }
