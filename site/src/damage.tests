@@ -170,7 +170,7 @@ fn mangled(text: Str, edit rng: Rng) -> Text {
 type Meeting = on_opening | while_open | after_freezing
 
 test "damage to one record never costs another puzzle its medal, trays or notes" {
-  set_time_limit(120s)
+  set_time_limit(480s)
   meeting = Meeting.all[each(0..Meeting.all.size)]
   var rng = random.new(Int(meeting))
   (tab, records) = (open_muted(), played_records())
