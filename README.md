@@ -81,7 +81,10 @@ It's written in Stet, whose pages are experimental. It has been tried only in Ch
 - A puzzle earns a medal just when it's solved, and a star just when no hint was taken first, in this game or in what's saved from any tab, and its record doesn't say that it was made here. If it does say so, solving it earns the maker's tick, and a star that was already won stays. Saving never lowers a medal, forgets a card's note, or touches another puzzle's record. Taking in rescued records keeps each of them, and touches no other. (progress.stet)
 - Whatever its link, a homemade puzzle passes all six checks. For check 6, no other way of setting every pair down fills both trays. A draft that passes the first five is never said to fail one of them. (checks.stet, homemade.stet, solver.stet, uniqueness.stet)
 - A homemade puzzle's trays are the painted squares, and its answer puts each half on its own paint, with the pin, pointer and tie that were chosen. (homemade.stet)
-- A finished puzzle's code opens that same puzzle, and no other code does. It's at most 150 letters, digits and hyphens. (link.stet, homemade.stet)
+- A finished puzzle's code opens that same puzzle with just the title that it was given, or with none, and no other code opens the two together. It's at most 150 letters, digits and hyphens, and with no title it's the draft's code alone. (link.stet, homemade.stet)
+- Whatever its link, a title is one that the box could give. It has 1 to 24 code points, with no control character, line break or override of direction, and no space at either end. (titles.stet)
+- The box's rule holds it to 24 code points. It takes allowed characters as they are, and cuts any excess from just before the caret. Its title is what's in it without the spaces at the ends, and there's none just when it has nothing to see. (titles.stet)
+- A title that's put in a puzzle's record reads back from it, and changes nothing else in any record. (progress.stet)
 - Painting changes just that square, and a change of size drops just what no longer fits. A pin is always on its own piece, and goes just when its square changes colour. (draft.stet)
 - If "Tie them for me" succeeds, the draft is ready, with the same size and paint. (tying.stet)
 - Winding the drawing's running count of turns brings it to the turn that's asked for, by the shorter way. (grid.stet)
@@ -113,6 +116,7 @@ Telling whether shapes differ, and whether one is in one part, is only tested, m
 - "Tie them for me" finds ties, varies them, and names a pair that none can join. Its search is random, so it could miss ties that exist. It stops after a second. That, and the time to open a link, were measured by hand: with the processor slowed six times, the slowest tried took 0.8 and 0.3 seconds. (tying.tests)
 - The sample's link stays as it was first written, and a ready draft's link opens without a panic. (link.tests)
 - The maker's strokes, keys and Undo, its saved draft, its tabs, its fit on phones, Finish, and the list in Puzzles. (strokes.tests, cursor.tests, maker.tests, phones.tests, finished.tests, sharing.tests)
+- The Title box and its caret, which title Puzzles lists, and that a puzzle is one game with one medal under any title. A record is rescued with its title, and a title fits on phones. How a title is written in a link stays as it was first released. Composing with an input method, and the ellipsis, were only tried by hand. (titling.tests, sharing.tests, rescue.tests, phones.tests, link.tests)
 - The rest of the page: the keys, the mouse and touch, interrupted drags, the advice, addresses and saving.
 
 Which notes a step plays is tested, but nobody has listened to them. The animations aren't tested.
@@ -123,7 +127,7 @@ Which notes a step plays is tested, but nobody has listened to them. The animati
 |-|-|
 | Rules | grid, ties, kit, puzzle, board, together, game, hints, discovery, progress, rescue |
 | Dealing puzzles | trays, course, catalog, dealer, solver, uniqueness |
-| Homemade puzzles | draft, checks, homemade, tying, link |
+| Homemade puzzles | draft, checks, homemade, tying, titles, link |
 | Geometry, words and notes | layout, outline, paints, advice, tunes |
 | State and input | play, commands, gestures, navigation, sound |
 | Views | app, stage, pairs, piece, shelf, notes, controls, mascot, confetti, picker, help |
