@@ -81,7 +81,7 @@ It's written in Stet, whose pages are experimental. It has been tried only in Ch
 - A puzzle earns a medal just when it's solved, and a star just when no hint was taken first, in this game or in what's saved from any tab, and its record doesn't say that it was made here. If it does say so, solving it earns the maker's tick, and a star that was already won stays. Saving never lowers a medal, forgets a card's note, or touches another puzzle's record. Taking in rescued records keeps each of them, and touches no other. (progress.stet)
 - Whatever its link, a homemade puzzle passes all six checks. For check 6, no other way of setting every pair down fills both trays. A draft that passes the first five is never said to fail one of them. (checks.stet, homemade.stet, solver.stet, uniqueness.stet)
 - A homemade puzzle's trays are the painted squares, and its answer puts each half on its own paint, with the pin, pointer and tie that were chosen. (homemade.stet)
-- A finished puzzle's code opens that same puzzle with just the title that it was given, or with none, and no other code opens the two together. It's at most 150 letters, digits and hyphens, and with no title it's the draft's code alone. (link.stet, homemade.stet)
+- A finished puzzle's code opens that same puzzle with just the title that it was given, or with none, and no other code gives that puzzle and title. It's at most 150 letters, digits and hyphens, and with no title it's the draft's code alone. (link.stet, homemade.stet)
 - Whatever its link, a title is one that the box could give. It has 1 to 24 code points, with no control character, line break or override of direction, and no space at either end. (titles.stet)
 - The box's rule holds it to 24 code points. It takes allowed characters as they are, and cuts any excess from just before the caret. Its title is what's in it without the spaces at the ends, and there's none just when it has nothing to see. (titles.stet)
 - A title that's put in a puzzle's record reads back from it, and changes nothing else in any record. (progress.stet)
