@@ -67,29 +67,51 @@ It's written in Stet, whose pages are experimental. It has been tried only in Ch
 
 ## The rules it keeps
 
-**Proved,** for calls that return:
+**Proved,** as long as the page doesn't crash or hang, which is only tested.
 
-- A pair is set down just when both halves are inside their trays and on no other pair. A pair that's refused changes nothing, so nothing that's down ever overlaps or sticks out. (kit.stet, board.stet, game.stet)
-- One tray is full just when the other is, which is when no pair is left on the shelf. (together.stet)
-- A partner's position and turn follow from its piece's, and the piece's follow from the partner's, so it's the same tie from either end. The path can't matter, since a tie is given only the pose, and a partner's pose is never stored. (ties.stet)
-- A partner takes one step for each step and a quarter turn for each quarter turn, and there's always a move that it won't copy. (ties.stet)
-- The words that sum up a tie are true of every step and turn, and the answers for a card are just the steps and turns that the partner makes. Picking a pair up notes nothing, steering it notes just the motions that were tried with it, and a step goes by the way that the piece went. (discovery.stet, game.stet)
-- The half that's steered goes where it's sent, as far as the grid allows, and the trays don't change meanwhile. A held half has squares to cross out just when it doesn't fit. Taking another pair sets the held one down if it fits, and otherwise shelves it. (game.stet)
-- Undo puts a held pair back. Otherwise, straight after setting down, shelving or starting over, it brings back the trays as they were. It never gives back a hint. (game.stet)
-- A hint takes out one pair that isn't where the puzzle's answer has it, or if there's none, sets one down in its place. So hints always reach the answer, and never cost the player a pair that they had set down in its place. If they've lifted such a pair, it's first put back. Any other pair in the hand is first set down or shelved. Every hint is counted, up to 2^56, where the count stops. (hints.stet, game.stet)
-- Resuming a game brings back any trays that could have been played, and never sets down a pair that doesn't fit. So does catching up with another tab, which leaves nothing to undo if the trays have changed. (game.stet)
-- A puzzle earns a medal just when it's solved, and a star just when no hint was taken first, in this game or in what's saved from any tab, and its record doesn't say that it was made here. If it does say so, solving it earns the maker's tick, and a star that was already won stays. Saving never lowers a medal, forgets a card's note, or touches another puzzle's record. Taking in rescued records keeps each of them, and touches no other. (progress.stet)
-- Whatever its link, a homemade puzzle passes all six checks. For check 6, no other way of setting every pair down fills both trays. A draft that passes the first five is never said to fail one of them. (checks.stet, homemade.stet, solver.stet, uniqueness.stet)
-- A homemade puzzle's trays are the painted squares, and its answer puts each half on its own paint, with the pin, pointer and tie that were chosen. (homemade.stet)
-- A finished puzzle's code opens that same puzzle with just the title that it was given, or with none, and no other code gives that puzzle and title. It's at most 150 letters, digits and hyphens, and with no title it's the draft's code alone. (link.stet, homemade.stet)
-- Whatever its link, a title is one that the box could give. It has 1 to 24 code points, with no control character, line break or override of direction, and no space at either end. (titles.stet)
-- The box's rule holds it to 24 code points. It takes allowed characters as they are, and cuts any excess from just before the caret. Its title is what's in it without the spaces at the ends, and there's none just when it has nothing to see. (titles.stet)
-- A title that's put in a puzzle's record reads back from it, and changes nothing else in any record. (progress.stet)
-- Painting changes just that square, and a change of size drops just what no longer fits. A pin is always on its own piece, and goes just when its square changes colour. (draft.stet)
-- If "Tie them for me" succeeds, the draft is ready, with the same size and paint. (tying.stet)
-- Winding the drawing's running count of turns brings it to the turn that's asked for, by the shorter way. (grid.stet)
+The proofs cover the rules in the files that are named. That the page uses the right rule, draws its answer, and saves it in the browser and reads it back is only tested. So is working out which squares a half covers (`Kit.cells`), and which saved record belongs to which puzzle.
 
-The proofs stop at those files. They take as given which squares a half covers in a pose (`Kit.cells`), and which saved record belongs to a puzzle's name. They don't say that the page calls the right rule or draws its answer. Those are tested.
+Ties (ties.stet, discovery.stet, game.stet):
+
+- A partner's position and turn follow from its piece's, whatever path was taken. The piece's follow from the partner's too, so it's the same tie from either end.
+- When a piece takes a step, its partner takes one step. When it makes a quarter turn, so does its partner. There's always a move that the partner won't copy.
+- The words that sum up a tie are true of every step and turn, and a card's notes give just the steps and turns that the partner makes.
+- Steering a pair notes just the motions that its left half was put through, whichever half is held. Picking it up notes nothing.
+
+Playing (kit.stet, board.stet, together.stet, game.stet, hints.stet, grid.stet):
+
+- A pair can be set down just when both halves are inside their trays and on no other pair. If it's refused, nothing changes. Nothing that's down ever overlaps or sticks out.
+- Both trays become full at the same moment, which is when no pair is left on the shelf.
+- The half that you're moving goes where you send it, as far as the grid allows, and the trays don't change meanwhile. A held half has squares to cross out just when it doesn't fit.
+- Taking another pair sets the held one down if it fits, and otherwise shelves it.
+- Undo puts a held pair back. If none is held, it takes back the last change to the trays, passing over moves that changed nothing. That's proved for one Undo, straight after setting down, shelving or starting over. It never lowers the count of hints.
+- A hint takes out one pair that's in the wrong place. If there's none, it sets one down in its right place. So enough hints always reach the answer.
+- A hint never costs you a pair that you had set down in its right place, even if you've lifted it since. Any other held pair is first set down or shelved. Every hint is counted, up to 2^56.
+- Coming back to a puzzle, or catching up with another tab, restores the trays from any record that play could have left. No record can set down a pair that doesn't fit. If another tab has changed the trays, there's nothing left to undo.
+- The angle that a half is drawn at changes by the shorter way round.
+
+Medals and records (progress.stet). A record is what's kept for one puzzle. These rules hold for the records that the page has read, and medals can still be lost to damaged or full storage, as REVIEWS.md shows.
+
+- Solving a puzzle earns a medal, and no other move does.
+- The medal is a star just when no hint was taken first, in this game or in its record, and the record doesn't say that the puzzle was made here. If it does say so, the medal is the maker's tick, unless the star was already won.
+- Putting a move in a puzzle's record never lowers its medal, forgets a card's note, or touches another puzzle's record.
+- A title that's put in a record reads back from it, and changes nothing else in any record.
+- Each record that's rescued from damaged text is kept, and no other is touched. Noticing the damage and finding those records are only tested.
+
+Making a puzzle (draft.stet, checks.stet, homemade.stet, solver.stet, uniqueness.stet, tying.stet):
+
+- Painting changes just that square, and a change of size drops just what no longer fits. A pin is always on its own piece, and paint or a change of size removes it just when its square changes colour.
+- Whatever its link, a homemade puzzle passes all six checks, so no other way of setting every pair down fills both trays. Checks 2 to 4 rest on telling whether shapes differ or are in one part, which is only tested.
+- A draft that passes the first five checks is never said to fail one of them. That a draft with just one answer is never refused by check 6 is only tested.
+- A homemade puzzle's trays are the painted squares, and its answer puts each half on its own paint, with the pin, pointer and tie that were chosen.
+- If "Tie them for me" succeeds, the draft is ready, with the same size and paint.
+
+Links and titles (link.stet, homemade.stet, titles.stet):
+
+- The code in a finished puzzle's link opens that same puzzle, with just the title that it was given, if any. No other code gives that puzzle and title. It's at most 150 letters, digits and hyphens, and having no title adds nothing to it.
+- Whatever its link, a title is one that the box could give. It has 1 to 24 code points, with no control character, line break or override of direction, and no space at either end.
+- The box keeps at most 24 code points. If it allows them all, it keeps them as they are, and cuts any excess from just before the caret. That this cuts only what was just typed isn't proved, and can fail with an input method (REVIEWS.md).
+- The title is what's in the box, without the spaces at its ends. There's none just when the box has nothing but spaces and invisible characters.
 
 **Checked each time a puzzle is made,** with a proof that there's no way round the check (puzzle.stet):
 
@@ -97,7 +119,7 @@ The proofs stop at those files. They take as given which squares a half covers i
 - The trays have different shapes, and so do each piece and its partner, even if they're turned or flipped.
 - Each piece and each partner is all in one part.
 
-Telling whether shapes differ, and whether one is in one part, is only tested, mainly by counting the shapes of up to five squares. Checks 2 to 4 of a homemade puzzle rest on that too.
+Telling whether shapes differ, and whether one is in one part, is only tested, mainly by counting the shapes of up to five squares.
 
 **Only tested:**
 
@@ -106,7 +128,7 @@ Telling whether shapes differ, and whether one is in one part, is only tested, m
 - A dealt puzzle has just one answer, though each tray by itself can be packed in more than one way. The dealer checks that for each puzzle with the solver, but no claim covers the dealer. Brute force confirms it for every lesson, and for a sample of days and random ones. (fairness.tests)
 - Undoing a hint or several steps, the gauges' counts, which pair is on a square, and saving as JSON, against a plain model of the game. (model.tests)
 - Apart from Undo, moves that are shared among several tabs come to the same as they do in one. That rests on each tab catching up before it moves, since saving replaces the trays. (tabs.tests)
-- Damage to one puzzle's record never costs another its medal, trays or notes. Finding the records that can still be read is tested with random damage, with every cut, and with a dozen changes to each character. There are two exceptions: a record that is given another's name and fits that puzzle too, and a tab that missed other tabs' saves while its own were being refused. (damage.tests, rescue.tests)
+- Damage to one puzzle's record never costs another its medal, trays or notes. Finding the records that can still be read is tested with random damage, with every cut, and with a dozen changes to each character. There are two exceptions: a record that is given another's name and fits that puzzle too, and a tab that missed other tabs' saves while its own were being refused. Damage outside any record can cost them all, as REVIEWS.md shows. (damage.tests, rescue.tests)
 - Hints finish the puzzle from any record that can be read, whatever its count. (hints.tests)
 - Both halves and their pointers are drawn where the rules have them, and each card shows its own tie, for all 23 ties, dragged by either half. (pairs.tests)
 - A dragged pair's card notes only the steps that the pair was seen to take. (gestures.tests)
