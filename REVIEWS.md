@@ -33,3 +33,41 @@ These are as README.md has them, or it doesn't say. I saw each one.
 - If a homemade puzzle's record can't be read, it leaves Puzzles, with its title, and its maker can then win its star. The page does give its message about damage.
 - A puzzle that's renamed from "For Ann" to "For Bob" is listed as "For Ann" again after one move in a tab that has the older link open.
 - A finished puzzle can't be opened in the maker. After Clear and a reload, changing it means painting it again.
+
+## 2027-01-09, a second review, at 76e4a00
+
+I read the code again, and drove the built site in Chromium where the first review hadn't. I tried the sound, 17 window sizes from 280 to 2,560 wide, Back and Forward with a dialog open, double taps on dialogs' buttons, blocked storage, 5,000 saved puzzles, 100 homemade ones, very wide titles and ones with invisible characters, "Tie them for me" pressed again and again, and about 2,300 random taps, drags and keys. None of it gave a panic, a wrong answer, a long wait or a lost medal. Four smaller bugs turned up, and the three above are still open, since the code hasn't changed. Phones and touch were emulated.
+
+### Bugs
+
+**4. By touch, the first drag is silent, and its notes then all sound at once.**
+
+- Input: on a phone, load or reload lesson 1. Without tapping anything first, drag Amber from its card round the four corners of the left tray, and let go. Drag it again.
+- Right answer: each step sounds as it's made, as it does with a mouse. A note that can't be played then is never played.
+- What it did: the first drag made no sound. Its 24 notes were played together as the second began, with a peak of 0.93 of full scale, where the same drags by mouse peak at 0.09, and the fanfare at 0.10. A longer first drag, in lesson 12, saved up 78 notes, and peaked at 2.27, which is past clipping. That could hurt in headphones, and sound is on at first. I measured the page's output with an analyser, and didn't listen.
+
+**5. On a short phone, a button scrolls away when it's tapped, so a second tap hits something else.**
+
+- Input: by touch at 375 by 553, which is about what a small phone shows between its browser's bars, open lesson 6. Tap Amber's piece on its card, and scroll to the bottom. Tap Turn right twice, without moving the finger.
+- Right answer: Amber makes a half turn, and stays in the hand.
+- What it did: the first tap turned Amber, and scrolled the page by 106 pixels, which left the button almost off the screen. The second landed on Dusk's card, so Amber went back to the shelf, and Dusk was picked up. Lesson 10 also picks up Dusk, and so do both lessons at 360 by 560. At 568 by 320 the page jumps by over 300 pixels even in lesson 1.
+
+**6. On small phones, buttons run off the side, where scrolling can't reach.**
+
+- Input: solve lesson 1 at 667 by 375. Or open lesson 1, or the maker, at 320 by 568.
+- Right answer: every button is whole, or can be scrolled to.
+- What it did: at 667 wide, Next puzzle and Start over each lose 19 pixels, so that one reads "Start ov". At 640 by 360 they lose 32. At 320 wide, 26 of Mute's 44 pixels are off the screen, and the maker's right-hand cards and tools lose 7. At 280 wide, Mute is wholly off it. The amounts may differ with other fonts.
+
+**7. "Tie them for me" can give just the ties that the draft already has.**
+
+- Input: at 6 by 6, paint the left grid `AAAAA. BBBBB. ...... ...... ...... ......`, and the right `...... ...... ...... ...BBA ....BA .....A`. Press "Tie them for me" 60 times.
+- Right answer: each press changes the pins or ties. README.md says "differently each time", and this painting has at least six ways.
+- What it did: 10 of the presses changed nothing, and the advice still said "The draft is ready!". I built this painting to have few ways, so it will be rare.
+
+### For the owner to decide
+
+- A homemade puzzle can't be taken out of Puzzles. Changing the ties and pressing Finish again adds another tile each time, with the same trays drawn on it.
+- With storage blocked, the notice "Your changes couldn't be saved on this device" lies over "Tie them for me" until it's dismissed. README.md avoids a toast for its own message for just that reason.
+- With a Russian keyboard layout, the A key doesn't pick up Amber. It does with Caps Lock on, and with a French layout.
+- Once the Title box has refused a 25th character, Ctrl+Z in it doesn't undo the typing.
+- A title of just U+2800, the blank Braille pattern, is accepted as the heading, though README.md says that a title of nothing but invisible characters is no title.
