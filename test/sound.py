@@ -6,14 +6,30 @@ import time
 from chromium import open_tab
 
 # For each note, `notes` has its pitch, and whether the browser was letting the page sound just then.
+# `peak` gives the loudest that the page has been since `listen`, for two thirds of a second.
 LISTENER = """
 window.notes = [];
+const connect = AudioNode.prototype.connect;
+AudioNode.prototype.connect = function (next) {
+  window.audio = this.context;
+  audio.ear ??= new GainNode(audio);
+  if (next == audio.destination) connect.call(this, audio.ear);
+  return connect.call(this, next);
+};
+let analyser;
+window.listen = () => connect.call(audio.ear, analyser = new AnalyserNode(audio, { fftSize: 32768 }));
+window.peak = () => {
+  const samples = new Float32Array(analyser.fftSize);
+  analyser.getFloatTimeDomainData(samples);
+  return Math.max(...samples.map(Math.abs));
+};
 const start = OscillatorNode.prototype.start;
 OscillatorNode.prototype.start = function (when) {
   notes.push({ hertz: this.frequency.value, is_on_time: this.context.state == "running" });
   start.call(this, when);
 };
 """
+UNDO = "[...document.querySelectorAll('button')].find(it => it.innerText == 'Undo').click()"
 
 
 def open_lesson(by_touch):
@@ -58,4 +74,31 @@ def test_only_a_first_drag_by_touch_is_silent():
     assert by_touch[1] == by_mouse[1], (by_touch[1], by_mouse[1])
 
 
+def test_no_note_outlasts_an_interruption():
+    """A call or another app can stop a page's sound at any time, even in the middle of a tune."""
+    step, chord = ["a"], ["a", "ArrowLeft", "ArrowUp", "r", "Enter"]
+    fanfare = chord + ["b", "ArrowLeft", "ArrowDown", "r", "Enter"]
+    for keys in [step, chord, fanfare]:
+        with open_lesson(by_touch=False) as tab:
+            tab.visit("/?puzzle=1")
+            for key in keys:
+                tab.press(key)
+            assert new_notes(tab), keys
+            tab.evaluate("audio.suspend()")
+            time.sleep(0.5)
+            tab.evaluate("listen(), audio.resume()")
+            time.sleep(0.5)
+            assert tab.evaluate("peak()") == 0, f"{keys} went on sounding after an interruption"
+
+            # If the browser doesn't start the sound again by itself, the next move does.
+            tab.evaluate("audio.suspend()")
+            tab.evaluate(UNDO)
+            tab.press("b")
+            tab.wait_until("audio.state == 'running'")
+            tab.press("r")
+            assert new_notes(tab), keys
+            tab.wait_until("peak() > 0")
+
+
 test_only_a_first_drag_by_touch_is_silent()
+test_no_note_outlasts_an_interruption()

@@ -16,6 +16,8 @@ import ./stage { Stage }
 
 const config = site.Config { base: "./" }
 
+claim never uses sound.ring except [sound.play]
+
 view Page() {
   <main
     class="workshop"

@@ -14,11 +14,16 @@ var audio: AudioContext? = none
 pub fn toggle() { @setting.set(not @is_on) }
 
 pub fn play(notes: [Note]) {
+  // A browser keeps the notes that it's given while its sound is stopped, and plays them together.
+  claim before ring(context, _) { last is_running(context) returned true }
+
   if not @is_on or notes.is_empty() { return }
   if @audio is none and window.supports("AudioContext") { @audio = AudioContext() }
   context = @audio else return
   for note in notes { ring(context, note) }
 }
+
+fn is_running(context: AudioContext) -> Bool { context.state == :running }
 
 fn ring(context: AudioContext, note: Note) {
   start = context.current_time + note.delay
