@@ -7,7 +7,7 @@ Drag either half of a pair from the shelf, and tap it to turn it. It drops in wh
 There's a course of twelve puzzles, a daily puzzle, random ones in three sizes, and a maker for your own. Each puzzle has an address that you can share. Progress is kept in the browser. Tabs that have the same puzzle open share one game, and when one changes the trays, the others drop their held pair and their Undo.
 
     stet run --watch    # serves it on this computer
-    stet test           # needs Node 22.15 or later, and Chromium
+    stet test --scripts # needs Node 22.15 or later, Chromium and Python 3
     stet prove
     stet release        # writes the site to site/dist
 
@@ -22,6 +22,7 @@ It's written in Stet, whose pages are experimental. It has been tried only in Ch
 - Every pin has a pointer that turns with its half, so two different turns never look alike. It points up on the cards, and on a half that's turned as its card shows it. The letter stays upright.
 - A held pair can hang over its tray, and off the window's edge. It passes under the advice, the gauges, the cards and the buttons, unless it's being dragged.
 - On a phone on its side, at 740 by 360, the whole game shows with no scrolling, and tray squares are at least 20 pixels apart.
+- A note sounds as its step is made, or never. A browser allows no sound until there has been a click, a tap or a key press, so a first drag by touch is silent. So is any move that's made while the browser is still starting its sound. A tune that's interrupted isn't finished later.
 - The help explains the notes for tumbling and swinging, but not which pairs have those ties.
 
 ### Making a puzzle
@@ -113,6 +114,10 @@ Links and titles (link.stet, homemade.stet, titles.stet):
 - The box keeps at most 24 code points. If it allows them all, it keeps them as they are, and cuts any excess from just before the caret. That this cuts only what was just typed isn't proved, and can fail with an input method (REVIEWS.md).
 - The title is what's in the box, without the spaces at its ends. There's none just when the box has nothing but spaces and invisible characters.
 
+Sound (sound.stet):
+
+- The page plays a note only when it has just seen that the browser's sound is running. That it does play them, and cuts off a tune that's interrupted, is only tested.
+
 **Checked each time a puzzle is made,** with a proof that there's no way round the check (puzzle.stet):
 
 - The puzzle comes with a placement that fills both trays, and the trays lie on their grid.
@@ -141,7 +146,7 @@ Telling whether shapes differ, and whether one is in one part, is only tested, m
 - The Title box and its caret, which title Puzzles lists, and that a puzzle is one game with one medal under any title. A record is rescued with its title, and a title fits on phones. How a title is written in a link stays as it was first released. Composing with an input method, and the ellipsis, were only tried by hand. (titling.tests, sharing.tests, rescue.tests, phones.tests, link.tests)
 - The rest of the page: the keys, the mouse and touch, interrupted drags, the advice, addresses and saving.
 
-Which notes a step plays is tested, but nobody has listened to them. The animations aren't tested.
+Which notes a step plays is tested, and so is when they sound, in the built site (test/sound.py). Nobody has listened to them. The animations aren't tested.
 
 ## Finding your way round site/src
 
