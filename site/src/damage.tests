@@ -3,9 +3,12 @@ import json
 import random { Rng }
 import test_tabs { BrowserTab, css }
 import ./catalog { Name }
+import ./drafts { sample_draft }
 import ./game { Game }
+import ./painting { draft_key }
 import ./playing { gauges, open_muted, press_keys, solve_first_lesson }
 import ./progress { Progress, Record }
+import ./sharing { listed_titles }
 
 with test_tabs
 
@@ -52,6 +55,70 @@ test "only the puzzle whose record is damaged starts afresh, and the page says s
   expect medal_of(tab, 1) == "Solved without hints"
   tab.visit("/?puzzle=3")
   expect tab.count(css(".pair")) == 1 and tab.stored(:local, "{slot}.unread") == damaged
+}
+
+// The medals that Puzzles shows for the first three lessons, as in "★✓-".
+pub fn medals(tab: BrowserTab) -> Text {
+  tab.click("Puzzles")
+  shown = [1, 2, 3].map(lesson => {
+    tab.texts(css(".lesson:nth-child({lesson}) .medal")).first() else "-"
+  })
+
+  tab.click("Close")
+  shown.join("")
+}
+
+fn win_two_medals() -> BrowserTab {
+  tab = open_muted()
+  solve_first_lesson(tab)
+  take_hint_in(tab, 2)
+  tab.click("Hint")
+  tab
+}
+
+test "damage outside every record costs no medal, and the page says so" {
+  tab = win_two_medals()
+  damaged = saved_text(tab).replace(`"records"`, `"recorxs"`)
+  tab.store(:local, slot, damaged)
+  tab.visit("/?puzzle=4")
+  expect tab.is_visible(message) and medals(tab) == "★✓-"
+  tab.click("Hint")
+  tab.reload()
+  expect not tab.is_visible(message) and medals(tab) == "★✓-"
+  expect tab.stored(:local, "{slot}.unread") == damaged
+}
+
+test "a medal whose field is misspelled doesn't go silently" {
+  tab = win_two_medals()
+  damaged = saved_text(tab).replace(`"medal":"solved_unaided"`, `"medxl":"solved_unaided"`)
+  tab.store(:local, slot, damaged)
+  tab.visit("/?puzzle=4")
+  expect tab.is_visible(message) and medals(tab) == "-✓-"
+  tab.click("Hint")
+  expect tab.stored(:local, "{slot}.unread") == damaged
+}
+
+test "what earlier versions saved isn't damaged" {
+  tab = win_two_medals()
+  added_since = each(`,"is_own":false,"title_code":""`, `,"title_code":""`)
+  expect saved_text(tab).contains(added_since)
+  tab.store(:local, slot, saved_text(tab).replace(added_since, ""))
+  tab.visit("/?puzzle=4")
+  expect not tab.is_visible(message) and medals(tab) == "★✓-"
+  tab.click("Hint")
+  expect tab.stored(:local, "{slot}.unread") is none
+}
+
+test "Finish saves what was rescued from text that's cut short, with no title typed" {
+  tab = win_two_medals()
+  text = saved_text(tab)
+  tab.store(:local, slot, text[..text.size - 20])
+  tab.store(:local, draft_key, json.encode(sample_draft()))
+  tab.visit("/?make")
+  tab.click("Finish")
+  tab.click("Close")
+  tab.reload()
+  expect medals(tab) == "★--" and listed_titles(tab) == ["A homemade puzzle"]
 }
 
 test "if nothing can be read, everything starts afresh, and the page says so" {
