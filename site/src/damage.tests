@@ -258,3 +258,85 @@ test "damage to one record never costs another puzzle its medal, trays or notes"
     }
   }
 }
+
+const fields: List<Text> = [
+  "records", "placement", "pin", "x", "y", "turn", "tried", "pair", "motion", "hints_taken",
+  "medal", "is_own", "title_code",
+]
+
+// How often each field is named, which no change to a value or a puzzle's name alters.
+pub fn field_counts(text: Str) -> List<Int> {
+  fields.map(field => text.split_text("\"{field}\":").list().size)
+}
+
+// Texts that are still JSON, in which a field's first use is misspelled, null, doubled or missing.
+fn with_field_spoiled(text: Str, field: Str) -> List<Text> {
+  (before, some(rest)) = text.cut_text("\"{field}\":") else panic("the field should be there")
+  var end = 1
+  while rest[end] is not ',' | '}' or json.find_error(rest[..end], false) is not none { end += 1 }
+  (value, after) = (rest[..end], rest[end..])
+  var spoiled: List<Text> = [
+    "{before}\"{field}x\":{value}{after}",
+    "{before}\"{field}\":null{after}",
+    "{before}\"{field}\":{value},\"{field}\":{value}{after}",
+  ]
+
+  // Without its title, a record is as an earlier version saved it.
+  if field != "title_code" {
+    spoiled.push("{before}{after}".replace(",,", ",").replace(`{,`, `{`).replace(`,}`, `}`))
+  }
+
+  spoiled
+}
+
+// The page meets this damage and makes a move, which has to save every record that's still whole.
+fn expect_survives(tab: BrowserTab, damaged: Str, meeting: Meeting, must_notice: Bool) {
+  records = played_records()
+  for key in tab.stored_keys(:local) {
+    if key.starts_with(slot) { tab.store(:local, key, none) }
+  }
+
+  tab.reload()
+  is_heard = meeting == :while_open
+  tab.store(:local, slot, text_of(records), is_heard: is_heard)
+  tab.store(:local, slot, damaged, is_heard: is_heard)
+  if meeting == :on_opening { tab.reload() }
+  tab.press("a")
+  if must_notice { expect tab.is_visible(message) }
+  tab.press("r")
+  if must_notice { expect tab.stored(:local, "{slot}.unread") == damaged }
+  kept = json.decode<Progress>(saved_text(tab))
+  for (code, record) in records {
+    is_whole = damaged.contains("\"{code}\":{json.encode(record)}")
+    if is_whole or (must_notice and meeting == :while_open) {
+      expect kept.records.get(code) == record
+    }
+  }
+}
+
+fn text_of(records: [(Text, Record)]) -> Text {
+  json.encode(Progress { records: Map.of(records, entry => entry) })
+}
+
+test "damage to any field is noticed, and costs no record that's whole or was read before" {
+  set_time_limit(240s)
+  field = each(0..fields.size)
+  tab = open_muted()
+  for index, damaged in with_field_spoiled(text_of(played_records()), fields[field]) {
+    meeting = Meeting.all[(field + index) % Meeting.all.size]
+    expect_survives(tab, damaged, meeting, true)
+  }
+}
+
+test "damage anywhere costs no record that's whole, and is noticed if a field has gone" {
+  set_time_limit(240s)
+  var rng = random.new(each(0..2))
+  (tab, text) = (open_muted(), text_of(played_records()))
+  for _ in 0..15 {
+    // Half of it falls on the first few characters, since they belong to no record.
+    reach = if rng.chance(0.5) { 16 } else { text.size }
+    damaged = "{mangled(text[..reach], edit rng)}{text[reach..]}"
+    meeting = Meeting.all[rng.below(Meeting.all.size)]
+    expect_survives(tab, damaged, meeting, field_counts(damaged) != field_counts(text))
+  }
+}
