@@ -264,10 +264,12 @@ const fields: List<Text> = [
   "medal", "is_own", "title_code",
 ]
 
-// How often each field is named, which no change to a value or a puzzle's name alters.
-pub fn field_counts(text: Str) -> List<Int> {
-  fields.map(field => text.split_text("\"{field}\":").list().size)
+// No change to just a value or a puzzle's name can do this.
+pub fn has_lost_field(text: Str, damaged: Str) -> Bool {
+  fields.any(field => uses_of(field, damaged) < uses_of(field, text))
 }
+
+fn uses_of(field: Str, text: Str) -> Int { text.split_text("\"{field}\":").list().size - 1 }
 
 // Texts that are still JSON, in which a field's first use is misspelled, null, doubled or missing.
 fn with_field_spoiled(text: Str, field: Str) -> List<Text> {
@@ -337,6 +339,6 @@ test "damage anywhere costs no record that's whole, and is noticed if a field ha
     reach = if rng.chance(0.5) { 16 } else { text.size }
     damaged = "{mangled(text[..reach], edit rng)}{text[reach..]}"
     meeting = Meeting.all[rng.below(Meeting.all.size)]
-    expect_survives(tab, damaged, meeting, field_counts(damaged) != field_counts(text))
+    expect_survives(tab, damaged, meeting, has_lost_field(text, damaged))
   }
 }

@@ -14,7 +14,8 @@ import ./tunes
 
 const slot_key = "two-trays-progress"
 
-live slot = storage.slot(slot_key, Progress {}, on.outside_change: catch_up())
+live slot =
+  storage.slot(slot_key, Progress {}, from_text: rescue.undamaged, on.outside_change: catch_up())
 
 // This lasts until a move has been saved, when the slot keeps the damaged text aside.
 pub live is_damaged = @slot.is_unreadable
@@ -31,7 +32,7 @@ fn as_written(text: Str) -> Text? { Text(text) }
 
 // After a save that failed, the slot has these records already, and the moves since.
 live rescued = if @is_damaged and not @slot.has_failed {
-  rescue.readable_records(@source.value)
+  rescue.readable_records(@source.value, known: @slot.value)
 } else {
   Progress {}
 }

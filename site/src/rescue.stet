@@ -1,13 +1,39 @@
-// Picks the records that can still be read out of saved text that has been damaged.
-import json
+// Tells whether saved text has been damaged, and picks out the records that can still be read.
+import json { Json }
 import ./catalog { Name }
 import ./game { Game }
 import ./progress { Progress, Record }
 
+// Saved progress, with each record as it was written.
+data Written { records: Map<Text, json.RawJson> }
+Written is Json
+
+// The progress, unless the text is one that no version of the page would have saved.
+pub fn undamaged(text: Str) -> Progress? {
+  saved = try json.try_decode<Progress>(text)
+  written = json.decode_strict<Written>(text) catch _ { return none }
+  for code, raw in written.records {
+    if not is_whole(try saved.records.get(code), raw.text()) { return none }
+  }
+
+  saved
+}
+
+// Reading skips a field that's misspelled, and makes up one that's missing. So this asks whether
+// saving the record would give its text again, today or in a version before titles or the maker.
+fn is_whole(record: Record, text: Str) -> Bool {
+  today = json.encode(record)
+  if today == text { return true }
+  endings = [`}`, `,"title_code":""}`, `,"is_own":false,"title_code":""}`]
+  endings.any(ending => json.equals(today.replace(ending, `}`), text))
+}
+
 // One stray character can stop the whole text being JSON, so this doesn't parse it. It tries each
 // pair of braces that follows a puzzle's name. No record that the page writes has a brace in a
 // string, so a sound record's braces match each other, whatever is round them.
-pub fn readable_records(text: Str) -> Progress {
+//
+// Of a record that isn't whole, it gives what's left, unless `known` has a copy from before.
+pub fn readable_records(text: Str, known: Progress = Progress {}) -> Progress {
   var found = Progress {}, opened = List<Int>()
   for at, byte in text.bytes {
     if byte == '{' { opened.push(at) }
@@ -15,7 +41,9 @@ pub fn readable_records(text: Str) -> Progress {
     start = opened.pop() else continue
     code = last_label(text[..start]) else continue
     name = Name.parse(code) else continue
-    record = json.try_decode<Record>(text[start..at + 1]) else continue
+    braces = text[start..at + 1]
+    record = json.try_decode<Record>(braces) else continue
+    if known.records.has(code) and not is_whole(record, braces) { continue }
     if found.records.get(code) is some(rival) and not is_likelier(record, rival, name) { continue }
     found.records[code] = record
   }

@@ -1,4 +1,4 @@
-import ./damage { played_records }
+import ./damage { has_lost_field, played_records }
 import ./drafts { sample_code }
 import ./titles { typed }
 
@@ -8,7 +8,16 @@ fn played() -> Progress {
 
 test "text that isn't damaged gives all of its records, however it's spaced" {
   text = json.encode(played())
-  expect readable_records(each(text, json.pretty(text))) == played()
+  spaced = each(text, json.pretty(text))
+  expect undamaged(spaced) == played() and readable_records(spaced) == played()
+}
+
+test "each version's records are undamaged, but not one that lacks only an earlier field" {
+  start = `{"placement":[null,null],"tried":[],"hints_taken":0,"medal":"solved"`
+  (first, second) = (start + `}`, start + `,"is_own":true}`)
+  expect undamaged(`{"records":{"1":` + first + `,"2":` + second + `}}`)?.records.size == 2
+  expect undamaged(`{"records":{"1":` + start + `,"title_code":""}}}`) is none
+  expect undamaged(`{"records":{}}`) == Progress {} and undamaged(`{}`) is none
 }
 
 test "text that's cut short gives just the records that are whole" {
@@ -30,6 +39,17 @@ test "no change to one character costs more than one record" {
   for at in 0..text.size {
     found = readable_records("{text[..at]}{junk}{text[at + 1..]}")
     expect saved.records.count((code, record) => found.records.get(code) != record) <= 1
+  }
+}
+
+test "a change to one character is noticed unless it leaves every field and record there" {
+  saved = played()
+  text = json.encode(saved)
+  junk = each("", "7", "x", " ", ",", ":", `"`, `\`, "[", "]", `{`, `}`)
+  for at in 0..text.size {
+    changed = "{text[..at]}{junk}{text[at + 1..]}"
+    found = undamaged(changed) else continue
+    expect not has_lost_field(text, changed) and found.records.size == saved.records.size
   }
 }
 
@@ -55,4 +75,7 @@ test "a record is rescued with its title, whatever that has in it" {
   expect found == saved and found.title(sample_code) == title
 }
 
-test "any text at all can be searched" (text: Text) { _ = readable_records(text) }
+test "any text at all can be searched" (text: Text) {
+  _ = undamaged(text)
+  _ = readable_records(text)
+}

@@ -139,7 +139,8 @@ test "a record with no title, or one that can't be read, is listed with its meda
   set_time_limit(120s)
   title = each("", `,"title_code":"-9Tea"`)
   tab = playing.open_muted()
-  record = `{"medal":"solved_unaided"` + title + `}`
+  played = `"placement":[null,null,null],"tried":[],"hints_taken":0,"medal":"solved_unaided"`
+  record = `{` + played + `,"is_own":false` + title + `}`
   tab.store(:local, "two-trays-progress", `{"records":{"` + sample_code + `":` + record + `}}`)
   tab.reload()
   expect listed_titles(tab) == ["A homemade puzzle"] and tab.count(css(".damage")) == 0
