@@ -1,10 +1,15 @@
 // Progress that's waiting to be saved, since storage was full.
+import json
+import random
 import test_tabs { BrowserTab, css }
+import ./catalog
 import ./damage { medals }
-import ./playing { open_muted, press_keys }
+import ./playing { advice, open_muted, press_keys, solve_first_lesson }
+import ./progress { Medal, Progress }
 
 with test_tabs
 
+const slot = "two-trays-progress"
 const notice = "Your changes couldn't be saved on this device"
 
 fn is_failing(tab: BrowserTab) -> Bool { tab.has_text(css("body"), notice) }
@@ -40,5 +45,62 @@ test "once there's room, a tab saves what it had waiting, and keeps what another
     expect medals(tab) == "★✓✓"
     tab.reload()
     expect medals(tab) == "★✓✓"
+  }
+}
+
+fn stored(tab: BrowserTab) -> Progress {
+  json.decode<Progress>(tab.stored(:local, slot) else return Progress {})
+}
+
+// What one tab has done since it last moved with room to save.
+data Owed { lesson: Int = 1, medals: Map<Int, Medal> = Map() }
+
+fn make_random_move(tab: BrowserTab, lesson: Int, edit rng: random.Rng) {
+  if tab.is_disabled("Hint") { return tab.click("Start over") }
+  if lesson == 1 and tab.count(css(".pair")) == 0 and rng.chance(0.7) {
+    return solve_first_lesson(tab)
+  }
+
+  if rng.chance(0.7) { tab.click("Hint") } else { press_keys(tab, "a escape") }
+}
+
+fn medal_on_show(tab: BrowserTab) -> Medal {
+  if advice(tab) == "Both trays are full!" { return :solved_unaided }
+  if advice(tab).starts_with("Both trays are full") { :solved } else { :unsolved }
+}
+
+test "any move with room saves every medal that its tab has won, and undoes no other tab's save" {
+  set_time_limit(240s)
+  var rng = random.new(each(0..4))
+  tabs = [open_muted(), open_muted(), open_muted()]
+  var owed = List.filled(tabs.size, Owed {}), is_full = true
+  for _ in 0..30 {
+    if rng.chance(0.3) { is_full = not is_full }
+    for tab in tabs { tab.set_storage_full(is_full) }
+    mover = rng.below(tabs.size)
+    tab = tabs[mover]
+    edit own = owed[mover]
+    if rng.chance(0.3) {
+      own.lesson = 1 + rng.below(3)
+      choose_lesson(tab, own.lesson)
+    }
+
+    before = stored(tab)
+    make_random_move(tab, own.lesson, edit rng)
+    edit best = own.medals.get_or_insert(own.lesson, :unsolved)
+    if Int(medal_on_show(tab)) > Int(best) { best = medal_on_show(tab) }
+    if is_full { continue }
+    after = stored(tab)
+    expect not is_failing(tab)
+    for lesson in 1..=3 {
+      (code, name) = ("{lesson}", catalog.Name.lesson(lesson))
+      if own.medals.get(lesson) is some(won) {
+        expect Int(after.medal(name)) == max(Int(won), Int(before.medal(name)))
+      } else {
+        expect after.records.get(code) == before.records.get(code)
+      }
+    }
+
+    own.medals = Map()
   }
 }
