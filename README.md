@@ -20,6 +20,7 @@ It's written in Stet, whose pages are experimental. It has been tried only in Ch
 - One hint rules out a star that hasn't yet been won, for good, since it gives away part of the only answer.
 - If a puzzle's saved record can't be read, only that puzzle starts afresh, even if the damage stops the text being JSON. If none can be read, they all do. The page says "Some saved progress couldn't be read" in its title's place until a move has been saved, and the damaged text is then kept under `two-trays-progress.unread`, with a number after it if that's taken. A tab that had read a record before it was damaged goes on with its own copy. If damage gives two records the same name, the one whose trays fit that puzzle is kept, or else the one with the better medal.
 - Text is damaged if no version of the page would have saved it, as when a field is misspelled or missing. Every record that's whole is kept, and one that has only lost a field keeps the rest. Damage that only changes a puzzle's name, or one value to another that's allowed, may go unnoticed, and can move or lose that puzzle's medal. So may the clean removal of a record, or of the fields that earlier versions didn't save.
+- If storage refuses a save, the page says so, and the game goes on. Once there's room, that tab's next move saves all that it had waiting, even if it only picks a pair up, and keeps what other tabs saved meanwhile. If both played one puzzle, it gets the better medal, both tabs' notes, and the trays that were waiting. What's waiting is lost if the tab is closed or reloaded first.
 - Every pin has a pointer that turns with its half, so two different turns never look alike. It points up on the cards, and on a half that's turned as its card shows it. The letter stays upright.
 - A held pair can hang over its tray, and off the window's edge. It passes under the advice, the gauges, the cards and the buttons, unless it's being dragged.
 - On a phone on its side, at 740 by 360, the whole game shows with no scrolling, and tray squares are at least 20 pixels apart.
@@ -92,13 +93,13 @@ Playing (kit.stet, board.stet, together.stet, game.stet, hints.stet, grid.stet):
 - Coming back to a puzzle, or catching up with another tab, restores the trays from any record that play could have left. No record can set down a pair that doesn't fit. If another tab has changed the trays, there's nothing left to undo.
 - The angle that a half is drawn at changes by the shorter way round.
 
-Medals and records (progress.stet). A record is what's kept for one puzzle. These rules hold for the records that the page has read, and medals can still be lost to full storage, as REVIEWS.md shows.
+Medals and records (progress.stet). A record is what's kept for one puzzle. These rules hold for the records that the page has read.
 
 - Solving a puzzle earns a medal, and no other move does.
 - The medal is a star just when no hint was taken first, in this game or in its record, and the record doesn't say that the puzzle was made here. If it does say so, the medal is the maker's tick, unless the star was already won.
 - Putting a move in a puzzle's record never lowers its medal, forgets a card's note, or touches another puzzle's record.
 - A title that's put in a record reads back from it, and changes nothing else in any record.
-- Each record that's rescued from damaged text is kept, and no other is touched. Noticing the damage and finding those records are only tested.
+- When a tab takes in records that were rescued from damaged text, or saved by others while it couldn't save, each is kept, and no other is touched. If it has its own copy of one, the result has the better medal, the larger count of hints, and the notes of both. It has the stored trays and title, unless the tab's own are waiting to be saved. Noticing damage, finding those records and knowing what's waiting are only tested.
 
 Making a puzzle (draft.stet, checks.stet, homemade.stet, solver.stet, uniqueness.stet, tying.stet):
 
@@ -134,8 +135,9 @@ Telling whether shapes differ, and whether one is in one part, is only tested, m
 - A dealt puzzle has just one answer, though each tray by itself can be packed in more than one way. The dealer checks that for each puzzle with the solver, but no claim covers the dealer. Brute force confirms it for every lesson, and for a sample of days and random ones. (fairness.tests)
 - Undoing a hint or several steps, the gauges' counts, which pair is on a square, and saving as JSON, against a plain model of the game. (model.tests)
 - Apart from Undo, moves that are shared among several tabs come to the same as they do in one. That rests on each tab catching up before it moves, since saving replaces the trays. (tabs.tests)
-- Damage to one puzzle's record never costs another its medal, trays or notes. Finding the records that can still be read is tested with random damage, with every cut, and with a dozen changes to each character. There are two exceptions: a record that is given another's name and fits that puzzle too, and a tab that missed other tabs' saves while its own were being refused. (damage.tests, rescue.tests)
+- Damage to one puzzle's record never costs another its medal, trays or notes. Finding the records that can still be read is tested with random damage, with every cut, and with a dozen changes to each character. The exception is a record that is given another's name, and fits that puzzle too. (damage.tests, rescue.tests)
 - Damage outside the records costs none of them. Damage to any field is noticed, and its text is kept aside. What earlier versions saved isn't taken for damage. (damage.tests, rescue.tests)
+- After refused saves, a move with room saves every medal that its tab has won, and undoes nothing that other tabs saved for other puzzles. (waiting.tests)
 - Hints finish the puzzle from any record that can be read, whatever its count. (hints.tests)
 - Both halves and their pointers are drawn where the rules have them, and each card shows its own tie, for all 23 ties, dragged by either half. (pairs.tests)
 - A dragged pair's card notes only the steps that the pair was seen to take. (gestures.tests)

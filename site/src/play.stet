@@ -1,4 +1,5 @@
 // The game that's being played.
+import json
 import storage
 import ./catalog { Name }
 import ./game { Game }
@@ -6,7 +7,7 @@ import ./grid { Cell }
 import ./hints { Hint }
 import ./homemade { Homemade }
 import ./kit { Side }
-import ./progress { Progress, Record }
+import ./progress { Progress, Record, Waiting }
 import ./rescue
 import ./sound
 import ./titles { Title }
@@ -17,29 +18,32 @@ const slot_key = "two-trays-progress"
 live slot =
   storage.slot(slot_key, Progress {}, from_text: rescue.undamaged, on.outside_change: catch_up())
 
-// This lasts until a move has been saved, when the slot keeps the damaged text aside.
-pub live is_damaged = @slot.is_unreadable
+// The slot reads all of its text or none, and stops reading it after a save that failed.
+live is_slot_behind = @slot.is_unreadable or @slot.has_failed
 
-// The slot reads all of its text or none, so this follows the text itself.
+// So this follows the text itself.
 live source = storage.slot(
   slot_key,
-  "",
+  json.encode(Progress {}),
   from_text: as_written,
-  on.outside_change: if @is_damaged { catch_up() },
+  on.outside_change: if @is_slot_behind { catch_up() },
 )
 
 fn as_written(text: Str) -> Text? { Text(text) }
 
-// After a save that failed, the slot has these records already, and the moves since.
-live rescued = if @is_damaged and not @slot.has_failed {
-  rescue.readable_records(@source.value, known: @slot.value)
-} else {
-  Progress {}
-}
+// This lasts until a move has been saved, when the slot keeps the damaged text aside.
+pub live is_damaged = @reread is none
+
+live reread: Progress? = if @is_slot_behind { rescue.undamaged(@source.value) } else { Progress {} }
+
+// What's stored, if the slot may not have it.
+live missed = @reread else rescue.readable_records(@source.value, known: @slot.value)
+
+var waiting = Waiting {}
 
 pub live saved = {
   var all = @slot.value
-  all.restore(@rescued)
+  all.take_in(@missed, @waiting)
   all
 }
 
@@ -66,46 +70,59 @@ fn catch_up() {
 
 // Every move in the game goes through here.
 pub fn change(make_move: fn(edit Game)) {
-  // A tab that was frozen hasn't heard what the others saved meanwhile.
-  @slot.read_again()
-  @source.read_again()
+  read_again()
   (record, hand, filled) = (Record.of(@current), @current.hand, @current.filled(:left))
   make_move(edit @current)
   @hint = none
   if @current.hand is some(held) { @front_pair = held.pair }
-  if Record.of(@current) != record { save() }
+  if @current.board.placement != record.placement { @waiting.trays.add(@name.key()) }
+  if Record.of(@current) != record {
+    save_game()
+  } else if @slot.has_failed and @current.hand != hand {
+    save(@saved)
+  }
+
   sound.play(tunes.for_move(hand, filled, @current))
 }
 
-fn save() {
-  (code, record, others) = (@name.key(), Record.of(@current), @rescued)
-  title = if @name is :homemade(made) { made.title } else { none }
-  @slot.change(it => {
-    it.restore(others)
-    it.keep(code, record)
-    if title is not none { it.set_title(code, title) }
-  })
+// A tab that was frozen hasn't heard what the others saved meanwhile.
+fn read_again() {
+  @slot.read_again()
+  @source.read_again()
+}
+
+// The slot's own `change` won't do, since once it has failed and another tab has saved, it always
+// fails.
+fn save(all: Progress) {
+  @slot.set(all)
+  if not @slot.has_failed { @waiting = Waiting {} }
+}
+
+fn save_game() {
+  var all = copy @saved
+  all.keep(@name.key(), Record.of(@current))
+  if @name is :homemade(made) and made.title is not none {
+    all.set_title(made.key(), made.title)
+    @waiting.titles.add(made.key())
+  }
+
+  save(all)
 }
 
 // Lists a puzzle that has just been made, and rules out its star.
 pub fn mark_own(made: Homemade) {
-  @slot.read_again()
-  @source.read_again()
-  (code, unplayed, others) = (made.key(), Record.of(Game(made.puzzle)), @rescued)
-  @slot.change(it => {
-    it.restore(others)
-    it.mark_own(code, unplayed)
-  })
+  read_again()
+  var all = copy @saved
+  all.mark_own(made.key(), Record.of(Game(made.puzzle)))
+  save(all)
 }
 
 pub fn set_title(made: Homemade, title: Title?) {
-  @slot.read_again()
-  @source.read_again()
-  others = @rescued
-  @slot.change(it => {
-    it.restore(others)
-    it.set_title(made.key(), title)
-  })
+  read_again()
+  var all = copy @saved
+  all.set_title(made.key(), title)
+  @waiting.titles.add(made.key())
+  save(all)
 }
 
 pub fn pick_up(pair: Int, side: Side, over: Cell? = none) {

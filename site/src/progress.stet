@@ -133,14 +133,59 @@ pub fn Progress.title(self, code: Str) -> Title? {
   link.read_title(try @records.get(code)?.title_code)
 }
 
-// Takes in the records that were rescued from damaged text, and leaves the others alone.
-pub fn Progress.restore(edit self, rescued: Progress) {
-  claim every code, record in rescued.records { @records.get(code) == record }
+// The puzzles whose trays, and whose titles, have changed in a tab since it was last able to save.
+pub data Waiting { trays: Set<Text> = Set(), titles: Set<Text> = Set() }
+
+// Adds to a tab's own copy the records that other tabs have saved, or that were rescued from
+// damage. Their trays and titles stand, unless this tab has its own waiting to be saved.
+pub fn Progress.take_in(edit self, stored: Progress, waiting: Waiting) {
   claim every code: Text {
-    rescued.records.has(code) or @records.get(code) == (old @records).get(code)
+    stored.records.has(code) or @records.get(code) == (old @records).get(code)
   }
 
-  for code, record in rescued.records { @records[code] = record }
+  claim every code, theirs in stored.records {
+    @records.get(code) is some(kept)
+      and combines(kept, (old @records).get(code) else theirs, theirs, waiting, code)
+  }
+
+  // Nobody loses a medal, whichever tab won it.
+  claim keeps_medals(old self, self) and keeps_medals(stored, self)
+
+  for code, theirs in stored.records {
+    invariant every other: Text {
+      if stored.records.get(other) is some(done) and not _rest.has(other) {
+        @records.get(other) is some(kept)
+          and combines(kept, (old @records).get(other) else done, done, waiting, other)
+      } else {
+        @records.get(other) == (old @records).get(other)
+      }
+    }
+
+    edit record = @records.get_or_insert(code, theirs)
+    if not waiting.trays.has(code) { record.placement = theirs.placement }
+    if not waiting.titles.has(code) { record.title_code = theirs.title_code }
+    record.tried = theirs.tried + record.tried.filter(trial => not theirs.tried.has(trial))
+    record.hints_taken = max(record.hints_taken, theirs.hints_taken)
+    record.is_own = record.is_own or theirs.is_own
+    if Int(theirs.medal) > Int(record.medal) { record.medal = theirs.medal }
+  }
+}
+
+spec fn combines(kept: Record, own: Record, theirs: Record, waiting: Waiting, code: Str) -> Bool {
+  kept.placement == (if waiting.trays.has(code) { own } else { theirs }).placement
+    and kept.title_code == (if waiting.titles.has(code) { own } else { theirs }).title_code
+    and Int(kept.medal) == max(Int(own.medal), Int(theirs.medal))
+    and kept.hints_taken == max(own.hints_taken, theirs.hints_taken)
+    and kept.is_own == (own.is_own or theirs.is_own)
+    and every trial: Trial {
+      kept.tried.has(trial) == (own.tried.has(trial) or theirs.tried.has(trial))
+    }
+}
+
+spec fn keeps_medals(before: Progress, after: Progress) -> Bool {
+  every code, earlier in before.records {
+    after.records.get(code) is some(later) and Int(later.medal) >= Int(earlier.medal)
+  }
 }
 
 pub fn Progress.resume(self, name: Name) -> Game {

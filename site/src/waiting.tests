@@ -1,11 +1,14 @@
 // Progress that's waiting to be saved, since storage was full.
 import json
 import random
-import test_tabs { BrowserTab, css }
+import test_tabs { BrowserTab, css, open_tab }
 import ./catalog
 import ./damage { medals }
-import ./playing { advice, open_muted, press_keys, solve_first_lesson }
+import ./drafts { sample_code, sample_draft }
+import ./painting { open_draft }
+import ./playing { advice, gauges, open_muted, press_keys, solve_first_lesson }
 import ./progress { Medal, Progress }
+import ./sharing { listed_titles, titled_address }
 
 with test_tabs
 
@@ -46,6 +49,76 @@ test "once there's room, a tab saves what it had waiting, and keeps what another
     tab.reload()
     expect medals(tab) == "★✓✓"
   }
+}
+
+test "just picking a pair up saves what was waiting, and doesn't list the puzzle as played" {
+  tab = open_muted()
+  win_unsaved_star(tab)
+  choose_lesson(tab, 2)
+  tab.press("a")
+  expect not is_failing(tab) and stored(tab).records.keys() == ["1"]
+  tab.reload()
+  expect medals(tab) == "★--"
+}
+
+test "if both tabs played one puzzle, the better medal stands, and they share one game again" {
+  set_time_limit(120s)
+  first = open_muted()
+  win_unsaved_star(first)
+  second = open_muted()
+  second.click("Hint")
+  second.click("Start over")
+  expect medals(first) == "★--" and medals(second) == "✓--"
+  solve_with_hints(first, 2)
+  expect medals(second) == "★✓-" and advice(second) == "Both trays are full, with 1 hint."
+  second.click("Start over")
+  choose_lesson(first, 1)
+  expect gauges(first) == "0 of 7, 0 of 8"
+}
+
+test "damage that comes while a tab is waiting costs no medal, and is kept aside" {
+  set_time_limit(120s)
+  first = open_muted()
+  win_unsaved_star(first)
+  second = open_muted()
+  solve_with_hints(second, 2)
+  second.close()
+  text = first.stored(:local, slot) else panic("nothing is saved")
+  damaged = text.replace(`"records"`, each(`"recorxs"`, `records"`))
+  first.store(:local, slot, damaged, is_heard: each(true, false))
+  choose_lesson(first, 3)
+  first.press("a")
+  first.reload()
+  expect medals(first) == "★✓-" and first.stored(:local, "{slot}.unread") == damaged
+}
+
+test "a Finish and a title that were waiting are saved, and leave another tab's trays alone" {
+  set_time_limit(120s)
+  maker = open_draft(sample_draft())
+  maker.set_storage_full(true)
+  maker.click("Finish")
+  maker.type("Title", "Te")
+  maker.set_storage_full(false)
+  player = open_tab(titled_address("Yours"))
+  player.click("Hint")
+  maker.click("Play")
+  maker.press("b")
+  player.reload()
+  expect gauges(player) == "4 of 13, 3 of 12" and listed_titles(player) == ["Te"]
+  expect stored(player).records.get(sample_code)?.is_own == true
+}
+
+test "trays that were waiting don't undo a title that another tab has given" {
+  set_time_limit(120s)
+  (maker, player) = (open_draft(sample_draft()), open_tab("/?puzzle={sample_code}"))
+  player.set_storage_full(true)
+  player.click("Hint")
+  player.set_storage_full(false)
+  maker.click("Finish")
+  maker.type("Title", "Tea")
+  player.press("b")
+  maker.click("Play")
+  expect gauges(maker) == "4 of 13, 3 of 12" and listed_titles(maker) == ["Tea"]
 }
 
 fn stored(tab: BrowserTab) -> Progress {
