@@ -2,30 +2,34 @@
 import json { Json }
 import ./catalog { Name }
 import ./game { Game }
-import ./progress { Progress, Record }
-
-// Saved progress, with each record as it was written.
-data Written { records: Map<Text, json.RawJson> }
-Written is Json
+import ./progress { Medal, Progress, Record }
 
 // The progress, unless the text is one that no version of the page would have saved.
 pub fn undamaged(text: Str) -> Progress? {
   saved = try json.try_decode<Progress>(text)
-  written = json.decode_strict<Written>(text) catch _ { return none }
-  for code, raw in written.records {
-    if not is_whole(try saved.records.get(code), raw.text()) { return none }
-  }
-
-  saved
+  if is_whole(saved, text) { saved } else { none }
 }
 
 // Reading skips a field that's misspelled, and makes up one that's missing. So this asks whether
-// saving the record would give its text again, today or in a version before titles or the maker.
-fn is_whole(record: Record, text: Str) -> Bool {
-  today = json.encode(record)
-  if today == text { return true }
-  endings = [`}`, `,"title_code":""}`, `,"is_own":false,"title_code":""}`]
-  endings.any(ending => json.equals(today.replace(ending, `}`), text))
+// saving what was read would give the same text again.
+fn is_whole<T: Json>(found: T, text: Str) -> Bool {
+  again = json.encode(found)
+  again == text or again == in_todays_form(text)
+}
+
+// A record ended at its medal before there was a maker, and at `is_own` before there were titles.
+// Spaces don't matter, since no string that the page saves has one.
+fn in_todays_form(text: Str) -> Text {
+  var updated = text.words().list().join("")
+  for medal in Medal.all {
+    updated = updated.replace("\"{medal.name}\"}", "\"{medal.name}\",\"is_own\":false}")
+  }
+
+  for is_own in [false, true] {
+    updated = updated.replace(":{is_own}}", ":{is_own},\"title_code\":\"\"}")
+  }
+
+  updated
 }
 
 // One stray character can stop the whole text being JSON, so this doesn't parse it. It tries each
