@@ -21,7 +21,7 @@ body {
     var(--paper);
 }
 
-/* A held piece may hang over the window's edge, which mustn't make the page scroll. */
+/* A held piece may hang over the window's edge, and a card may grow. Neither may scroll the page. */
 .workshop {
   display: grid;
   grid-template-columns: minmax(0, 1fr);
@@ -30,6 +30,7 @@ body {
   min-height: 100dvh;
   padding: 0.9rem 1.5rem 1.1rem;
   overflow: clip;
+  overflow-anchor: none;
   user-select: none;
   -webkit-user-select: none;
 }

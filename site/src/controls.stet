@@ -1,4 +1,5 @@
 // The line that says how the game stands, and the buttons.
+import browser
 import icons { Icon }
 import ./advice
 import ./commands { Order }
@@ -38,13 +39,7 @@ pub view Controls() {
   is_untouched = play.current.hand is none and play.current.filled(:left) == 0
 
   <div class="controls">
-    if play.current.board.is_solved() {
-      <button class="primary next" autofocus on.click={navigation.open_next()}>
-        "Next puzzle"<Icon name={icons.arrow_right}/>
-      </button>
-    } else {
-      <HandControls/>
-    }
+    if play.current.board.is_solved() { <NextPuzzle/> } else { <HandControls/> }
     <div class="cluster" role="group" aria-label="The puzzle">
       <Control class="ghost" order={:undo} disabled={not play.current.can_undo()}>
         <Icon name={icons.undo_2}/>"Undo"
@@ -57,6 +52,15 @@ pub view Controls() {
       </Control>
     </div>
   </div>
+}
+
+view NextPuzzle() {
+  // Taking the focus can scroll the page, which it mustn't if a tap has just solved the puzzle.
+  var takes_focus = not focus_stage_in_place.running
+
+  <button class="primary next" autofocus={@takes_focus} on.click={navigation.open_next()}>
+    "Next puzzle"<Icon name={icons.arrow_right}/>
+  </button>
 }
 
 view HandControls() {
@@ -84,8 +88,17 @@ view Control(order: Order, children: view(), ...button) {
     commands.run(order)
 
     // After a click, Enter should set the pair down, and not press this button again.
-    if event.click_count > 0 { Window.focus("stage") }
+    if event.click_count > 0 { focus_stage_in_place() }
   }
 
   <button type="button" on.click={press(event)} ...>children()</button>
+}
+
+// `Window.focus` would scroll to the trays, and take the button from under the finger. This runs
+// until the move has been drawn.
+action focus_stage_in_place() {
+  restart if running
+
+  document.element("svg#stage").focus(prevent_scroll: true)
+  await next_draw()
 }

@@ -32,10 +32,12 @@ fn place_of_buttons(tab: BrowserTab) -> F64 {
   tab.bounding_box(css(".controls")).y - tab.bounding_box(css(".shelf")).height
 }
 
-// Taps the top of a button, which may be all of it that shows.
+// Taps the top of a button, which may be all of it that shows. Naming the button as the target
+// would have the test scroll the rest into view.
 fn tap_in_place(tab: BrowserTab, label: Str) {
   (top, place) = (scrolled(tab), place_of_buttons(tab))
-  tab.finger_down(label, 20.0, 12.0)
+  button = tab.bounding_box(label)
+  tab.finger_down(css("html"), button.x + 20.0, top + button.y + 12.0)
   tab.finger_up()
   wait(500ms)
   expect (label, scrolled(tab)) == (label, top)
