@@ -1,0 +1,52 @@
+// From 320 pixels wide, every button is whole, and nothing scrolls sideways.
+import test_tabs { BoundingBox, BrowserTab, css }
+import ./scrolling { open_by_touch }
+
+with test_tabs
+
+type Screen = first_lesson | solved | last_lesson | maker | puzzles | help | finish
+
+fn open_screen(shown: Screen) -> BrowserTab {
+  address = match shown {
+    :first_lesson | :solved => "/?puzzle=1"
+    :last_lesson | :help => "/?puzzle=12"
+    :maker | :puzzles | :finish => "/?make"
+  }
+
+  tab = open_by_touch((375, 720), address)
+  labels: List<Text> = match shown {
+    :solved => ["Hint", "Hint"]
+    :puzzles => ["Finish", "Close", "Puzzles"]
+    :help => ["Help"]
+    :finish => ["Finish", "Copy"]
+    else => []
+  }
+
+  for label in labels { tab.tap(label) }
+  tab
+}
+
+fn is_between_sides(inner: BoundingBox, outer: BoundingBox) -> Bool {
+  outer.x <= inner.x and inner.x + inner.width <= outer.x + outer.width
+}
+
+fn expect_buttons_whole(tab: BrowserTab, width: Int, height: Int) {
+  tab.resize(width, height)
+  window = BoundingBox { x: 0.0, y: 0.0, width: F64(width), height: F64(height) }
+  holder = if tab.count(css("dialog")) > 0 { "dialog" } else { "main" }
+  frame = tab.bounding_box(css(holder))
+  expect is_between_sides(frame, window)
+  buttons = tab.bounding_boxes(css("{holder} :is(button, a, select, input, summary)"))
+  expect buttons.filter(box => not is_between_sides(box, frame)) == []
+
+  // Nor is a label wider than its button. A card's pieces and marks are meant to hang over.
+  expect not tab.overflows_horizontally(css("html, dialog, button:not(.plain)"))
+}
+
+test "on small phones, every button is whole" {
+  set_time_limit(120s)
+  tab = open_screen(Screen.all[each(0..Screen.all.size)])
+  for (width, height) in [(320, 568), (360, 640), (375, 720), (640, 360), (667, 375)] {
+    expect_buttons_whole(tab, width, height)
+  }
+}
