@@ -50,3 +50,18 @@ test "on small phones, every button is whole" {
     expect_buttons_whole(tab, width, height)
   }
 }
+
+// A layout is tightest at the first width that it's used for, so these include each one's first.
+fn widths() -> List<Int> {
+  var all: List<Int> = [375, 640, 704, 896, 1280]
+  for width in 320..900 by 30 { all.push(width) }
+  all
+}
+
+test "in a window of any width from 320, tall or short, every button is whole" {
+  set_time_limit(240s)
+  tab = open_screen(Screen.all[each(0..Screen.all.size)])
+  for width in widths() {
+    for height in [360, 720] { expect_buttons_whole(tab, width, height) }
+  }
+}
