@@ -24,6 +24,7 @@ It's written in Stet, whose pages are experimental. It has been tried only in Ch
 - Every pin has a pointer that turns with its half, so two different turns never look alike. It points up on the cards, and on a half that's turned as its card shows it. The letter stays upright.
 - A held pair can hang over its tray, and off the window's edge. It passes under the advice, the gauges, the cards and the buttons, unless it's being dragged.
 - On a phone on its side, at 740 by 360, the whole game shows with no scrolling, and tray squares are at least 20 pixels apart.
+- In any window from 320 pixels wide, every button is whole, and nothing scrolls sideways. A short window may scroll down.
 - Tapping a button under the shelf never scrolls the page. Picking a pair up does, if that's needed to show the trays. A card can grow by a line when it comes to sum up its tie, which in a window that scrolls moves the buttons down by that much.
 - A note sounds as its step is made, or never. A browser allows no sound until there has been a click, a tap or a key press, so a first drag by touch is silent. So is any move that's made while the browser is still starting its sound. A tune that's interrupted isn't finished later.
 - The help explains the notes for tumbling and swinging, but not which pairs have those ties.
@@ -143,6 +144,7 @@ Telling whether shapes differ, and whether one is in one part, is only tested, m
 - Both halves and their pointers are drawn where the rules have them, and each card shows its own tie, for all 23 ties, dragged by either half. (pairs.tests)
 - A dragged pair's card notes only the steps that the pair was seen to take. (gestures.tests)
 - The advice, the gauges, the cards and the buttons take the pointer wherever a held pair crosses them, as it goes round its tray in windows of several sizes. That they can be read was checked by eye. (stage.tests)
+- Every button is whole in the game, the maker and the dialogs, at 25 widths from 320 to 1,280. That's with the fonts of the machine that runs the tests. (narrow.tests)
 - No button under the shelf scrolls the page, in short windows of several sizes, and Copy moves nothing. (scrolling.tests)
 - At 740 by 360, six pairs and all of their notes fit the window, for all 23 ties. (sideways.tests)
 - Which fault a draft's advice gives first, and which pair and tray it names. What "Show another" displays really is another answer. (homemade.tests, tying.tests, maker.tests)

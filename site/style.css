@@ -44,7 +44,7 @@ body {
 }
 
 .masthead h1 { grid-area: 1 / 1; margin: 0; font-size: 1.45rem; color: var(--left-ink); white-space: nowrap; }
-.masthead em { color: var(--right-ink); }
+.masthead em { color: var(--right-ink); white-space: nowrap; }
 .masthead h2 { margin: 0; font-size: 1.15rem; text-align: center; }
 .masthead .menu { display: flex; justify-self: end; }
 
@@ -74,10 +74,16 @@ body {
 
 @media (width < 44rem) {
   .workshop { gap: 0.6rem; padding: 0.5rem 0.4rem 0.75rem; }
-  .masthead { grid-template-columns: 1fr auto; gap: 0; }
-  .masthead h1 { padding-left: 0.4rem; font-size: 1.15rem; }
+  .masthead { grid-template-columns: minmax(0, 1fr) auto; gap: 0; }
+
+  /* On the narrowest phones this takes two lines, in the height that the buttons give its row. */
+  .masthead h1 { margin-block: -0.3rem; padding-left: 0.4rem; font-size: 1.15rem; line-height: 1.1; white-space: normal; }
   .masthead h2 { grid-area: 2 / 1 / 3 / 3; font-size: 1rem; }
   .damage { font-size: 0.8rem; }
+}
+
+@media (width < 23.4rem) {
+  .damage { padding-inline: 0.3rem; font-size: 0.7rem; }
 }
 
 /* On a phone on its side, the shelf stands beside the trays. */

@@ -65,6 +65,7 @@
   .standing .advice { grid-area: 1 / 1 / 2 / 3; min-height: 2.6rem; padding: 0 0.6rem; }
   .advice, .gauge { font-size: 0.875rem; line-height: 1.25; }
   .controls { flex-wrap: nowrap; gap: 0.6rem; }
+  .next { flex-shrink: 1; }
   .cluster { gap: 0.25rem; }
   .controls button { height: 2.25rem; gap: 0.25rem; padding: 0 0.4rem; font-size: 0.85rem; }
   .hand > * { flex-direction: row; }

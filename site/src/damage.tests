@@ -197,7 +197,7 @@ test "a frozen tab catches up with its own rescued record before it moves" {
 
 test "the message fits the masthead, and the trays don't move when it goes" {
   set_time_limit(120s)
-  (width, height) = each((1280, 800), (375, 720), (740, 360))
+  (width, height) = each((1280, 800), (375, 720), (740, 360), (320, 568))
   tab = open_muted()
   tab.resize(width, height)
   tab.store(:local, slot, "?")

@@ -10,7 +10,7 @@ textarea {
 
 /* This lies in the gap above the buttons, so that it can't move them. */
 footer { position: relative; }
-.notice { position: absolute; inset: auto 0 calc(100% + 0.25rem); color: var(--muted-foreground); line-height: 1.15; text-align: end; }
+.notice { position: absolute; inset: auto 0 calc(100% + 0.25rem); color: var(--muted-foreground); font-size: 0.875rem; line-height: 1.15; text-align: end; }
 
 @media (width >= 40rem) and (height < 30rem) {
   .finished { width: 38rem; max-width: none; padding-block: 1rem; }

@@ -14,7 +14,7 @@
   .verdict:has(.another) .bubble { padding-right: 6.4rem; }
   .another { width: 5.6rem; height: 3rem; line-height: 1.15; white-space: normal; }
   .actions { display: grid; grid-template-columns: minmax(0, 1fr); }
-  .group { gap: 0.2rem; justify-content: space-between; }
+  .group { flex-wrap: wrap; gap: 0.2rem; justify-content: space-between; }
   .group button { padding-inline: 0.5rem; }
   .last-steps { gap: 0.4rem; }
   .last-steps > * { flex: 1; height: 3rem; }
@@ -31,7 +31,7 @@
   .verdict:has(.another) .bubble { padding-right: 6.4rem; }
   .another { width: 5.4rem; height: 2.6rem; padding: 0 0.3rem; font-size: 0.85rem; line-height: 1.15; white-space: normal; }
   .actions { grid-area: controls; display: flex; flex-wrap: nowrap; justify-content: space-between; gap: 0.6rem; }
-  .group { gap: 0.25rem; }
+  .group { flex-wrap: nowrap; gap: 0.25rem; }
   .group button { padding-inline: 0.6rem; font-size: 0.85rem; }
   .last-steps > * { flex: auto; height: 2.4rem; }
 }

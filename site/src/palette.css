@@ -1,4 +1,4 @@
-.palette { display: grid; justify-items: center; gap: 0.6rem; }
+.palette { display: grid; grid-template-columns: minmax(0, 1fr); justify-items: center; gap: 0.6rem; }
 
 .colors { display: grid; grid-template-columns: repeat(6, minmax(0, 1fr)); gap: 0.6rem; width: min(100%, 66rem); }
 
@@ -58,6 +58,10 @@
   .tools { display: grid; grid-template-columns: 1fr 1fr auto; width: 100%; }
   .tie { grid-column: 1 / 4; grid-template-columns: minmax(0, 11fr) minmax(0, 10fr); }
   .tie select { padding-inline: 0.35rem 1.6rem; font-size: 0.8rem; }
+}
+
+@media (width < 23.4rem), (40rem <= width < 44rem) and (height < 30rem) {
+  .tools button { padding-inline: 0.5rem; }
 }
 
 @media (width >= 40rem) and (height < 30rem) {

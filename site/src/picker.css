@@ -1,6 +1,7 @@
 .picker { width: min(46rem, 100vw - 1.5rem); max-width: none; }
 
-.lessons, .others { display: grid; grid-template-columns: repeat(4, 1fr); gap: 0.5rem; }
+.lessons, .others { display: grid; grid-template-columns: repeat(4, minmax(0, 1fr)); gap: 0.5rem; }
+.others > * { padding-inline: 0.4rem; line-height: 1.1; white-space: normal; text-align: center; text-wrap: balance; }
 
 .tile {
   position: relative;
@@ -42,6 +43,6 @@ footer { position: sticky; bottom: 0; margin: 0.75rem -0.5rem 0; padding: 0.6rem
 .medal.gold { background: #ffbe3d; }
 
 @media (width < 44rem) {
-  .lessons, .others { grid-template-columns: 1fr 1fr; }
+  .lessons, .others { grid-template-columns: repeat(2, minmax(0, 1fr)); }
   .tile > svg { height: 1.7rem; }
 }
