@@ -2,7 +2,7 @@
 
 A packing puzzle for people who like to pat their head while rubbing their belly. Each piece on the left is tied to a differently shaped partner on the right, which may mirror it, swap across for down, tumble, or swing round its tray. Fill both trays at once.
 
-Drag either half of a pair from the shelf, and tap it to turn it. It drops in when both halves fit, and goes back to the shelf if you drag it away. Each pair's card fills in as you discover its tie. With the keys, A to F pick a pair up, the arrows move it, R turns it and Enter sets it down.
+Drag either half of a pair from the shelf, and tap it to turn it. It drops in when both halves fit, and goes back to the shelf if you drag it away. Each pair's card fills in as you discover its tie. With the keys, A to F pick a pair up, the arrows move it, R turns it and Enter sets it down. Keys go by the letter that they type, so a Russian layout, for one, has no A to F.
 
 There's a course of twelve puzzles, a daily puzzle, random ones in three sizes, and a maker for your own. Each puzzle has an address that you can share. Progress is kept in the browser. Tabs that have the same puzzle open share one game, and when one changes the trays, the others drop their held pair and their Undo.
 
@@ -17,14 +17,14 @@ It's written in Stet, whose pages are experimental. It has been tried only in Ch
 
 - Exchanging two pieces of the same shape counts as another way to pack a tray, since they have different partners.
 - Undo doesn't outlast a reload or a visit to another puzzle, and Start over asks nothing.
-- One hint rules out a star that hasn't yet been won, for good, since it gives away part of the only answer.
+- One hint rules out a star that hasn't yet been won, for good, since it gives away part of the only answer. A hint that's still waiting to be saved doesn't count in other tabs.
 - If a puzzle's saved record can't be read, only that puzzle starts afresh, even if the damage stops the text being JSON. If none can be read, they all do. The page says "Some saved progress couldn't be read" in its title's place until a move has been saved, and the damaged text is then kept under `two-trays-progress.unread`, with a number after it if that's taken. A tab that had read a record before it was damaged goes on with its own copy. If damage gives two records the same name, the one whose trays fit that puzzle is kept, or else the one with the better medal.
 - Text is damaged if no version of the page would have saved it, as when a field is misspelled or missing. Every record that's whole is kept, and one that has only lost a field keeps the rest. Damage that only changes a puzzle's name, or one value to another that's allowed, may go unnoticed, and can move or lose that puzzle's medal. So may the clean removal of a record, or of the fields that earlier versions didn't save.
 - If storage refuses a save, the page says so, and the game goes on. Once there's room, that tab's next move saves all that it had waiting, even if it only picks a pair up, and keeps what other tabs saved meanwhile. If both played one puzzle, it gets the better medal, both tabs' notes, and the trays that were waiting. What's waiting is lost if the tab is closed or reloaded first.
 - Every pin has a pointer that turns with its half, so two different turns never look alike. It points up on the cards, and on a half that's turned as its card shows it. The letter stays upright.
 - A held pair can hang over its tray, and off the window's edge. It passes under the advice, the gauges, the cards and the buttons, unless it's being dragged.
 - On a phone on its side, at 740 by 360, the whole game shows with no scrolling, and tray squares are at least 20 pixels apart.
-- In any window from 320 pixels wide, every button is whole, and nothing scrolls sideways. A short window may scroll down.
+- In any window from 320 pixels wide, every button is whole, and nothing scrolls sideways. A short window may scroll down. The notice that a save was refused can lie over a button until it's dismissed.
 - Tapping a button under the shelf never scrolls the page. Picking a pair up does, if that's needed to show the trays. A card can grow by a line when it comes to sum up its tie, which in a window that scrolls moves the buttons down by that much.
 - A note sounds as its step is made, or never. A browser allows no sound until there has been a click, a tap or a key press, so a first drag by touch is silent. So is any move that's made while the browser is still starting its sound. A tune that's interrupted isn't finished later.
 - The help explains the notes for tumbling and swinging, but not which pairs have those ties.
@@ -43,7 +43,7 @@ It's written in Stet, whose pages are experimental. It has been tried only in Ch
 - A pin goes when its square changes colour, and its pair keeps its tie. A pin that's moved keeps its pointer.
 - A pair has a tie once both its steps and its turns are chosen. The partner's pin then shows where the tie puts it, even off the partner.
 - A tray that packs only one way by itself is allowed, and a ready draft's advice names it.
-- "Tie them for me" needs checks 1 to 4 to pass. It replaces every pin and tie, differently each time, and leaves the paint alone. Within two seconds the draft is ready, or else it's unchanged, and the advice names a pair that no tie can join, or says that nothing was found.
+- "Tie them for me" needs checks 1 to 4 to pass. It chooses every pin and tie afresh, at random, and leaves the paint alone. So it can give the ones that the draft already has, if the painting allows only a few. Within two seconds the draft is ready, or else it's unchanged, and the advice names a pair that no tie can join, or says that nothing was found.
 - Undo takes back one change: a whole stroke, a pin, a turn, a choice of steps or turns, "Tie them for me", Clear, or a change of size, which drops what no longer fits. Clear keeps the size.
 - The draft is saved by itself, under `two-trays-draft`, and outlasts a reload, though its Undo doesn't. If it can't be read, the maker is blank, and no progress is lost. Tabs share one draft, and when one changes it, the others drop their Undo. Opening a link never touches it.
 - With Pin chosen, a tap on a piece puts its pin there, and a tap on the pin turns it. Either one also chooses that pair, whose steps and turns are below the colours.
@@ -55,19 +55,20 @@ It's written in Stet, whose pages are experimental. It has been tried only in Ch
 - "Finish", for a ready draft only, gives a link that holds the whole puzzle, with its title, in at most 150 letters, digits and hyphens. The same size, paint, pins, ties and title always give the same link. It hides the answer from a glance, and not from someone who decodes it.
 - A link that can't be read, or that fails a check, is treated like any other bad link.
 - It opens under its title, or else as "A homemade puzzle", and Next puzzle deals a tricky one.
-- Puzzles lists each one that was finished or played in this browser. It counts as played once a move has been saved, and not when its link is only opened.
-- Finish rules out that puzzle's star in this browser, unless it's already won. Solving it from then on, with hints or without, earns the tick "Solved by its maker". That's kept in the puzzle's record, so it's lost if that record is.
+- Puzzles lists each one that was finished or played in this browser. It counts as played once a move has been saved, and not when its link is only opened. It can't be taken off the list, and the same painting with other ties is another puzzle.
+- A finished puzzle can't be opened in the maker. Once its draft has gone, changing it means painting it again.
+- Finish rules out that puzzle's star in this browser, unless it's already won. Solving it from then on, with hints or without, earns the tick "Solved by its maker". That's kept in the puzzle's record. If the record can't be read, the puzzle leaves Puzzles, with its title, and its maker can then win its star.
 
 ### Titles
 
 - The dialog that Finish opens has a Title box, which starts with the title that Puzzles shows for that puzzle, or else empty. The link and the list in Puzzles follow it as it's typed. With no title, the link is the same as it was before there were titles.
-- A title is one line of up to 24 Unicode code points. Spaces at either end are dropped, and one of nothing but spaces or invisible characters is no title.
+- A title is one line of up to 24 Unicode code points. Spaces at either end are dropped, and one of nothing but spaces or invisible characters is no title. Invisible means those that Unicode marks as ignorable, so one that only looks blank, such as the empty Braille pattern, is a title.
 - The box turns a tab or a line break into a space, and leaves out other control characters and the marks that change the direction of text. It takes everything else.
-- What doesn't fit in the box is cut from the end of what was just typed or pasted, and never from what was there. A word that an input method is still composing is cut once it's done.
+- What doesn't fit in the box is cut from the end of what was just typed or pasted, which is to say from just before the caret. A word that an input method is still composing is cut once it's done, and if the caret has been moved back into that word, the cut can take what was there before. After the box has refused a character, Ctrl+Z in it doesn't undo the typing.
 - A link whose title is cut short, can't be read, or isn't one that the box could give is a bad link.
 - A title is shown as plain text, with its spaces as they were typed, and ends in an ellipsis where there isn't room. The heading always goes by the link that was opened.
 - A title doesn't make it another puzzle. Under any title or none, it has the same trays, notes, hints, medal and maker, and is listed once.
-- Puzzles lists it by the title that it was last given in the box or played under. Only opening a link changes nothing, and playing one with no title leaves the title that's listed. Emptying the box takes it away.
+- Puzzles lists it by the title that it was last given in the box or played under, so a move in a tab that has an older link open brings the older title back. Only opening a link changes nothing, and playing one with no title leaves the title that's listed. Emptying the box takes it away.
 - A saved title that can't be read counts as none, and the rest of its record stands.
 
 ## The rules it keeps
@@ -115,8 +116,8 @@ Links and titles (link.stet, homemade.stet, titles.stet):
 
 - The code in a finished puzzle's link opens that same puzzle, with just the title that it was given, if any. No other code gives that puzzle and title. It's at most 150 letters, digits and hyphens, and having no title adds nothing to it.
 - Whatever its link, a title is one that the box could give. It has 1 to 24 code points, with no control character, line break or override of direction, and no space at either end.
-- The box keeps at most 24 code points. If it allows them all, it keeps them as they are, and cuts any excess from just before the caret. That this cuts only what was just typed isn't proved, and can fail with an input method (REVIEWS.md).
-- The title is what's in the box, without the spaces at its ends. There's none just when the box has nothing but spaces and invisible characters.
+- The box keeps at most 24 code points. If it allows them all, it keeps them as they are, and cuts any excess from just before the caret. That this cuts only what was just typed isn't proved, and can fail with an input method.
+- The title is what's in the box, without the spaces at its ends. There's none just when the box has nothing but spaces and characters that Unicode marks as ignorable.
 
 Sound (sound.stet):
 
