@@ -19,7 +19,7 @@ It's written in Stet, whose pages are experimental. It has been tried only in Ch
 - Undo doesn't outlast a reload or a visit to another puzzle, and Start over asks nothing.
 - One hint rules out a star that hasn't yet been won, for good, since it gives away part of the only answer. A hint that's still waiting to be saved doesn't count in other tabs.
 - If a puzzle's saved record can't be read, only that puzzle starts afresh, even if the damage stops the text being JSON. If none can be read, they all do. The page says "Some saved progress couldn't be read" in its title's place until a move has been saved, and the damaged text is then kept under `two-trays-progress.unread`, with a number after it if that's taken. A tab that had read a record before it was damaged goes on with its own copy. If damage gives two records the same name, the one whose trays fit that puzzle is kept, or else the one with the better medal.
-- Text is damaged if no version of the page would have saved it, as when a field is misspelled or missing. Every record that's whole is kept, and one that has only lost a field keeps the rest. Damage that only changes a puzzle's name, or one value to another that's allowed, may go unnoticed, and can move or lose that puzzle's medal. So may the clean removal of a record, or of the fields that earlier versions didn't save.
+- Text is damaged if no version of the page would have saved it, as when a field is misspelled or missing. Every record that's whole, with its name, is kept, and one that has only lost a field keeps the rest. Damage that only changes a puzzle's name, or one value to another that's allowed, may go unnoticed, and can move or lose that puzzle's medal. So may the clean removal of a record, or of the fields that earlier versions didn't save.
 - If storage refuses a save, the page says so, and the game goes on. Once there's room, that tab's next move saves all that it had waiting, even if it only picks a pair up, and keeps what other tabs saved meanwhile. If both played one puzzle, it gets the better medal, both tabs' notes, and the trays that were waiting. What's waiting is lost if the tab is closed or reloaded first.
 - Every pin has a pointer that turns with its half, so two different turns never look alike. It points up on the cards, and on a half that's turned as its card shows it. The letter stays upright.
 - A held pair can hang over its tray, and off the window's edge. It passes under the advice, the gauges, the cards and the buttons, unless it's being dragged.
