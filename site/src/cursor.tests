@@ -2,23 +2,9 @@
 import test_tabs { BrowserTab, css, open_tab }
 import ./drafts { ambiguous_draft, large_painting, sample_code, sample_draft, sample_painting }
 import ./painting { draft_key, expect_hints_paint, grids, open_draft, open_maker, pin_at }
-import ./playing { advice, press_keys }
+import ./playing { advice, press_button, press_keys, tab_to }
 
 with test_tabs
-
-pub fn tab_to(tab: BrowserTab, label: Str) {
-  for _ in 0..40 {
-    if tab.is_focused(label) { return }
-    tab.press("tab")
-  }
-
-  panic("Tab doesn't reach {label}")
-}
-
-pub fn press_button(tab: BrowserTab, label: Str) {
-  tab_to(tab, label)
-  tab.press("enter")
-}
 
 // Goes to and fro along the rows of both grids, from the top left.
 fn type_painting(tab: BrowserTab, drawings: (Str, Str)) {

@@ -2,13 +2,11 @@
 import json
 import random { Rng }
 import test_tabs { BrowserTab, css }
-import ./catalog { Name }
 import ./drafts { sample_draft }
-import ./game { Game }
 import ./painting { draft_key }
-import ./playing { gauges, open_muted, press_keys, solve_first_lesson }
+import ./playing { gauges, listed_titles, medals, open_muted, press_keys, solve_first_lesson }
 import ./progress { Progress, Record }
-import ./sharing { listed_titles }
+import ./storing { fields, has_lost_field, played_records }
 
 with test_tabs
 
@@ -55,17 +53,6 @@ test "only the puzzle whose record is damaged starts afresh, and the page says s
   expect medal_of(tab, 1) == "Solved without hints"
   tab.visit("/?puzzle=3")
   expect tab.count(css(".pair")) == 1 and tab.stored(:local, "{slot}.unread") == damaged
-}
-
-// The medals that Puzzles shows for the first three lessons, as in "★✓-".
-pub fn medals(tab: BrowserTab) -> Text {
-  tab.click("Puzzles")
-  shown = [1, 2, 3].map(lesson => {
-    tab.texts(css(".lesson:nth-child({lesson}) .medal")).first() else "-"
-  })
-
-  tab.click("Close")
-  shown.join("")
 }
 
 fn win_two_medals() -> BrowserTab {
@@ -209,22 +196,6 @@ test "the message fits the masthead, and the trays don't move when it goes" {
   expect not tab.is_visible(message) and tab.bounding_box(css("#stage")) == stage
 }
 
-// Each of these has trays and notes, and the first two have a star.
-pub fn played_records() -> List<(Text, Record)> {
-  var records = List<(Text, Record)>()
-  for index, code in ["2", "gentle-7", "2027-02-28", "3"] {
-    var played = Game((Name.parse(code) else panic("it should be a name")).puzzle())
-    played.pick_up(0, :left)
-    played.turn(1)
-    played.shelve()
-    for _ in 0..=index { _ = played.take_hint() }
-    medal: progress.Medal = if index < 2 { :solved_unaided } else { :solved }
-    records.push((code, Record { ..Record.of(played), medal }))
-  }
-
-  records
-}
-
 // Replaces a stretch of the text with junk, which may leave it no longer JSON.
 fn mangled(text: Str, edit rng: Rng) -> Text {
   junk = ["", "7", "-1", "null", "x", "é", ",", ":", `"`, `\`, "[", "]", `{`, `}`, `}}}`, `{"`]
@@ -258,18 +229,6 @@ test "damage to one record never costs another puzzle its medal, trays or notes"
     }
   }
 }
-
-const fields: List<Text> = [
-  "records", "placement", "pin", "x", "y", "turn", "tried", "pair", "motion", "hints_taken",
-  "medal", "is_own", "title_code",
-]
-
-// No change to just a value or a puzzle's name can do this.
-pub fn has_lost_field(text: Str, damaged: Str) -> Bool {
-  fields.any(field => uses_of(field, damaged) < uses_of(field, text))
-}
-
-fn uses_of(field: Str, text: Str) -> Int { text.split_text("\"{field}\":").list().size - 1 }
 
 // Texts that are still JSON, in which a field's first use is misspelled, null, doubled or missing.
 fn with_field_spoiled(text: Str, field: Str) -> List<Text> {

@@ -1,5 +1,5 @@
 import ./board { Board }
-import ./fairness { count_answers }
+import ./brute_force { count_answers }
 import ./kit { Side }
 
 fn recipe() -> Recipe {

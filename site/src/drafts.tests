@@ -1,10 +1,13 @@
-// The drafts that several tests use. A painting has a word for each row, and a dot for a blank.
+// The drafts, titles and links that several tests use. A painting has a word for each row, and a
+// dot for a blank.
 import random { Rng }
 import ./checks
 import ./draft { Color, Draft, GridSize, Plan }
 import ./grid { Cell }
 import ./kit { Side }
+import ./link
 import ./samples { at }
+import ./titles { Entry, Title }
 import ./tying
 
 pub const sample_painting = ("AAB. ABB. ABB. CCCC", "CCCC BBBC AAAC ....")
@@ -88,4 +91,27 @@ pub fn large_code() -> Text {
   var rng = random.new(0)
   outcome = tying.tie_up(painted(large_painting.0, large_painting.1), edit rng, () => true)
   if outcome is :tied(made) { made.code() } else { panic("it should be tied") }
+}
+
+// The title that the box gives when this is pasted into it.
+pub fn typed(text: Str) -> Title? { Entry(text.char_list(), []).title() }
+
+// Between them, these have marks, joiners, a variation selector and a flag's tags.
+pub const odd_titles: List<Text> = [
+  "x",
+  "Gran’s teapot",
+  "<b>Tea & cake?</b> #1",
+  "Zoë’s 茶 🍵 100%",
+  "Zoe\u{308}  +  two\u{a0}spaces",
+  "می\u{200c}خواهم",
+  "नमस्ते",
+  "👩\u{200d}👩\u{200d}👧 ❤\u{fe0f}",
+  "🏴\u{e0067}\u{e0062}\u{e0077}\u{e006c}\u{e0073}\u{e007f}",
+  `}"1":{}\`,
+  "🍵".repeat(24),
+  "\u{e01ef}".repeat(23) + "𒐫",
+]
+
+pub fn titled_address(title: Str) -> Text {
+  "/?puzzle={sample_code}{link.write_title(typed(title))}"
 }

@@ -1,18 +1,10 @@
 // Finishing a puzzle, and what that does to its medal.
 import test_tabs { BrowserTab, css, open_tab }
 import ./drafts { ambiguous_draft, sample_code, sample_draft, sample_keys }
-import ./painting { click_square, make_sample, open_draft, open_maker }
+import ./painting { click_square, finish, make_sample, open_draft, open_maker }
 import ./playing { advice, gauges, press_keys, solve_first_lesson }
 
 with test_tabs
-
-// Finishes the draft, and gives its link without the host.
-pub fn finish(tab: BrowserTab) -> Text {
-  tab.click("Finish")
-  whole = tab.value("Link")
-  expect whole.starts_with("http") and whole.size <= 150
-  "/?{whole.cut_text("/?").1 else panic("the link should have a query")}"
-}
 
 // The medal of each homemade puzzle that's listed, and how many are.
 fn listing(tab: BrowserTab) -> (Int, Text) {

@@ -1,10 +1,9 @@
 import random
 import ./board { Board }
+import ./brute_force { count_answers }
 import ./catalog { Name }
-import ./drafts { ambiguous_draft, random_painting, sample_code, sample_draft }
-import ./fairness
+import ./drafts { ambiguous_draft, odd_titles, random_painting, sample_code, sample_draft, typed }
 import ./homemade { Homemade }
-import ./titles { odd_titles, typed }
 import ./tying
 
 // If this fails, mend the code, and don't record its new answer.
@@ -46,7 +45,7 @@ test "a code with any one character changed names no puzzle, or one with just on
     for point in 0..256 {
       code = "{sample_code[..at]}{Char(u8(point))}{sample_code[at + 1..]}"
       name = Name.parse(code) else continue
-      expect name.code() == code and fairness.count_answers(Board(name.puzzle())) == 1
+      expect name.code() == code and count_answers(Board(name.puzzle())) == 1
       opened += 1
     }
   }

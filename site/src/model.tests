@@ -2,10 +2,10 @@
 // steps, what's seen on each square, the gauges, and saving as JSON.
 import json
 import random
+import ./brute_force { every_pose }
 import ./catalog { LessonNumber, Name }
 import ./course
 import ./discovery { Motion }
-import ./fairness { every_pose }
 import ./game { Game, Hand, Trial }
 import ./grid { Cell, Pose }
 import ./kit { Placement, Side }

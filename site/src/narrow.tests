@@ -1,6 +1,6 @@
 // From 320 pixels wide, every button is whole, and nothing scrolls sideways.
 import test_tabs { BoundingBox, BrowserTab, css }
-import ./scrolling { open_by_touch }
+import ./painting { open_by_touch }
 
 with test_tabs
 

@@ -2,7 +2,7 @@
 import json
 import test_tabs { BrowserTab, css, open_blank_tab, open_tab, wait }
 import ./draft { Draft }
-import ./drafts { sample_painting }
+import ./drafts { sample_draft, sample_painting }
 import ./grid
 import ./kit { Side }
 import ./paints { Paint }
@@ -141,4 +141,23 @@ pub fn expect_hints_paint(whole_link: Str, painting: (Str, Str)) {
   expect playing.advice(friend) == "Both trays are full, with 6 hints."
   expect playing.picture(friend, "left", size: 6).upper_ascii() == painting.0
   expect playing.picture(friend, "right", size: 6).upper_ascii() == painting.1
+}
+
+// Finishes the draft, and gives its link without the host.
+pub fn finish(tab: BrowserTab) -> Text {
+  tab.click("Finish")
+  whole = tab.value("Link")
+  expect whole.starts_with("http") and whole.size <= 150
+  "/?{whole.cut_text("/?").1 else panic("the link should have a query")}"
+}
+
+pub fn open_by_touch(window: (Int, Int), address: Str) -> BrowserTab {
+  tab = open_blank_tab()
+  tab.add_touch_screen()
+  tab.resize(window.0, window.1)
+  tab.set_reduced_motion(true)
+  tab.store(:local, "two-trays-sound", "false")
+  tab.store(:local, draft_key, json.encode(sample_draft()))
+  tab.visit(address)
+  tab
 }

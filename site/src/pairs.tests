@@ -4,13 +4,9 @@ import ./catalog { Name }
 import ./discovery { Motion }
 import ./grid { Cell }
 import ./kit { Kit }
+import ./samples { samplers }
 
 with test_tabs
-
-pub const samplers: List<Name> = [
-  :surprise(:fiendish, 3), :surprise(:fiendish, 17), :surprise(:fiendish, 90),
-  :surprise(:fiendish, 98),
-]
 
 test "the samplers have every tie between them" {
   sampled = samplers.flat_map(name => name.puzzle().kit.pairs.map(pair => pair.tie))

@@ -2,13 +2,12 @@
 import json
 import test_tabs { BrowserTab, css, open_blank_tab }
 import ./draft { Draft, Plan }
-import ./drafts { ambiguous_draft, large_painting, painted, sample_draft }
+import ./drafts { ambiguous_draft, large_painting, painted, sample_draft, titled_address }
 import ./grid { Cell }
 import ./kit { Side }
 import ./painting { draft_key, expect_hints_paint, grids, middle_of, open_maker, paint, pin_at }
 import ./paints { Paint }
 import ./playing { advice, heading }
-import ./sharing { titled_address }
 
 with test_tabs
 

@@ -53,3 +53,35 @@ pub fn picture(tab: BrowserTab, side: Str, size: Int = 3) -> Text {
 
   rows.map(row => row.join("")).join(" ")
 }
+
+pub fn listed_titles(tab: BrowserTab) -> List<Text> {
+  tab.click("Puzzles")
+  listed = tab.texts(css(".homemade > span:not(.medal)"))
+  tab.click("Close")
+  listed
+}
+
+pub fn tab_to(tab: BrowserTab, label: Str) {
+  for _ in 0..40 {
+    if tab.is_focused(label) { return }
+    tab.press("tab")
+  }
+
+  panic("Tab doesn't reach {label}")
+}
+
+pub fn press_button(tab: BrowserTab, label: Str) {
+  tab_to(tab, label)
+  tab.press("enter")
+}
+
+// The medals that Puzzles shows for the first three lessons, as in "★✓-".
+pub fn medals(tab: BrowserTab) -> Text {
+  tab.click("Puzzles")
+  shown = [1, 2, 3].map(lesson => {
+    tab.texts(css(".lesson:nth-child({lesson}) .medal")).first() else "-"
+  })
+
+  tab.click("Close")
+  shown.join("")
+}

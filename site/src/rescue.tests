@@ -1,6 +1,5 @@
-import ./damage { has_lost_field, played_records }
-import ./drafts { sample_code }
-import ./titles { typed }
+import ./drafts { sample_code, typed }
+import ./storing { has_lost_field, played_records }
 
 fn played() -> Progress {
   Progress { records: Map.of(played_records(), entry => entry) }

@@ -1,8 +1,10 @@
-// A puzzle that's small enough to work out by hand. Capitals are the pins.
+// The puzzles that several tests use. The sample is small enough to work out by hand. Capitals are
+// its pins.
 //
 //     A a a     B b A
 //     a b b     . b a
 //     . . B     . b .
+import ./catalog { Name }
 import ./grid { Cell, Pose, drawn }
 import ./kit { Kit, Pair }
 import ./puzzle { Puzzle }
@@ -29,3 +31,9 @@ pub fn sample_kit() -> Kit {
 pub fn sample() -> Puzzle {
   Puzzle.checked(sample_kit(), [at(0, 0), at(2, 2)]) else panic("the sample should be a puzzle")
 }
+
+// Between them, these puzzles have every tie.
+pub const samplers: List<Name> = [
+  :surprise(:fiendish, 3), :surprise(:fiendish, 17), :surprise(:fiendish, 90),
+  :surprise(:fiendish, 98),
+]

@@ -1,23 +1,10 @@
 // A button stays under the finger that taps it, in a window that's too short for the whole page.
-import json
 import random
-import test_tabs { BrowserTab, css, open_blank_tab, wait }
-import ./drafts { sample_draft }
-import ./painting { draft_key }
+import test_tabs { BrowserTab, css, wait }
+import ./painting { open_by_touch }
 import ./playing { advice, press_keys }
 
 with test_tabs
-
-pub fn open_by_touch(window: (Int, Int), address: Str) -> BrowserTab {
-  tab = open_blank_tab()
-  tab.add_touch_screen()
-  tab.resize(window.0, window.1)
-  tab.set_reduced_motion(true)
-  tab.store(:local, "two-trays-sound", "false")
-  tab.store(:local, draft_key, json.encode(sample_draft()))
-  tab.visit(address)
-  tab
-}
 
 fn scrolled(tab: BrowserTab) -> F64 { -tab.bounding_box(css("html")).y }
 

@@ -1,24 +1,12 @@
 // Opening and playing a homemade puzzle's link.
 import test_tabs { BrowserTab, css, open_tab }
-import ./drafts { ambiguous_draft, sample_code, sample_keys }
+import ./drafts { ambiguous_draft, sample_code, sample_keys, titled_address, typed }
 import ./grid
 import ./link
 import ./outline
-import ./playing { advice, gauges, heading, picture, press_keys }
-import ./titles { typed }
+import ./playing { advice, gauges, heading, listed_titles, picture, press_keys }
 
 with test_tabs
-
-pub fn titled_address(title: Str) -> Text {
-  "/?puzzle={sample_code}{link.write_title(typed(title))}"
-}
-
-pub fn listed_titles(tab: BrowserTab) -> List<Text> {
-  tab.click("Puzzles")
-  listed = tab.texts(css(".homemade > span:not(.medal)"))
-  tab.click("Close")
-  listed
-}
 
 fn open_sample() -> BrowserTab { open_tab("/?puzzle={sample_code}") }
 

@@ -1,7 +1,7 @@
 // A phone that's held on its side.
 import test_tabs { BrowserTab, css, open_blank_tab, wait }
-import ./pairs { samplers }
 import ./playing { gauges }
+import ./samples { samplers }
 
 with test_tabs
 

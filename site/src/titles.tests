@@ -1,21 +1,4 @@
-// The title that the box gives when this is pasted into it.
-pub fn typed(text: Str) -> Title? { Entry(text.char_list(), []).title() }
-
-// Between them, these have marks, joiners, a variation selector and a flag's tags.
-pub const odd_titles: List<Text> = [
-  "x",
-  "Gran’s teapot",
-  "<b>Tea & cake?</b> #1",
-  "Zoë’s 茶 🍵 100%",
-  "Zoe\u{308}  +  two\u{a0}spaces",
-  "می\u{200c}خواهم",
-  "नमस्ते",
-  "👩\u{200d}👩\u{200d}👧 ❤\u{fe0f}",
-  "🏴\u{e0067}\u{e0062}\u{e0077}\u{e006c}\u{e0073}\u{e007f}",
-  `}"1":{}\`,
-  "🍵".repeat(24),
-  "\u{e01ef}".repeat(23) + "𒐫",
-]
+import ./drafts { odd_titles, typed }
 
 test "a title is just what was typed, in any script" {
   for text in odd_titles { expect typed(text)?.text() == text }

@@ -1,11 +1,8 @@
 // Giving a finished puzzle a title.
 import test_tabs { BrowserTab, css, open_tab }
-import ./cursor { press_button, tab_to }
-import ./drafts { sample_code, sample_draft, sample_keys, sample_painting }
-import ./finished { finish }
-import ./painting { draft_key, grids, make_sample, open_draft, open_maker }
-import ./playing { advice, gauges, heading, press_keys }
-import ./sharing { listed_titles, titled_address }
+import ./drafts { sample_code, sample_draft, sample_keys, sample_painting, titled_address }
+import ./painting { draft_key, finish, grids, make_sample, open_draft, open_maker }
+import ./playing { advice, gauges, heading, listed_titles, press_button, press_keys, tab_to }
 
 with test_tabs
 

@@ -1,6 +1,6 @@
 import ./board { Board }
+import ./brute_force { count_answers }
 import ./drafts { large_painting, painted, painting_of, random_painting, sample_draft }
-import ./fairness
 import ./kit
 import ./puzzle
 
@@ -32,7 +32,7 @@ test "whatever is tied has its paint, and just one answer by brute force" (seed:
   painting = random_painting(edit rng)
   if outcome_for(painting, seed: seed) is :tied(made) {
     expect homemade.repainted(made.draft, made.puzzle.solution).squares == painting.squares
-    expect fairness.count_answers(Board(made.puzzle)) == 1
+    expect count_answers(Board(made.puzzle)) == 1
   }
 }
 
@@ -63,7 +63,7 @@ test "whatever one of the sample's pairs is tied by, check 6 agrees with brute f
     parts.pairs[pair] = kit.Pair { piece, partner, tie }
     solution[pair] = pose
     var played = Board(puzzle.Puzzle.checked(parts, solution) else panic("it should be a puzzle"))
-    answers = fairness.count_answers(played)
+    answers = count_answers(played)
     match homemade.judge(made) {
       :ready(_) => expect answers == 1
       :faulty(:another_answer(other)) => {

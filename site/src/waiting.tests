@@ -3,12 +3,12 @@ import json
 import random
 import test_tabs { BrowserTab, css, open_tab }
 import ./catalog
-import ./damage { medals }
-import ./drafts { sample_code, sample_draft }
+import ./drafts { sample_code, sample_draft, titled_address }
 import ./painting { open_draft }
-import ./playing { advice, gauges, open_muted, press_keys, solve_first_lesson }
+import ./playing {
+  advice, gauges, listed_titles, medals, open_muted, press_keys, solve_first_lesson,
+}
 import ./progress { Medal, Progress }
-import ./sharing { listed_titles, titled_address }
 
 with test_tabs
 
