@@ -3,6 +3,7 @@ import test_tabs { BrowserTab, css, open_tab }
 import ./drafts { ambiguous_draft, large_painting, sample_code, sample_draft, sample_painting }
 import ./painting { draft_key, expect_hints_paint, grids, open_draft, open_maker, pin_at }
 import ./playing { advice, press_button, press_keys, tab_to }
+import ./storing { stored_text }
 
 with test_tabs
 
@@ -81,5 +82,5 @@ test "keys don't paint over another answer, or reach the game behind the maker" 
   press_keys(tab, each("escape", "right right enter", "down shift+right"))
   expect grids(tab) == sample_painting and tab.stored(:local, draft_key) == saved
   press_keys(tab, "a left r")
-  expect tab.stored(:local, "two-trays-progress") is none
+  expect stored_text(tab) is none
 }

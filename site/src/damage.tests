@@ -6,14 +6,12 @@ import ./drafts { sample_draft }
 import ./painting { draft_key }
 import ./playing { gauges, listed_titles, medals, open_muted, press_keys, solve_first_lesson }
 import ./progress { Progress, Record }
-import ./storing { fields, has_lost_field, played_records }
+import ./storing {
+  damage_message, erase_progress, fields, has_lost_field, kept_aside, played_records, saved_text,
+  store_text,
+}
 
 with test_tabs
-
-const slot = "two-trays-progress"
-const message = "Some saved progress couldn't be read"
-
-fn saved_text(tab: BrowserTab) -> Text { tab.stored(:local, slot) else panic("nothing is saved") }
 
 fn take_hint_in(tab: BrowserTab, lesson: Int) {
   tab.visit("/?puzzle={lesson}")
@@ -26,7 +24,7 @@ fn edit_second_lesson(tab: BrowserTab, field: Str, number: Str) {
   record = text.find_bytes(`"2":{`) else panic("lesson 2 has no record")
   label = "\"{field}\":"
   at = record + (text[record..].find_bytes(label) else panic("it has no such field")) + label.size
-  tab.store(:local, slot, "{text[..at]}{number}{text[at + 1..]}")
+  store_text(tab, "{text[..at]}{number}{text[at + 1..]}")
 }
 
 fn medal_of(tab: BrowserTab, lesson: Int) -> Text {
@@ -45,14 +43,14 @@ test "only the puzzle whose record is damaged starts afresh, and the page says s
   damaged = saved_text(tab)
   tab.reload()
   expect medal_of(tab, 1) == "Solved without hints"
-  expect gauges(tab) == "0 of 8, 0 of 9" and tab.is_visible(message)
+  expect gauges(tab) == "0 of 8, 0 of 9" and tab.is_visible(damage_message)
   tab.click("Hint")
-  expect not tab.is_visible(message)
+  expect not tab.is_visible(damage_message)
   tab.reload()
-  expect not tab.is_visible(message) and tab.count(css(".pair")) == 1
+  expect not tab.is_visible(damage_message) and tab.count(css(".pair")) == 1
   expect medal_of(tab, 1) == "Solved without hints"
   tab.visit("/?puzzle=3")
-  expect tab.count(css(".pair")) == 1 and tab.stored(:local, "{slot}.unread") == damaged
+  expect tab.count(css(".pair")) == 1 and kept_aside(tab) == damaged
 }
 
 fn win_two_medals() -> BrowserTab {
@@ -66,40 +64,40 @@ fn win_two_medals() -> BrowserTab {
 test "damage outside every record costs no medal, and the page says so" {
   tab = win_two_medals()
   damaged = saved_text(tab).replace(`"records"`, `"recorxs"`)
-  tab.store(:local, slot, damaged)
+  store_text(tab, damaged)
   tab.visit("/?puzzle=4")
-  expect tab.is_visible(message) and medals(tab) == "★✓-"
+  expect tab.is_visible(damage_message) and medals(tab) == "★✓-"
   tab.click("Hint")
   tab.reload()
-  expect not tab.is_visible(message) and medals(tab) == "★✓-"
-  expect tab.stored(:local, "{slot}.unread") == damaged
+  expect not tab.is_visible(damage_message) and medals(tab) == "★✓-"
+  expect kept_aside(tab) == damaged
 }
 
 test "a medal whose field is misspelled doesn't go silently" {
   tab = win_two_medals()
   damaged = saved_text(tab).replace(`"medal":"solved_unaided"`, `"medxl":"solved_unaided"`)
-  tab.store(:local, slot, damaged)
+  store_text(tab, damaged)
   tab.visit("/?puzzle=4")
-  expect tab.is_visible(message) and medals(tab) == "-✓-"
+  expect tab.is_visible(damage_message) and medals(tab) == "-✓-"
   tab.click("Hint")
-  expect tab.stored(:local, "{slot}.unread") == damaged
+  expect kept_aside(tab) == damaged
 }
 
 test "what earlier versions saved isn't damaged" {
   tab = win_two_medals()
   added_since = each(`,"is_own":false,"title_code":""`, `,"title_code":""`)
   expect saved_text(tab).contains(added_since)
-  tab.store(:local, slot, saved_text(tab).replace(added_since, ""))
+  store_text(tab, saved_text(tab).replace(added_since, ""))
   tab.visit("/?puzzle=4")
-  expect not tab.is_visible(message) and medals(tab) == "★✓-"
+  expect not tab.is_visible(damage_message) and medals(tab) == "★✓-"
   tab.click("Hint")
-  expect tab.stored(:local, "{slot}.unread") is none
+  expect kept_aside(tab) is none
 }
 
 test "Finish saves what was rescued from text that's cut short, with no title typed" {
   tab = win_two_medals()
   text = saved_text(tab)
-  tab.store(:local, slot, text[..text.size - 20])
+  store_text(tab, text[..text.size - 20])
   tab.store(:local, draft_key, json.encode(sample_draft()))
   tab.visit("/?make")
   tab.click("Finish")
@@ -110,13 +108,13 @@ test "Finish saves what was rescued from text that's cut short, with no title ty
 
 test "if nothing can be read, everything starts afresh, and the page says so" {
   tab = open_muted()
-  tab.store(:local, slot, `{"records":`)
+  store_text(tab, `{"records":`)
   tab.reload()
-  expect gauges(tab) == "0 of 7, 0 of 8" and tab.is_visible(message)
+  expect gauges(tab) == "0 of 7, 0 of 8" and tab.is_visible(damage_message)
   solve_first_lesson(tab)
   tab.reload()
-  expect medal_of(tab, 1) == "Solved without hints" and not tab.is_visible(message)
-  expect tab.stored(:local, "{slot}.unread") == `{"records":`
+  expect medal_of(tab, 1) == "Solved without hints" and not tab.is_visible(damage_message)
+  expect kept_aside(tab) == `{"records":`
 }
 
 test "Hint works with the largest count that can be saved" {
@@ -128,7 +126,7 @@ test "Hint works with the largest count that can be saved" {
   tab.click("Hint")
   expect gauges(tab) == "8 of 8, 9 of 9"
   tab.reload()
-  expect not tab.is_visible(message)
+  expect not tab.is_visible(damage_message)
   expect medal_of(tab, 2) == "Solved with hints" and medal_of(tab, 1) == "Solved without hints"
 }
 
@@ -149,15 +147,15 @@ test "the message stays until a move is saved, and moves that couldn't be saved 
   edit_second_lesson(tab, "turn", "7")
   tab.visit("/?puzzle=3")
   press_keys(tab, "b escape")
-  expect tab.is_visible(message)
+  expect tab.is_visible(damage_message)
   tab.set_storage_full(true)
   tab.click("Hint")
   tab.click("Hint")
-  expect tab.is_visible(message) and medal_of(tab, 3) == "Solved with hints"
+  expect tab.is_visible(damage_message) and medal_of(tab, 3) == "Solved with hints"
   tab.set_storage_full(false)
   tab.click("Start over")
   tab.reload()
-  expect not tab.is_visible(message) and medal_of(tab, 3) == "Solved with hints"
+  expect not tab.is_visible(damage_message) and medal_of(tab, 3) == "Solved with hints"
 }
 
 test "tabs that are open on damaged progress share what's rescued" {
@@ -166,9 +164,9 @@ test "tabs that are open on damaged progress share what's rescued" {
   take_hint_in(second, 2)
   edit_second_lesson(second, "turn", "7")
   for tab in [first, second] { tab.reload() }
-  expect first.is_visible(message) and second.is_visible(message)
+  expect first.is_visible(damage_message) and second.is_visible(damage_message)
   second.click("Hint")
-  expect not first.is_visible(message) and gauges(first) == "4 of 7, 3 of 8"
+  expect not first.is_visible(damage_message) and gauges(first) == "4 of 7, 3 of 8"
   first.click("Hint")
   second.reload()
   expect second.count(css(".pair")) == 1 and medal_of(second, 1) == "Solved with hints"
@@ -177,7 +175,7 @@ test "tabs that are open on damaged progress share what's rescued" {
 test "a frozen tab catches up with its own rescued record before it moves" {
   tab = open_muted()
   amber_down = `{"placement":[{"pin":{"x":0,"y":0},"turn":1},null]}`
-  tab.store(:local, slot, `{"records":{"2":7,"1":` + amber_down + `}}`, is_heard: false)
+  store_text(tab, `{"records":{"2":7,"1":` + amber_down + `}}`, is_heard: false)
   press_keys(tab, "b left down r enter")
   expect gauges(tab) == "7 of 7, 8 of 8"
 }
@@ -187,13 +185,13 @@ test "the message fits the masthead, and the trays don't move when it goes" {
   (width, height) = each((1280, 800), (375, 720), (740, 360), (320, 568))
   tab = open_muted()
   tab.resize(width, height)
-  tab.store(:local, slot, "?")
+  store_text(tab, "?")
   tab.reload()
   (notice, stage) = (tab.bounding_box(css(".damage")), tab.bounding_box(css("#stage")))
   expect notice.x >= 0.0 and notice.y >= 0.0
   expect not tab.bounding_boxes(css("button, #stage")).any(box => box.overlaps(notice))
   tab.click("Hint")
-  expect not tab.is_visible(message) and tab.bounding_box(css("#stage")) == stage
+  expect not tab.is_visible(damage_message) and tab.bounding_box(css("#stage")) == stage
 }
 
 // Replaces a stretch of the text with junk, which may leave it no longer JSON.
@@ -213,14 +211,14 @@ test "damage to one record never costs another puzzle its medal, trays or notes"
   var rng = random.new(Int(meeting))
   (tab, records) = (open_muted(), played_records())
   for _ in 0..30 {
-    tab.store(:local, slot, none)
+    store_text(tab, none)
     tab.reload()
     var members = records.map(((code, record)) => "\"{code}\":{json.encode(record)}")
     is_heard = meeting == :while_open
-    tab.store(:local, slot, `{"records":{` + members.join(",") + `}}`, is_heard: is_heard)
+    store_text(tab, `{"records":{` + members.join(",") + `}}`, is_heard: is_heard)
     victim = rng.below(members.size)
     members[victim] = mangled(members[victim], edit rng)
-    tab.store(:local, slot, `{"records":{` + members.join(",") + `}}`, is_heard: is_heard)
+    store_text(tab, `{"records":{` + members.join(",") + `}}`, is_heard: is_heard)
     if meeting == :on_opening { tab.reload() }
     tab.click("Hint")
     kept = json.decode<Progress>(saved_text(tab))
@@ -253,19 +251,16 @@ fn with_field_spoiled(text: Str, field: Str) -> List<Text> {
 // The page meets this damage and makes a move, which has to save every record that's still whole.
 fn expect_survives(tab: BrowserTab, damaged: Str, meeting: Meeting, must_notice: Bool) {
   records = played_records()
-  for key in tab.stored_keys(:local) {
-    if key.starts_with(slot) { tab.store(:local, key, none) }
-  }
-
+  erase_progress(tab)
   tab.reload()
   is_heard = meeting == :while_open
-  tab.store(:local, slot, text_of(records), is_heard: is_heard)
-  tab.store(:local, slot, damaged, is_heard: is_heard)
+  store_text(tab, text_of(records), is_heard: is_heard)
+  store_text(tab, damaged, is_heard: is_heard)
   if meeting == :on_opening { tab.reload() }
   tab.press("a")
-  if must_notice { expect tab.is_visible(message) }
+  if must_notice { expect tab.is_visible(damage_message) }
   tab.press("r")
-  if must_notice { expect tab.stored(:local, "{slot}.unread") == damaged }
+  if must_notice { expect kept_aside(tab) == damaged }
   kept = json.decode<Progress>(saved_text(tab))
   for (code, record) in records {
     is_whole = damaged.contains("\"{code}\":{json.encode(record)}")

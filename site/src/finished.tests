@@ -3,6 +3,7 @@ import test_tabs { BrowserTab, css, open_tab }
 import ./drafts { ambiguous_draft, sample_code, sample_draft, sample_keys }
 import ./painting { click_square, finish, make_sample, open_draft, open_maker }
 import ./playing { advice, gauges, press_keys, solve_first_lesson }
+import ./storing { saved_text, store_text }
 
 with test_tabs
 
@@ -88,8 +89,8 @@ test "Finish keeps the progress that was rescued from damage" {
   tab.visit("/?puzzle=1")
   solve_first_lesson(tab)
   tab.visit("/?make")
-  text = tab.stored(:local, "two-trays-progress") else panic("nothing is saved")
-  tab.store(:local, "two-trays-progress", "{text},", is_heard: each(true, false))
+  text = saved_text(tab)
+  store_text(tab, "{text},", is_heard: each(true, false))
   tab.click("Finish")
   tab.reload()
   tab.click("Puzzles")

@@ -8,6 +8,7 @@ import ./kit { Side }
 import ./painting { draft_key, expect_hints_paint, grids, middle_of, open_maker, paint, pin_at }
 import ./paints { Paint }
 import ./playing { advice, heading }
+import ./storing { store_text }
 
 with test_tabs
 
@@ -177,7 +178,7 @@ test "a title that's wider than the window fits too" {
   set_time_limit(240s)
   window = each((375, 720), (740, 360))
   tab = open_phone(window)
-  tab.store(:local, "two-trays-progress", "?")
+  store_text(tab, "?")
   tab.visit(titled_address("‱".repeat(24)))
   expect_in_window(tab, ".damage, .menu button", window)
   tab.tap("Hint")

@@ -1,5 +1,6 @@
 import test_tabs { css, open_blank_tab, open_tab }
 import ./playing { gauges, press_keys, solve_first_lesson }
+import ./storing { store_text }
 
 with test_tabs
 
@@ -39,11 +40,7 @@ test "a saved pair that doesn't fit is left on the shelf" {
   good = `{"pin":{"x":0,"y":0},"turn":1}`
   bad = each(good, `{"pin":{"x":-9223372036854775808,"y":0},"turn":0}`)
   tab = open_blank_tab()
-  tab.store(
-    :local,
-    "two-trays-progress",
-    `{"records":{"1":{"placement":[` + "{good},{bad},{good}" + `]}}}`,
-  )
+  store_text(tab, `{"records":{"1":{"placement":[` + "{good},{bad},{good}" + `]}}}`)
   tab.visit("/")
   expect gauges(tab) == "4 of 7, 3 of 8"
 }

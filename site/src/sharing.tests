@@ -5,6 +5,7 @@ import ./grid
 import ./link
 import ./outline
 import ./playing { advice, gauges, heading, listed_titles, picture, press_keys }
+import ./storing { damage_message, saved_text, store_text }
 
 with test_tabs
 
@@ -68,11 +69,11 @@ test "Puzzles lists a homemade puzzle once it's been played, by its trays and wi
 test "damage to another record doesn't cost a homemade puzzle its own" {
   tab = open_sample()
   press_keys(tab, sample_keys)
-  text = tab.stored(:local, "two-trays-progress") else panic("nothing is saved")
-  tab.store(:local, "two-trays-progress", text.replace(`{"records":{`, `{"records":{"1":{{,`))
+  text = saved_text(tab)
+  store_text(tab, text.replace(`{"records":{`, `{"records":{"1":{{,`))
   tab.reload()
   expect gauges(tab) == "13 of 13, 12 of 12"
-  expect tab.is_visible("Some saved progress couldn't be read")
+  expect tab.is_visible(damage_message)
 }
 
 test "a link that's cut, changed, added to or fails a check is a bad link" {
@@ -129,7 +130,7 @@ test "a record with no title, or one that can't be read, is listed with its meda
   tab = playing.open_muted()
   played = `"placement":[null,null,null],"tried":[],"hints_taken":0,"medal":"solved_unaided"`
   record = `{` + played + `,"is_own":false` + title + `}`
-  tab.store(:local, "two-trays-progress", `{"records":{"` + sample_code + `":` + record + `}}`)
+  store_text(tab, `{"records":{"` + sample_code + `":` + record + `}}`)
   tab.reload()
   expect listed_titles(tab) == ["A homemade puzzle"] and tab.count(css(".damage")) == 0
   tab.click("Puzzles")

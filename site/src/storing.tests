@@ -1,7 +1,38 @@
-// The saved progress that several tests use.
+// Reads and writes the browser's saved progress, and has the records that several tests use.
+import json
+import test_tabs { BrowserTab }
 import ./catalog { Name }
 import ./game { Game }
-import ./progress { Record }
+import ./progress { Progress, Record }
+
+// This is written out, and not taken from the page, since what people have saved is under it.
+const progress_key = "two-trays-progress"
+
+pub const damage_message = "Some saved progress couldn't be read"
+
+pub fn stored_text(tab: BrowserTab) -> Text? { tab.stored(:local, progress_key) }
+
+// The same, where something has to have been saved.
+pub fn saved_text(tab: BrowserTab) -> Text { stored_text(tab) else panic("nothing is saved") }
+
+pub fn stored_progress(tab: BrowserTab) -> Progress {
+  json.decode<Progress>(stored_text(tab) else return Progress {})
+}
+
+// The first damaged text that the page kept aside.
+pub fn kept_aside(tab: BrowserTab) -> Text? { tab.stored(:local, "{progress_key}.unread") }
+
+// Writes as another tab would. A tab that's frozen doesn't hear of it.
+pub fn store_text(tab: BrowserTab, text: Str?, is_heard: Bool = true) {
+  tab.store(:local, progress_key, text, is_heard: is_heard)
+}
+
+// Erases the progress, and whatever was kept aside.
+pub fn erase_progress(tab: BrowserTab) {
+  for key in tab.stored_keys(:local) {
+    if key.starts_with(progress_key) { tab.store(:local, key, none) }
+  }
+}
 
 // Each of these has trays and notes, and the first two have a star.
 pub fn played_records() -> List<(Text, Record)> {

@@ -2,6 +2,7 @@
 import random
 import test_tabs { BrowserTab, css }
 import ./playing { advice, gauges, open_muted, press_keys }
+import ./storing { store_text, stored_text }
 
 with test_tabs
 
@@ -21,8 +22,6 @@ fn play(tab: BrowserTab, move: Move) {
 
 fn trays_and_notes(tab: BrowserTab) -> Text { "{gauges(tab)} {tab.texts(css(".answer")).join("")}" }
 
-fn saved(tab: BrowserTab) -> Text? { tab.stored(:local, "two-trays-progress") }
-
 // Tabs are slow to open, so this draws a few long games and not many short ones.
 test "moves that are shared among tabs come to the same as they do in one" {
   set_time_limit(120s)
@@ -33,7 +32,7 @@ test "moves that are shared among tabs come to the same as they do in one" {
     (mover, move) = (tabs[rng.below(tabs.size)], Move.all[rng.below(Move.all.size)])
     play(mover, move)
     play(lone, move)
-    expect saved(mover) == saved(lone)
+    expect stored_text(mover) == stored_text(lone)
     for tab in tabs { expect trays_and_notes(tab) == trays_and_notes(lone) }
   }
 }
@@ -42,7 +41,7 @@ const amber_down = `{"records":{"1":{"placement":[{"pin":{"x":0,"y":0},"turn":1}
 
 test "a tab that missed another's save catches up before it moves" {
   tab = open_muted()
-  tab.store(:local, "two-trays-progress", amber_down, is_heard: false)
+  store_text(tab, amber_down, is_heard: false)
   play(tab, :place_blue)
   expect gauges(tab) == "7 of 7, 8 of 8"
 }
@@ -73,7 +72,7 @@ test "a game goes on when its saves are refused or erased" {
   is_full = each(true, false)
   tab.set_storage_full(is_full)
   play(tab, :place_amber)
-  if not is_full { tab.store(:local, "two-trays-progress", none) }
+  if not is_full { store_text(tab, none) }
   play(tab, :place_blue)
   expect gauges(tab) == "7 of 7, 8 of 8"
 }

@@ -3,6 +3,7 @@ import test_tabs { BrowserTab, css, open_tab }
 import ./drafts { sample_code, sample_draft, sample_keys, sample_painting, titled_address }
 import ./painting { draft_key, finish, grids, make_sample, open_draft, open_maker }
 import ./playing { advice, gauges, heading, listed_titles, press_button, press_keys, tab_to }
+import ./storing { saved_text, store_text }
 
 with test_tabs
 
@@ -143,9 +144,9 @@ test "typing a title in one tab and playing in another lose neither" {
 test "typing a title keeps the progress that was rescued from damage" {
   set_time_limit(120s)
   tab = finish_sample()
-  text = tab.stored(:local, "two-trays-progress") else panic("nothing is saved")
+  text = saved_text(tab)
   damaged = text.replace(`{"records":{`, `{"records":{"1":{"medal":"solved"},,`)
-  tab.store(:local, "two-trays-progress", damaged, is_heard: each(true, false))
+  store_text(tab, damaged, is_heard: each(true, false))
   tab.type("Title", "Tea")
   tab.reload()
   expect listed_titles(tab) == ["Tea"]

@@ -1,5 +1,4 @@
 // Progress that's waiting to be saved, since storage was full.
-import json
 import random
 import test_tabs { BrowserTab, css, open_tab }
 import ./catalog
@@ -8,11 +7,11 @@ import ./painting { open_draft }
 import ./playing {
   advice, gauges, listed_titles, medals, open_muted, press_keys, solve_first_lesson,
 }
-import ./progress { Medal, Progress }
+import ./progress { Medal }
+import ./storing { kept_aside, saved_text, store_text, stored_progress }
 
 with test_tabs
 
-const slot = "two-trays-progress"
 const notice = "Your changes couldn't be saved on this device"
 
 fn is_failing(tab: BrowserTab) -> Bool { tab.has_text(css("body"), notice) }
@@ -56,7 +55,7 @@ test "just picking a pair up saves what was waiting, and doesn't list the puzzle
   win_unsaved_star(tab)
   choose_lesson(tab, 2)
   tab.press("a")
-  expect not is_failing(tab) and stored(tab).records.keys() == ["1"]
+  expect not is_failing(tab) and stored_progress(tab).records.keys() == ["1"]
   tab.reload()
   expect medals(tab) == "★--"
 }
@@ -83,13 +82,13 @@ test "damage that comes while a tab is waiting costs no medal, and is kept aside
   second = open_muted()
   solve_with_hints(second, 2)
   second.close()
-  text = first.stored(:local, slot) else panic("nothing is saved")
+  text = saved_text(first)
   damaged = text.replace(`"records"`, each(`"recorxs"`, `records"`))
-  first.store(:local, slot, damaged, is_heard: each(true, false))
+  store_text(first, damaged, is_heard: each(true, false))
   choose_lesson(first, 3)
   first.press("a")
   first.reload()
-  expect medals(first) == "★✓-" and first.stored(:local, "{slot}.unread") == damaged
+  expect medals(first) == "★✓-" and kept_aside(first) == damaged
 }
 
 test "a Finish and a title that were waiting are saved, and leave another tab's trays alone" {
@@ -105,7 +104,7 @@ test "a Finish and a title that were waiting are saved, and leave another tab's 
   maker.press("b")
   player.reload()
   expect gauges(player) == "4 of 13, 3 of 12" and listed_titles(player) == ["Te"]
-  expect stored(player).records.get(sample_code)?.is_own == true
+  expect stored_progress(player).records.get(sample_code)?.is_own == true
 }
 
 test "trays that were waiting don't undo a title that another tab has given" {
@@ -119,10 +118,6 @@ test "trays that were waiting don't undo a title that another tab has given" {
   player.press("b")
   maker.click("Play")
   expect gauges(maker) == "4 of 13, 3 of 12" and listed_titles(maker) == ["Tea"]
-}
-
-fn stored(tab: BrowserTab) -> Progress {
-  json.decode<Progress>(tab.stored(:local, slot) else return Progress {})
 }
 
 // What one tab has done since it last moved with room to save.
@@ -158,12 +153,12 @@ test "any move with room saves every medal that its tab has won, and undoes no o
       choose_lesson(tab, own.lesson)
     }
 
-    before = stored(tab)
+    before = stored_progress(tab)
     make_random_move(tab, own.lesson, edit rng)
     edit best = own.medals.get_or_insert(own.lesson, :unsolved)
     if Int(medal_on_show(tab)) > Int(best) { best = medal_on_show(tab) }
     if is_full { continue }
-    after = stored(tab)
+    after = stored_progress(tab)
     expect not is_failing(tab)
     for lesson in 1..=3 {
       (code, name) = ("{lesson}", catalog.Name.lesson(lesson))
