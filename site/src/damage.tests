@@ -3,7 +3,7 @@ import json
 import random { Rng }
 import test_tabs { BrowserTab, css }
 import ./drafts { sample_draft }
-import ./painting { draft_key }
+import ./painting { store_draft }
 import ./playing { gauges, listed_titles, medals, open_muted, press_keys, solve_first_lesson }
 import ./progress { Progress, Record }
 import ./storing {
@@ -98,7 +98,7 @@ test "Finish saves what was rescued from text that's cut short, with no title ty
   tab = win_two_medals()
   text = saved_text(tab)
   store_text(tab, text[..text.size - 20])
-  tab.store(:local, draft_key, json.encode(sample_draft()))
+  store_draft(tab, sample_draft())
   tab.visit("/?make")
   tab.click("Finish")
   tab.click("Close")

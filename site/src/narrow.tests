@@ -1,6 +1,8 @@
 // From 320 pixels wide, every button is whole, and nothing scrolls sideways.
 import test_tabs { BoundingBox, BrowserTab, css }
-import ./painting { open_by_touch }
+import ./drafts { sample_draft }
+import ./painting { store_draft }
+import ./playing { open_by_touch }
 
 with test_tabs
 
@@ -14,6 +16,7 @@ fn open_screen(shown: Screen) -> BrowserTab {
   }
 
   tab = open_by_touch((375, 720), address)
+  store_draft(tab, sample_draft())
   labels: List<Text> = match shown {
     :solved => ["Hint", "Hint"]
     :puzzles => ["Finish", "Close", "Puzzles"]

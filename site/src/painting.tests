@@ -1,20 +1,17 @@
 // Steps and questions that the maker's page tests share. Rows and columns count from 1.
 import json
-import test_tabs { BrowserTab, css, open_blank_tab, open_tab, wait }
+import test_tabs { BrowserTab, css, wait }
 import ./draft { Draft }
-import ./drafts { sample_draft, sample_painting }
+import ./drafts { sample_painting }
 import ./grid
 import ./kit { Side }
 import ./paints { Paint }
-import ./playing
+import ./playing { address_in, advice, open_elsewhere, open_muted, picture }
 
 pub const draft_key = "two-trays-draft"
 
 pub fn open_maker(browser: Str = "tab") -> BrowserTab {
-  tab = open_blank_tab(browser: browser)
-  tab.store(:local, "two-trays-sound", "false")
-  tab.visit("/?make")
-  tab
+  open_muted(address: "/?make", browser: browser)
 }
 
 fn grid_size(tab: BrowserTab) -> Int {
@@ -77,9 +74,11 @@ pub fn make_sample(tab: BrowserTab, order: [Int] = [0, 1, 2]) {
 // Opens the maker on a draft that was saved earlier, which is quicker than making it.
 pub fn open_draft(made: Draft) -> BrowserTab {
   tab = open_maker()
-  tab.store(:local, draft_key, json.encode(made))
+  store_draft(tab, made)
   tab
 }
+
+pub fn store_draft(tab: BrowserTab, made: Draft) { tab.store(:local, draft_key, json.encode(made)) }
 
 // Where a pin is drawn and which way it points, as in "3,1 up".
 pub fn pin_at(tab: BrowserTab, side: Side, paint: Paint) -> Text {
@@ -135,12 +134,11 @@ fn drawn_grid(tab: BrowserTab, side: Side) -> Text {
 
 // Opens a whole link in another browser, and takes six hints.
 pub fn expect_hints_paint(whole_link: Str, painting: (Str, Str)) {
-  query = whole_link.cut('?').1 else panic("the link should have a query")
-  friend = open_tab("/?{query}", browser: "friend")
+  friend = open_elsewhere(whole_link)
   for _ in 0..6 { friend.click("Hint") }
-  expect playing.advice(friend) == "Both trays are full, with 6 hints."
-  expect playing.picture(friend, "left", size: 6).upper_ascii() == painting.0
-  expect playing.picture(friend, "right", size: 6).upper_ascii() == painting.1
+  expect advice(friend) == "Both trays are full, with 6 hints."
+  expect picture(friend, "left", size: 6).upper_ascii() == painting.0
+  expect picture(friend, "right", size: 6).upper_ascii() == painting.1
 }
 
 // Finishes the draft, and gives its link without the host.
@@ -148,16 +146,5 @@ pub fn finish(tab: BrowserTab) -> Text {
   tab.click("Finish")
   whole = tab.value("Link")
   expect whole.starts_with("http") and whole.size <= 150
-  "/?{whole.cut_text("/?").1 else panic("the link should have a query")}"
-}
-
-pub fn open_by_touch(window: (Int, Int), address: Str) -> BrowserTab {
-  tab = open_blank_tab()
-  tab.add_touch_screen()
-  tab.resize(window.0, window.1)
-  tab.set_reduced_motion(true)
-  tab.store(:local, "two-trays-sound", "false")
-  tab.store(:local, draft_key, json.encode(sample_draft()))
-  tab.visit(address)
-  tab
+  address_in(whole)
 }

@@ -1,28 +1,15 @@
 // Making a puzzle with the mouse, and by touch on a phone that's upright or on its side.
-import json
-import test_tabs { BrowserTab, css, open_blank_tab }
+import test_tabs { BrowserTab, css }
 import ./draft { Draft, Plan }
 import ./drafts { ambiguous_draft, large_painting, painted, sample_draft, titled_address }
 import ./grid { Cell }
 import ./kit { Side }
-import ./painting { draft_key, expect_hints_paint, grids, middle_of, open_maker, paint, pin_at }
+import ./painting { expect_hints_paint, grids, middle_of, open_maker, paint, pin_at, store_draft }
 import ./paints { Paint }
-import ./playing { advice, heading }
+import ./playing { advice, heading, open_by_touch }
 import ./storing { store_text }
 
 with test_tabs
-
-fn open_phone(window: (Int, Int)) -> BrowserTab {
-  tab = open_blank_tab()
-  tab.add_touch_screen()
-  tab.resize(window.0, window.1)
-  tab.set_reduced_motion(true)
-  tab.visit("/")
-  tab.tap("Puzzles")
-  expect_in_window(tab, "dialog footer > *", window)
-  tab.tap("Make a puzzle")
-  tab
-}
 
 // They're all in the window, and none is on another.
 fn expect_in_window(tab: BrowserTab, selector: Str, window: (Int, Int)) {
@@ -73,8 +60,8 @@ test "the large painting can be made, tied and finished with the mouse" {
 test "so can it by touch, with no scrolling" {
   set_time_limit(240s)
   window = each((375, 720), (740, 360))
-  tab = open_phone(window)
-  tab.tap("6 by 6")
+  tab = open_by_touch(window, "/")
+  for label in ["Puzzles", "Make a puzzle", "6 by 6"] { tab.tap(label) }
   for pair, color in Paint.all {
     tab.tap(color.title)
     stroke(tab, :left, grid.drawn(large_painting.0, mark: "ABCDEF"[pair]))
@@ -96,7 +83,7 @@ test "so can it by touch, with no scrolling" {
 test "the longest advice and ties fit, and don't move the grids" {
   set_time_limit(120s)
   window = each((375, 720), (740, 360), (1280, 620))
-  tab = open_phone(window)
+  tab = open_by_touch(window, "/?make")
   stage = tab.bounding_box(css("#stage"))
   var far = sample_draft()
   far.put_pin(Cell(0, 3))
@@ -107,7 +94,7 @@ test "the longest advice and ties fit, and don't move the grids" {
     ambiguous_draft(),
     painted("AAAA BB.. B... ....", "AAA. .ABB ...B ...B"),
   ] {
-    tab.store(:local, draft_key, json.encode(made))
+    store_draft(tab, made)
     if made.plans[0].pose is none and tab.is_enabled("Tie them for me") {
       tab.tap("Tie them for me")
     }
@@ -120,7 +107,7 @@ test "the longest advice and ties fit, and don't move the grids" {
 
 test "a second finger doesn't paint, and a stroke that's interrupted is one step" {
   set_time_limit(120s)
-  tab = open_phone((375, 720))
+  tab = open_by_touch((375, 720), "/?make")
   tab.finger_down(css("#stage"), 0.0, 0.0)
   tab.finger_down(css("#stage"), 3.0, 3.0, finger: 2)
   tab.finger_move(css("#stage"), 2.0, 3.0, finger: 2)
@@ -133,8 +120,18 @@ test "a second finger doesn't paint, and a stroke that's interrupted is one step
   expect tab.is_disabled("Clear")
 }
 
+test "the way from Puzzles to the maker is in the window" {
+  set_time_limit(120s)
+  window = each((320, 720), (360, 720), (375, 720), (740, 360), (1280, 620))
+  tab = open_by_touch(window, "/")
+  tab.tap("Puzzles")
+  expect_in_window(tab, "dialog footer > *", window)
+  tab.tap("Make a puzzle")
+  expect heading(tab) == "Make a puzzle"
+}
+
 test "the maker's controls shrink to fit a narrow phone" {
-  tab = open_phone((each(320, 360), 720))
+  tab = open_by_touch((each(320, 360), 720), "/?make")
   expect not tab.overflows_horizontally(css("html, .actions, .tools, .colors"))
 }
 
@@ -159,8 +156,8 @@ fn expect_title_fits(tab: BrowserTab, window: (Int, Int)) {
 test "a long title can be typed and played with no scrolling" {
   set_time_limit(240s)
   window = each((375, 720), (740, 360))
-  tab = open_phone(window)
-  tab.store(:local, draft_key, json.encode(sample_draft()))
+  tab = open_by_touch(window, "/?make")
+  store_draft(tab, sample_draft())
   tab.tap("Finish")
   tab.tap("Title")
   empty_box = tab.bounding_box("Title")
@@ -177,7 +174,7 @@ test "a long title can be typed and played with no scrolling" {
 test "a title that's wider than the window fits too" {
   set_time_limit(240s)
   window = each((375, 720), (740, 360))
-  tab = open_phone(window)
+  tab = open_by_touch(window, "/?make")
   store_text(tab, "?")
   tab.visit(titled_address("‱".repeat(24)))
   expect_in_window(tab, ".damage, .menu button", window)
@@ -187,7 +184,7 @@ test "a title that's wider than the window fits too" {
 
 test "the heading keeps the spaces inside a title" {
   set_time_limit(120s)
-  tab = open_phone((740, 360))
+  tab = open_by_touch((740, 360), "/")
   widths = ["a b", "a     b"].map(title => {
     tab.visit(titled_address(title))
     tab.bounding_box(css(".masthead h2")).width

@@ -4,14 +4,34 @@
 //     A a a     . a A
 //     b b a     b a b
 //     B . .     b b B
-import test_tabs { BrowserTab, css, open_blank_tab, role, wait }
+import test_tabs { BrowserTab, css, open_blank_tab, open_tab, wait }
 
 // Without sound, a tab doesn't need Chromium.
-pub fn open_muted(browser: Str = "tab") -> BrowserTab {
+pub fn open_muted(address: Str = "/?puzzle=1", browser: Str = "tab") -> BrowserTab {
   tab = open_blank_tab(browser: browser)
   tab.store(:local, "two-trays-sound", "false")
-  tab.visit("/?puzzle=1")
+  tab.visit(address)
   tab
+}
+
+// Nothing is animated, so it can be measured at once.
+pub fn open_by_touch(window: (Int, Int), address: Str) -> BrowserTab {
+  tab = open_blank_tab()
+  tab.add_touch_screen()
+  tab.resize(window.0, window.1)
+  tab.set_reduced_motion(true)
+  tab.visit(address)
+  tab
+}
+
+// Opens a whole link in a friend's browser.
+pub fn open_elsewhere(whole_link: Str) -> BrowserTab {
+  open_tab(address_in(whole_link), browser: "friend")
+}
+
+// A whole link without its host.
+pub fn address_in(whole_link: Str) -> Text {
+  "/?{whole_link.cut_text("/?").1 else panic("the link should have a query")}"
 }
 
 pub fn press_keys(tab: BrowserTab, keys: Str) {

@@ -1,8 +1,9 @@
 // A button stays under the finger that taps it, in a window that's too short for the whole page.
 import random
 import test_tabs { BrowserTab, css, wait }
-import ./painting { open_by_touch }
-import ./playing { advice, press_keys }
+import ./drafts { sample_draft }
+import ./painting { store_draft }
+import ./playing { advice, open_by_touch, press_keys }
 
 with test_tabs
 
@@ -94,6 +95,7 @@ test "nor does the tap that solves a puzzle, or the one that undoes that" {
 test "Copy, Play and Close stay put when Copy is tapped" {
   set_time_limit(120s)
   tab = open_by_touch(each((375, 720), (320, 568), (414, 720), (740, 360), (1280, 800)), "/?make")
+  store_draft(tab, sample_draft())
   tab.tap("Finish")
   parts = css("dialog :is(button, a, input, textarea)")
   before = tab.bounding_boxes(parts)

@@ -1,18 +1,11 @@
 // A phone that's held on its side.
-import test_tabs { BrowserTab, css, open_blank_tab, wait }
-import ./playing { gauges }
+import test_tabs { BrowserTab, css, wait }
+import ./playing { gauges, open_by_touch }
 import ./samples { samplers }
 
 with test_tabs
 
-fn open_sideways(code: Str) -> BrowserTab {
-  tab = open_blank_tab()
-  tab.add_touch_screen()
-  tab.resize(740, 360)
-  tab.set_reduced_motion(true)
-  tab.visit("/?puzzle={code}")
-  tab
-}
+const sideways = (740, 360)
 
 // Everything is in the window with nothing else on it, and the squares are large enough.
 fn expect_all_in_view(tab: BrowserTab) {
@@ -31,7 +24,7 @@ fn expect_all_in_view(tab: BrowserTab) {
 
 test "the largest lesson can be played by touch, with no scrolling" {
   set_time_limit(120s)
-  tab = open_sideways("12")
+  tab = open_by_touch(sideways, "/?puzzle=12")
   expect_all_in_view(tab)
   expect tab.texts(css(".summary")).size == 6 and tab.texts(css("button")).size == 22
   tab.finger_down("Flamingo piece", 25.0, 25.0)
@@ -54,7 +47,7 @@ test "the largest lesson can be played by touch, with no scrolling" {
 
 test "every tie's notes fit, and changing advice doesn't move the trays" {
   set_time_limit(120s)
-  tab = open_sideways(samplers[each(0..samplers.size)].code())
+  tab = open_by_touch(sideways, "/?puzzle={samplers[each(0..samplers.size)].code()}")
   stage = tab.bounding_box(css("#stage"))
   for key in ["f", "left", "up", "e", "right", "down"] {
     tab.press(key)
@@ -69,5 +62,6 @@ test "every tie's notes fit, and changing advice doesn't move the trays" {
 
 test "the smaller puzzles fit too" {
   set_time_limit(120s)
-  expect_all_in_view(open_sideways(each("1", "5", "9", "11", "2027-02-28")))
+  code = each("1", "5", "9", "11", "2027-02-28")
+  expect_all_in_view(open_by_touch(sideways, "/?puzzle={code}"))
 }

@@ -2,7 +2,9 @@
 import test_tabs { BrowserTab, css, open_tab }
 import ./drafts { sample_code, sample_draft, sample_keys, sample_painting, titled_address }
 import ./painting { draft_key, finish, grids, make_sample, open_draft, open_maker }
-import ./playing { advice, gauges, heading, listed_titles, press_button, press_keys, tab_to }
+import ./playing {
+  advice, gauges, heading, listed_titles, open_elsewhere, press_button, press_keys, tab_to,
+}
 import ./storing { saved_text, store_text }
 
 with test_tabs
@@ -11,13 +13,6 @@ fn finish_sample() -> BrowserTab {
   tab = open_draft(sample_draft())
   tab.click("Finish")
   tab
-}
-
-fn open_elsewhere(whole_link: Str) -> BrowserTab {
-  open_tab(
-    "/?{whole_link.cut('?').1 else panic("the link should have a query")}",
-    browser: "friend",
-  )
 }
 
 test "a friend sees the title, wins the star, and finds the puzzle by it" {
