@@ -27,13 +27,6 @@ fn edit_second_lesson(tab: BrowserTab, field: Str, number: Str) {
   store_text(tab, "{text[..at]}{number}{text[at + 1..]}")
 }
 
-fn medal_of(tab: BrowserTab, lesson: Int) -> Text {
-  tab.click("Puzzles")
-  medal = tab.name_of(css(".lesson:nth-child({lesson}) .medal"))
-  tab.click("Close")
-  medal
-}
-
 test "only the puzzle whose record is damaged starts afresh, and the page says so" {
   tab = open_muted()
   solve_first_lesson(tab)
@@ -42,13 +35,13 @@ test "only the puzzle whose record is damaged starts afresh, and the page says s
   edit_second_lesson(tab, "turn", "7")
   damaged = saved_text(tab)
   tab.reload()
-  expect medal_of(tab, 1) == "Solved without hints"
+  expect medals(tab) == "1: star"
   expect gauges(tab) == "0 of 8, 0 of 9" and tab.is_visible(damage_message)
   tab.click("Hint")
   expect not tab.is_visible(damage_message)
   tab.reload()
   expect not tab.is_visible(damage_message) and tab.count(css(".pair")) == 1
-  expect medal_of(tab, 1) == "Solved without hints"
+  expect medals(tab) == "1: star"
   tab.visit("/?puzzle=3")
   expect tab.count(css(".pair")) == 1 and kept_aside(tab) == damaged
 }
@@ -66,10 +59,10 @@ test "damage outside every record costs no medal, and the page says so" {
   damaged = saved_text(tab).replace(`"records"`, `"recorxs"`)
   store_text(tab, damaged)
   tab.visit("/?puzzle=4")
-  expect tab.is_visible(damage_message) and medals(tab) == "★✓-"
+  expect tab.is_visible(damage_message) and medals(tab) == "1: star, 2: tick"
   tab.click("Hint")
   tab.reload()
-  expect not tab.is_visible(damage_message) and medals(tab) == "★✓-"
+  expect not tab.is_visible(damage_message) and medals(tab) == "1: star, 2: tick"
   expect kept_aside(tab) == damaged
 }
 
@@ -78,7 +71,7 @@ test "a medal whose field is misspelled doesn't go silently" {
   damaged = saved_text(tab).replace(`"medal":"solved_unaided"`, `"medxl":"solved_unaided"`)
   store_text(tab, damaged)
   tab.visit("/?puzzle=4")
-  expect tab.is_visible(damage_message) and medals(tab) == "-✓-"
+  expect tab.is_visible(damage_message) and medals(tab) == "2: tick"
   tab.click("Hint")
   expect kept_aside(tab) == damaged
 }
@@ -89,7 +82,7 @@ test "what earlier versions saved isn't damaged" {
   expect saved_text(tab).contains(added_since)
   store_text(tab, saved_text(tab).replace(added_since, ""))
   tab.visit("/?puzzle=4")
-  expect not tab.is_visible(damage_message) and medals(tab) == "★✓-"
+  expect not tab.is_visible(damage_message) and medals(tab) == "1: star, 2: tick"
   tab.click("Hint")
   expect kept_aside(tab) is none
 }
@@ -103,7 +96,7 @@ test "Finish saves what was rescued from text that's cut short, with no title ty
   tab.click("Finish")
   tab.click("Close")
   tab.reload()
-  expect medals(tab) == "★--" and listed_titles(tab) == ["A homemade puzzle"]
+  expect medals(tab) == "1: star" and listed_titles(tab) == ["A homemade puzzle"]
 }
 
 test "if nothing can be read, everything starts afresh, and the page says so" {
@@ -113,7 +106,7 @@ test "if nothing can be read, everything starts afresh, and the page says so" {
   expect gauges(tab) == "0 of 7, 0 of 8" and tab.is_visible(damage_message)
   solve_first_lesson(tab)
   tab.reload()
-  expect medal_of(tab, 1) == "Solved without hints" and not tab.is_visible(damage_message)
+  expect medals(tab) == "1: star" and not tab.is_visible(damage_message)
   expect kept_aside(tab) == `{"records":`
 }
 
@@ -127,7 +120,7 @@ test "Hint works with the largest count that can be saved" {
   expect gauges(tab) == "8 of 8, 9 of 9"
   tab.reload()
   expect not tab.is_visible(damage_message)
-  expect medal_of(tab, 2) == "Solved with hints" and medal_of(tab, 1) == "Solved without hints"
+  expect medals(tab) == "1: star, 2: tick"
 }
 
 test "Hint works with a count that can't be read" {
@@ -137,7 +130,7 @@ test "Hint works with a count that can't be read" {
   tab.reload()
   tab.click("Hint")
   tab.click("Hint")
-  expect gauges(tab) == "8 of 8, 9 of 9" and medal_of(tab, 2) == "Solved with hints"
+  expect gauges(tab) == "8 of 8, 9 of 9" and medals(tab) == "2: tick"
 }
 
 test "the message stays until a move is saved, and moves that couldn't be saved go on" {
@@ -151,11 +144,11 @@ test "the message stays until a move is saved, and moves that couldn't be saved 
   tab.set_storage_full(true)
   tab.click("Hint")
   tab.click("Hint")
-  expect tab.is_visible(damage_message) and medal_of(tab, 3) == "Solved with hints"
+  expect tab.is_visible(damage_message) and medals(tab) == "3: tick"
   tab.set_storage_full(false)
   tab.click("Start over")
   tab.reload()
-  expect not tab.is_visible(damage_message) and medal_of(tab, 3) == "Solved with hints"
+  expect not tab.is_visible(damage_message) and medals(tab) == "3: tick"
 }
 
 test "tabs that are open on damaged progress share what's rescued" {
@@ -169,7 +162,7 @@ test "tabs that are open on damaged progress share what's rescued" {
   expect not first.is_visible(damage_message) and gauges(first) == "4 of 7, 3 of 8"
   first.click("Hint")
   second.reload()
-  expect second.count(css(".pair")) == 1 and medal_of(second, 1) == "Solved with hints"
+  expect second.count(css(".pair")) == 1 and medals(second) == "1: tick"
 }
 
 test "a frozen tab catches up with its own rescued record before it moves" {

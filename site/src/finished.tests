@@ -2,18 +2,14 @@
 import test_tabs { BrowserTab, css, open_tab }
 import ./drafts { ambiguous_draft, sample_code, sample_draft, sample_keys }
 import ./painting { click_square, finish, make_sample, open_draft, open_maker }
-import ./playing { advice, gauges, press_keys, solve_first_lesson }
+import ./playing { advice, gauges, listed_titles, medals, press_keys, solve_first_lesson }
 import ./storing { saved_text, store_text }
 
 with test_tabs
 
-// The medal of each homemade puzzle that's listed, and how many are.
-fn listing(tab: BrowserTab) -> (Int, Text) {
-  tab.click("Puzzles")
-  medal = css(".homemade .medal")
-  found = (tab.count(css(".homemade")), if tab.count(medal) == 0 { "" } else { tab.name_of(medal) })
-  tab.click("Close")
-  found
+// Puzzles lists just one homemade puzzle, and has these medals.
+fn expect_listed_once(tab: BrowserTab, shown: Str) {
+  expect listed_titles(tab) == ["A homemade puzzle"] and medals(tab) == shown
 }
 
 test "Finish gives the link, which can be copied, and a friend can win its star" {
@@ -25,7 +21,7 @@ test "Finish gives the link, which can be copied, and a friend can win its star"
   expect tab.copied() == tab.value("Link") and tab.is_visible("Copied.")
   friend = open_tab(address, browser: "friend")
   press_keys(friend, sample_keys)
-  expect listing(friend) == (1, "Solved without hints")
+  expect_listed_once(friend, "homemade: star")
 }
 
 test "Finish can't be used while a check fails" {
@@ -48,15 +44,16 @@ test "the same draft gives the same link, is listed once, and earns its maker a 
   tab = open_draft(sample_draft())
   first = finish(tab)
   tab.click("Close")
-  expect listing(tab) == (1, "")
+  expect_listed_once(tab, "")
   tab.click("Clear")
   make_sample(tab, order: [2, 1, 0])
   expect finish(tab) == first
   tab.click("Play")
   press_keys(tab, sample_keys)
-  expect advice(tab) == "Both trays are full!" and listing(tab) == (1, "Solved by its maker")
+  expect advice(tab) == "Both trays are full!"
+  expect_listed_once(tab, "homemade: maker's tick")
   tab.reload()
-  expect listing(tab) == (1, "Solved by its maker")
+  expect_listed_once(tab, "homemade: maker's tick")
 }
 
 test "a star that was won before Finish stays, and so do the trays" {
@@ -67,10 +64,11 @@ test "a star that was won before Finish stays, and so do the trays" {
   tab.visit("/?make")
   tab.click("Finish")
   tab.click("Play")
-  expect gauges(tab) == "13 of 13, 12 of 12" and listing(tab) == (1, "Solved without hints")
+  expect gauges(tab) == "13 of 13, 12 of 12"
+  expect_listed_once(tab, "homemade: star")
   tab.click("Start over")
   press_keys(tab, sample_keys)
-  expect listing(tab) == (1, "Solved without hints")
+  expect_listed_once(tab, "homemade: star")
 }
 
 test "Finish in one tab rules out the star in another, and leaves its game alone" {
@@ -80,7 +78,7 @@ test "Finish in one tab rules out the star in another, and leaves its game alone
   maker.click("Finish")
   expect player.count(css(".held")) == 1
   press_keys(player, sample_keys)
-  expect listing(player) == (1, "Solved by its maker")
+  expect_listed_once(player, "homemade: maker's tick")
 }
 
 test "Finish keeps the progress that was rescued from damage" {
@@ -93,7 +91,5 @@ test "Finish keeps the progress that was rescued from damage" {
   store_text(tab, "{text},", is_heard: each(true, false))
   tab.click("Finish")
   tab.reload()
-  tab.click("Puzzles")
-  expect tab.name_of(css(".lesson .medal")) == "Solved without hints"
-  expect tab.count(css(".homemade")) == 1
+  expect_listed_once(tab, "1: star")
 }

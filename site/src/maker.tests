@@ -6,7 +6,7 @@ import ./painting {
   click_square, draft_key, grids, make_sample, marked, open_draft, open_maker, paint, pin_at,
 }
 import ./paints { Paint }
-import ./playing { solve_first_lesson }
+import ./playing { medals, solve_first_lesson }
 
 with test_tabs
 
@@ -95,8 +95,7 @@ test "the draft outlasts a change of size, a reload and other puzzles, and damag
   tab.reload()
   expect grids(tab) == (".... .... .... ....", ".... .... .... ....")
   expect tab.count(css(".damage")) == 0
-  tab.click("Puzzles")
-  expect tab.name_of(css(".lesson .medal")) == "Solved without hints"
+  expect medals(tab) == "1: star"
 }
 
 test "Show another displays a second answer, and leaves the draft as it was" {

@@ -1,5 +1,5 @@
 import test_tabs { css, open_blank_tab, open_tab, role }
-import ./playing { gauges, heading, press_keys, solve_first_lesson }
+import ./playing { gauges, heading, medals, press_keys, solve_first_lesson }
 
 with test_tabs
 
@@ -55,11 +55,10 @@ test "today's puzzle goes by the player's own date, and shows its medal" {
   tab = open_blank_tab()
   tab.set_time_zone("Pacific/Honolulu")
   tab.visit("/")
+  expect medals(tab) == ""
   tab.click("Puzzles")
-  expect tab.count(css(".medal")) == 0
   tab.click("Today’s puzzle")
   expect heading(tab) == "Daily puzzle, 2027-02-28"
   for _ in 0..4 { tab.click("Hint") }
-  tab.click("Puzzles")
-  expect tab.name_of(css(".others .medal")) == "Solved with hints"
+  expect medals(tab) == "today: tick"
 }

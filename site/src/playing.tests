@@ -95,13 +95,27 @@ pub fn press_button(tab: BrowserTab, label: Str) {
   tab.press("enter")
 }
 
-// The medals that Puzzles shows for the first three lessons, as in "★✓-".
+// Every medal that Puzzles shows, after its tile, as in "1: star, 2: tick, homemade: maker's tick".
 pub fn medals(tab: BrowserTab) -> Text {
-  tab.click("Puzzles")
-  shown = [1, 2, 3].map(lesson => {
-    tab.texts(css(".lesson:nth-child({lesson}) .medal")).first() else "-"
-  })
+  tiles = List.filled_by(12, index => ("{index + 1}", ".lesson:nth-child({index + 1})"))
+    + [("today", ".others"), ("homemade", ".homemade")]
 
+  var shown = List<Text>()
+  tab.click("Puzzles")
+  for (puzzle, tile) in tiles {
+    medal = css("{tile} .medal")
+    for sign in tab.texts(medal) { shown.push("{puzzle}: {medal_word(sign, tab.name_of(medal))}") }
+  }
+
+  expect tab.count(css(".medal")) == shown.size
   tab.click("Close")
-  shown.join("")
+  shown.join(", ")
+}
+
+// A medal's sign has to agree with what a screen reader says.
+table medal_word(sign: Str, label: Str) -> Str {
+  "★" | "Solved without hints" => "star"
+  "✓" | "Solved with hints"    => "tick"
+  "✓" | "Solved by its maker"  => "maker's tick"
+  _   | _                      => "unknown"
 }

@@ -1,5 +1,5 @@
 import test_tabs { css, open_blank_tab, open_tab }
-import ./playing { gauges, press_keys, solve_first_lesson }
+import ./playing { gauges, medals, press_keys, solve_first_lesson }
 import ./storing { store_text }
 
 with test_tabs
@@ -19,8 +19,7 @@ test "a reload doesn't wipe out a hint" {
   tab.click("Start over")
   tab.reload()
   solve_first_lesson(tab)
-  tab.click("Puzzles")
-  expect tab.name_of(css(".medal")) == "Solved with hints"
+  expect medals(tab) == "1: tick"
 }
 
 test "a medal outlasts other tabs' moves, and the next visit opens the next lesson" {
@@ -32,8 +31,7 @@ test "a medal outlasts other tabs' moves, and the next visit opens the next less
   third.click("Hint")
   first.visit("/")
   expect first.address() == "/?puzzle=2"
-  first.click("Puzzles")
-  expect first.name_of(css(".medal")) == "Solved without hints"
+  expect medals(first) == "1: star"
 }
 
 test "a saved pair that doesn't fit is left on the shelf" {
@@ -52,15 +50,14 @@ test "a hint in one tab costs the star in another" {
   second.click("Start over")
   solve_first_lesson(second)
   expect playing.advice(second) == "Both trays are full, with 1 hint."
-  second.click("Puzzles")
-  expect second.name_of(css(".medal")) == "Solved with hints"
+  expect medals(second) == "1: tick"
 }
 
 test "a star outlasts a hint that's taken when playing again" {
   tab = open_tab("/")
   solve_first_lesson(tab)
-  for label in ["Start over", "Hint", "Hint", "Puzzles"] { tab.click(label) }
-  expect tab.name_of(css(".medal")) == "Solved without hints"
+  for label in ["Start over", "Hint", "Hint"] { tab.click(label) }
+  expect medals(tab) == "1: star"
 }
 
 test "a tab that was left open doesn't wipe out the trays and notes from another" {

@@ -4,7 +4,7 @@ import ./drafts { ambiguous_draft, sample_code, sample_keys, titled_address, typ
 import ./grid
 import ./link
 import ./outline
-import ./playing { advice, gauges, heading, listed_titles, picture, press_keys }
+import ./playing { advice, gauges, heading, listed_titles, medals, picture, press_keys }
 import ./storing { damage_message, saved_text, store_text }
 
 with test_tabs
@@ -54,9 +54,9 @@ test "Puzzles lists a homemade puzzle once it's been played, by its trays and wi
   press_keys(tab, sample_keys)
   tab.visit("/?puzzle=2")
   tab.click("Hint")
+  expect medals(tab) == "homemade: star"
   tab.click("Puzzles")
   expect tab.count(css(".homemade")) == 1 and tab.is_visible("Homemade")
-  expect tab.name_of(css(".homemade .medal")) == "Solved without hints"
   for (side, drawing) in [("left", "###. ###. ###. ####"), ("right", "#### #### #### ....")] {
     expect tab.attribute(css(".homemade .{side}"), "d")
       == outline.path(grid.drawn(drawing), 0.0, 0.3)
@@ -103,9 +103,9 @@ test "the heading goes by the link, and the game is the same under any title" {
   first.reload()
   expect advice(first) == "Both trays are full, with 1 hint."
   expect [first, second, plain].map(heading) == ["For Ann", "For Bob", "A homemade puzzle"]
+  expect medals(second) == "homemade: tick"
   second.click("Puzzles")
   expect second.attribute(css(".homemade"), "aria-current") == "page"
-  expect second.name_of(css(".homemade .medal")) == "Solved with hints"
 }
 
 test "Puzzles lists a puzzle once, by the title that it was last played under" {
@@ -133,6 +133,5 @@ test "a record with no title, or one that can't be read, is listed with its meda
   store_text(tab, `{"records":{"` + sample_code + `":` + record + `}}`)
   tab.reload()
   expect listed_titles(tab) == ["A homemade puzzle"] and tab.count(css(".damage")) == 0
-  tab.click("Puzzles")
-  expect tab.name_of(css(".homemade .medal")) == "Solved without hints"
+  expect medals(tab) == "homemade: star"
 }

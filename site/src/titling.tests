@@ -3,7 +3,7 @@ import test_tabs { BrowserTab, css, open_tab }
 import ./drafts { sample_code, sample_draft, sample_keys, sample_painting, titled_address }
 import ./painting { draft_key, finish, grids, make_sample, open_draft, open_maker }
 import ./playing {
-  advice, gauges, heading, listed_titles, open_elsewhere, press_button, press_keys, tab_to,
+  advice, gauges, heading, listed_titles, medals, open_elsewhere, press_button, press_keys, tab_to,
 }
 import ./storing { saved_text, store_text }
 
@@ -29,8 +29,8 @@ test "a friend sees the title, wins the star, and finds the puzzle by it" {
   friend.reload()
   friend.visit("/?puzzle=1")
   expect listed_titles(friend) == ["Gran’s teapot"]
+  expect medals(friend) == "homemade: star"
   friend.click("Puzzles")
-  expect friend.name_of(css(".homemade .medal")) == "Solved without hints"
   friend.click(css(".homemade"))
   expect heading(friend) == "Gran’s teapot"
 }
@@ -118,8 +118,8 @@ test "a maker wins no star under another title, and Finish offers the one that's
   tab.type("Title", "Mine")
   tab.visit(titled_address("Yours"))
   press_keys(tab, sample_keys)
+  expect medals(tab) == "homemade: maker's tick"
   tab.click("Puzzles")
-  expect tab.name_of(css(".homemade .medal")) == "Solved by its maker"
   tab.click("Make a puzzle")
   tab.click("Finish")
   expect tab.value("Title") == "Yours"
@@ -145,8 +145,7 @@ test "typing a title keeps the progress that was rescued from damage" {
   tab.type("Title", "Tea")
   tab.reload()
   expect listed_titles(tab) == ["Tea"]
-  tab.click("Puzzles")
-  expect tab.name_of(css(".lesson .medal")) == "Solved with hints"
+  expect medals(tab) == "1: tick"
 }
 
 test "the help mentions titles" {

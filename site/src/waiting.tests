@@ -44,9 +44,9 @@ test "once there's room, a tab saves what it had waiting, and keeps what another
   solve_with_hints(first, 3)
   expect not is_failing(first)
   for tab in [first, second] {
-    expect medals(tab) == "★✓✓"
+    expect medals(tab) == "1: star, 2: tick, 3: tick"
     tab.reload()
-    expect medals(tab) == "★✓✓"
+    expect medals(tab) == "1: star, 2: tick, 3: tick"
   }
 }
 
@@ -57,7 +57,7 @@ test "just picking a pair up saves what was waiting, and doesn't list the puzzle
   tab.press("a")
   expect not is_failing(tab) and stored_progress(tab).records.keys() == ["1"]
   tab.reload()
-  expect medals(tab) == "★--"
+  expect medals(tab) == "1: star"
 }
 
 test "if both tabs played one puzzle, the better medal stands, and they share one game again" {
@@ -67,9 +67,10 @@ test "if both tabs played one puzzle, the better medal stands, and they share on
   second = open_muted()
   second.click("Hint")
   second.click("Start over")
-  expect medals(first) == "★--" and medals(second) == "✓--"
+  expect medals(first) == "1: star" and medals(second) == "1: tick"
   solve_with_hints(first, 2)
-  expect medals(second) == "★✓-" and advice(second) == "Both trays are full, with 1 hint."
+  expect medals(second) == "1: star, 2: tick"
+    and advice(second) == "Both trays are full, with 1 hint."
   second.click("Start over")
   choose_lesson(first, 1)
   expect gauges(first) == "0 of 7, 0 of 8"
@@ -88,7 +89,7 @@ test "damage that comes while a tab is waiting costs no medal, and is kept aside
   choose_lesson(first, 3)
   first.press("a")
   first.reload()
-  expect medals(first) == "★✓-" and kept_aside(first) == damaged
+  expect medals(first) == "1: star, 2: tick" and kept_aside(first) == damaged
 }
 
 test "a Finish and a title that were waiting are saved, and leave another tab's trays alone" {
