@@ -1,4 +1,5 @@
 import test_tabs { css, open_tab }
+import ./measuring { box_of, expect_between_sides, expect_within }
 import ./playing { press_keys }
 
 test "the page opens on the first lesson, with its trays empty" with test_tabs {
@@ -43,9 +44,7 @@ test "the largest puzzle fits a phone and a small laptop" with test_tabs {
   tab = open_tab("/?puzzle=12")
   tab.resize(width, height)
   expect not tab.overflows_horizontally(css("html"))
-  for box in tab.bounding_boxes(css("button, .pair-card, .tray")) {
-    expect box.x >= 0.0 and box.x + box.width <= F64(width) and box.y + box.height <= F64(height)
-  }
+  expect_within(tab, "button, .pair-card, .tray", box_of((width, height)))
 }
 
 test "random use never breaks the page" with test_tabs {
@@ -62,7 +61,5 @@ test "each card shows its piece on the left and its partner on the right" with t
 test "the gauges shrink to fit a narrow phone" with test_tabs {
   tab = open_tab("/?puzzle=12")
   tab.resize(320, 720)
-  for box in tab.bounding_boxes(css(".advice, .gauge")) {
-    expect box.x >= 0.0 and box.x + box.width <= 320.0
-  }
+  expect_between_sides(tab, ".advice, .gauge", box_of((320, 720)))
 }

@@ -1,6 +1,7 @@
 // From 320 pixels wide, every button is whole, and nothing scrolls sideways.
-import test_tabs { BoundingBox, BrowserTab, css }
+import test_tabs { BrowserTab, css }
 import ./drafts { sample_draft }
+import ./measuring { box_of, expect_between_sides, upright_phone }
 import ./painting { store_draft }
 import ./playing { open_by_touch }
 
@@ -15,7 +16,7 @@ fn open_screen(shown: Screen) -> BrowserTab {
     :maker | :puzzles | :finish => "/?make"
   }
 
-  tab = open_by_touch((375, 720), address)
+  tab = open_by_touch(upright_phone, address)
   store_draft(tab, sample_draft())
   labels: List<Text> = match shown {
     :solved => ["Hint", "Hint"]
@@ -29,18 +30,12 @@ fn open_screen(shown: Screen) -> BrowserTab {
   tab
 }
 
-fn is_between_sides(inner: BoundingBox, outer: BoundingBox) -> Bool {
-  outer.x <= inner.x and inner.x + inner.width <= outer.x + outer.width
-}
-
 fn expect_buttons_whole(tab: BrowserTab, width: Int, height: Int) {
   tab.resize(width, height)
-  window = BoundingBox { x: 0.0, y: 0.0, width: F64(width), height: F64(height) }
   holder = if tab.count(css("dialog")) > 0 { "dialog" } else { "main" }
-  frame = tab.bounding_box(css(holder))
-  expect is_between_sides(frame, window)
-  buttons = tab.bounding_boxes(css("{holder} :is(button, a, select, input, summary)"))
-  expect buttons.filter(box => not is_between_sides(box, frame)) == []
+  expect_between_sides(tab, holder, box_of((width, height)))
+  buttons = "{holder} :is(button, a, select, input, summary)"
+  expect_between_sides(tab, buttons, tab.bounding_box(css(holder)))
 
   // Nor is a label wider than its button. A card's pieces and marks are meant to hang over.
   expect not tab.overflows_horizontally(css("html, dialog, button:not(.plain)"))

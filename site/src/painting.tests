@@ -5,6 +5,7 @@ import ./draft { Draft }
 import ./drafts { sample_painting }
 import ./grid
 import ./kit { Side }
+import ./measuring { center_of, way }
 import ./paints { Paint }
 import ./playing { address_in, advice, open_elsewhere, open_muted, picture }
 
@@ -87,13 +88,7 @@ pub fn pin_at(tab: BrowserTab, side: Side, paint: Paint) -> Text {
   if tab.count(css(drawn)) == 0 { return "none" }
   (pin, tip) = (tab.bounding_box(css("{drawn} .pin")), tab.bounding_box(css("{drawn} .pointer")))
   (row, column) = square_under(tab, side, pin)
-  across = tip.x + tip.width / 2.0 - pin.x - pin.width / 2.0
-  down = tip.y + tip.height / 2.0 - pin.y - pin.height / 2.0
-  if across.abs() > down.abs() {
-    return "{row},{column} {if across < 0.0 { "left" } else { "right" }}"
-  }
-
-  "{row},{column} {if down < 0.0 { "up" } else { "down" }}"
+  "{row},{column} {way(pin, tip)}"
 }
 
 // The pairs that are marked as at fault, both on the grids and on their cards.
@@ -110,8 +105,8 @@ pub fn square_under(tab: BrowserTab, side: Side, box: test_tabs.BoundingBox) -> 
   first = tab.bounding_box(css(".sheet-{side.name} .blank:first-of-type"))
   pitch = first.width / 0.9
   (
-    ((box.y + box.height / 2.0 - first.y) / pitch).floor().to_int_clamped(-9, 99) + 1,
-    ((box.x + box.width / 2.0 - first.x) / pitch).floor().to_int_clamped(-9, 99) + 1,
+    ((center_of(box).y - first.y) / pitch).floor().to_int_clamped(-9, 99) + 1,
+    ((center_of(box).x - first.x) / pitch).floor().to_int_clamped(-9, 99) + 1,
   )
 }
 

@@ -4,6 +4,7 @@ import ./catalog { Name }
 import ./discovery { Motion }
 import ./grid { Cell }
 import ./kit { Kit }
+import ./measuring { center_of }
 import ./samples { samplers }
 
 with test_tabs
@@ -20,13 +21,9 @@ fn ruler_of(tab: BrowserTab, dealt: Kit, side: Side) -> Ruler {
   sockets = tab.bounding_boxes(css(".tray-{side.name} .socket"))
   pitch = sockets[0].width / 0.9
   first = dealt.tray(side)[0]
-  ruler = Ruler { origin: middle_of(sockets[0]).along(first, -pitch), pitch }
-  expect sockets.map(box => ruler.cell_at(middle_of(box))) == dealt.tray(side)
+  ruler = Ruler { origin: center_of(sockets[0]).along(first, -pitch), pitch }
+  expect sockets.map(box => ruler.cell_at(center_of(box))) == dealt.tray(side)
   ruler
-}
-
-fn middle_of(box: BoundingBox) -> Point {
-  Point { x: box.x + box.width / 2.0, y: box.y + box.height / 2.0 }
 }
 
 fn Ruler.cell_at(self, point: Point) -> Cell {
@@ -49,10 +46,10 @@ fn expect_drawn(tab: BrowserTab, rulers: [Ruler], dealt: Kit, pair: Int, pose: P
     (ruler, cells) = (rulers[Int(side)], dealt.cells(pair, side, pose))
     half = ".pair-{paints.of(pair).name} .half-{side.name}"
     boxes = tab.bounding_boxes(css("{half} .piece :is(path, .square, .pointer)"))
-    expect boxes[2..boxes.size - 1].map(box => ruler.cell_at(middle_of(box))) == cells
+    expect boxes[2..boxes.size - 1].map(box => ruler.cell_at(center_of(box))) == cells
     expect boxes[..2].all(box => ruler.corners_of(box) == grid.bounds(cells))
     Pose { pin, turn } = dealt.half_pose(pair, side, pose)
-    (pointer, way) = (middle_of(boxes[boxes.size - 1]), grid.north.turned(turn))
+    (pointer, way) = (center_of(boxes[boxes.size - 1]), grid.north.turned(turn))
     expect ruler.cell_at(pointer) == pin
     expect ruler.cell_at(pointer.along(way, ruler.pitch / 3.0)) == pin.plus(way)
   }

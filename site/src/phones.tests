@@ -4,31 +4,16 @@ import ./draft { Draft, Plan }
 import ./drafts { ambiguous_draft, large_painting, painted, sample_draft, titled_address }
 import ./grid { Cell }
 import ./kit { Side }
+import ./measuring {
+  expect_all_in_view, expect_apart_in_window, expect_no_scrolling, expect_within, maker_parts,
+  sideways_phone, upright_phone,
+}
 import ./painting { expect_hints_paint, grids, middle_of, open_maker, paint, pin_at, store_draft }
 import ./paints { Paint }
 import ./playing { advice, heading, open_by_touch }
 import ./storing { store_text }
 
 with test_tabs
-
-// They're all in the window, and none is on another.
-fn expect_in_window(tab: BrowserTab, selector: Str, window: (Int, Int)) {
-  boxes = tab.bounding_boxes(css(selector))
-  for index, box in boxes {
-    expect box.x >= 0.0 and box.x + box.width <= F64(window.0)
-    expect box.y >= 0.0 and box.y + box.height <= F64(window.1)
-    expect not boxes[..index].any(other => other.overlaps(box))
-  }
-}
-
-fn expect_all_in_view(tab: BrowserTab, window: (Int, Int)) {
-  expect_in_window(tab, ".sheet, .advice, button:not(.another), select", window)
-  expect tab.bounding_box(css("html")).height <= F64(window.1)
-  expect not tab.overflows_horizontally(
-    css("html, .advice, .tie-words span, .tools button, .actions")
-  )
-  expect tab.bounding_boxes(css(".blank")).all(square => square.width / 0.9 >= 20.0)
-}
 
 // Drags a finger from each square to the next that's beside it, and lifts it to reach any other.
 fn stroke(tab: BrowserTab, side: Side, cells: [Cell]) {
@@ -59,7 +44,7 @@ test "the large painting can be made, tied and finished with the mouse" {
 
 test "so can it by touch, with no scrolling" {
   set_time_limit(240s)
-  window = each((375, 720), (740, 360))
+  window = each(upright_phone, sideways_phone)
   tab = open_by_touch(window, "/")
   for label in ["Puzzles", "Make a puzzle", "6 by 6"] { tab.tap(label) }
   for pair, color in Paint.all {
@@ -73,16 +58,16 @@ test "so can it by touch, with no scrolling" {
   expect pin_at(tab, :left, :amber) == "2,2 right"
   tab.tap("Tie them for me")
   expect advice(tab).starts_with("The draft is ready!") and grids(tab) == large_painting
-  expect_all_in_view(tab, window)
+  expect_all_in_view(tab, maker_parts, window)
   tab.tap("Finish")
   tab.tap("Copy")
-  expect_in_window(tab, "dialog h2, textarea, dialog footer > *", window)
+  expect_apart_in_window(tab, "dialog h2, textarea, dialog footer > *", window)
   expect_hints_paint(tab.value("Link"), large_painting)
 }
 
 test "the longest advice and ties fit, and don't move the grids" {
   set_time_limit(120s)
-  window = each((375, 720), (740, 360), (1280, 620))
+  window = each(upright_phone, sideways_phone, (1280, 620))
   tab = open_by_touch(window, "/?make")
   stage = tab.bounding_box(css("#stage"))
   var far = sample_draft()
@@ -99,7 +84,7 @@ test "the longest advice and ties fit, and don't move the grids" {
       tab.tap("Tie them for me")
     }
 
-    expect_all_in_view(tab, window)
+    expect_all_in_view(tab, maker_parts, window)
     expect tab.bounding_box(css("#stage")) == stage
     expect tab.bounding_box(css(".advice")) == tab.bounding_box(css(".verdict"))
   }
@@ -107,7 +92,7 @@ test "the longest advice and ties fit, and don't move the grids" {
 
 test "a second finger doesn't paint, and a stroke that's interrupted is one step" {
   set_time_limit(120s)
-  tab = open_by_touch((375, 720), "/?make")
+  tab = open_by_touch(upright_phone, "/?make")
   tab.finger_down(css("#stage"), 0.0, 0.0)
   tab.finger_down(css("#stage"), 3.0, 3.0, finger: 2)
   tab.finger_move(css("#stage"), 2.0, 3.0, finger: 2)
@@ -122,10 +107,10 @@ test "a second finger doesn't paint, and a stroke that's interrupted is one step
 
 test "the way from Puzzles to the maker is in the window" {
   set_time_limit(120s)
-  window = each((320, 720), (360, 720), (375, 720), (740, 360), (1280, 620))
+  window = each((320, 720), (360, 720), upright_phone, sideways_phone, (1280, 620))
   tab = open_by_touch(window, "/")
   tab.tap("Puzzles")
-  expect_in_window(tab, "dialog footer > *", window)
+  expect_apart_in_window(tab, "dialog footer > *", window)
   tab.tap("Make a puzzle")
   expect heading(tab) == "Make a puzzle"
 }
@@ -135,27 +120,19 @@ test "the maker's controls shrink to fit a narrow phone" {
   expect not tab.overflows_horizontally(css("html, .actions, .tools, .colors"))
 }
 
-fn is_within(inner: test_tabs.BoundingBox, outer: test_tabs.BoundingBox) -> Bool {
-  outer.x <= inner.x
-    and inner.x + inner.width <= outer.x + outer.width
-    and outer.y <= inner.y
-    and inner.y + inner.height <= outer.y + outer.height
-}
-
 // The heading covers nothing, the page doesn't scroll, and the tile is like a lesson's.
 fn expect_title_fits(tab: BrowserTab, window: (Int, Int)) {
-  expect_in_window(tab, "h1, .masthead h2, .menu button, #stage", window)
-  expect tab.bounding_box(css("html")).height <= F64(window.1)
-  expect not tab.overflows_horizontally(css("html"))
+  expect_apart_in_window(tab, "h1, .masthead h2, .menu button, #stage", window)
+  expect_no_scrolling(tab, window)
   tab.tap("Puzzles")
   tile = tab.bounding_box(css(".homemade"))
-  expect is_within(tab.bounding_box(css(".homemade .puzzle-title")), tile)
+  expect_within(tab, ".homemade .puzzle-title", tile)
   expect (tile.width - tab.bounding_box(css(".lesson:first-child")).width).abs() < 0.1
 }
 
 test "a long title can be typed and played with no scrolling" {
   set_time_limit(240s)
-  window = each((375, 720), (740, 360))
+  window = each(upright_phone, sideways_phone)
   tab = open_by_touch(window, "/?make")
   store_draft(tab, sample_draft())
   tab.tap("Finish")
@@ -164,8 +141,8 @@ test "a long title can be typed and played with no scrolling" {
   tab.type("Title", "W".repeat(24))
   expect tab.bounding_box("Title") == empty_box
   parts = "dialog h2, dialog input, textarea, dialog footer > *"
-  expect_in_window(tab, parts, window)
-  expect tab.bounding_boxes(css(parts)).all(box => is_within(box, tab.bounding_box(css("dialog"))))
+  expect_apart_in_window(tab, parts, window)
+  expect_within(tab, parts, tab.bounding_box(css("dialog")))
   tab.tap("Play")
   expect heading(tab) == "W".repeat(24)
   expect_title_fits(tab, window)
@@ -173,18 +150,18 @@ test "a long title can be typed and played with no scrolling" {
 
 test "a title that's wider than the window fits too" {
   set_time_limit(240s)
-  window = each((375, 720), (740, 360))
+  window = each(upright_phone, sideways_phone)
   tab = open_by_touch(window, "/?make")
   store_text(tab, "?")
   tab.visit(titled_address("‱".repeat(24)))
-  expect_in_window(tab, ".damage, .menu button", window)
+  expect_apart_in_window(tab, ".damage, .menu button", window)
   tab.tap("Hint")
   expect_title_fits(tab, window)
 }
 
 test "the heading keeps the spaces inside a title" {
   set_time_limit(120s)
-  tab = open_by_touch((740, 360), "/")
+  tab = open_by_touch(sideways_phone, "/")
   widths = ["a b", "a     b"].map(title => {
     tab.visit(titled_address(title))
     tab.bounding_box(css(".masthead h2")).width

@@ -1,4 +1,5 @@
-import test_tabs { BoundingBox, BrowserTab, css, open_tab, wait }
+import test_tabs { BrowserTab, css, open_tab, wait }
+import ./measuring { way }
 import ./playing { picture, press_keys }
 
 with test_tabs
@@ -10,16 +11,6 @@ fn pointers(tab: BrowserTab, part: Str) -> List<Text> {
   tips = tab.bounding_boxes(css("{part} .pointer"))
   expect tips.size == pins.size
   List.filled_by(pins.size, index => way(pins[index], tips[index]))
-}
-
-fn way(pin: BoundingBox, tip: BoundingBox) -> Text {
-  across = tip.x + tip.width / 2.0 - (pin.x + pin.width / 2.0)
-  down = tip.y + tip.height / 2.0 - (pin.y + pin.height / 2.0)
-  if across.abs() > down.abs() {
-    return if across > 0.0 { "right" } else { "left" }
-  }
-
-  if down > 0.0 { "down" } else { "up" }
 }
 
 test "a half that hides half a turn shows it by its pointer, and the cards' stay up" {
