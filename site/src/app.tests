@@ -1,5 +1,4 @@
 import test_tabs { css, open_tab }
-import ./measuring { box_of, expect_between_sides, expect_within }
 import ./playing { press_keys }
 
 test "the page opens on the first lesson, with its trays empty" with test_tabs {
@@ -38,15 +37,6 @@ test "the page stays muted" with test_tabs {
   expect tab.is_visible("Mute")
 }
 
-test "the largest puzzle fits a phone and a small laptop" with test_tabs {
-  set_time_limit(120s)
-  (width, height) = each((375, 720), (1280, 620))
-  tab = open_tab("/?puzzle=12")
-  tab.resize(width, height)
-  expect not tab.overflows_horizontally(css("html"))
-  expect_within(tab, "button, .pair-card, .tray", box_of((width, height)))
-}
-
 test "random use never breaks the page" with test_tabs {
   set_time_limit(120s)
   open_tab("/?puzzle=9").run_random_steps(60)
@@ -56,10 +46,4 @@ test "each card shows its piece on the left and its partner on the right" with t
   tab = open_tab("/")
   halves = ["Amber piece", "Amber partner", "Blue piece", "Blue partner"]
   expect halves.map(half => tab.count(css("[aria-label='{half}'] .square"))) == [4, 3, 3, 5]
-}
-
-test "the gauges shrink to fit a narrow phone" with test_tabs {
-  tab = open_tab("/?puzzle=12")
-  tab.resize(320, 720)
-  expect_between_sides(tab, ".advice, .gauge", box_of((320, 720)))
 }

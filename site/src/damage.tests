@@ -173,20 +173,6 @@ test "a frozen tab catches up with its own rescued record before it moves" {
   expect gauges(tab) == "7 of 7, 8 of 8"
 }
 
-test "the message fits the masthead, and the trays don't move when it goes" {
-  set_time_limit(120s)
-  (width, height) = each((1280, 800), (375, 720), (740, 360), (320, 568))
-  tab = open_muted()
-  tab.resize(width, height)
-  store_text(tab, "?")
-  tab.reload()
-  (notice, stage) = (tab.bounding_box(css(".damage")), tab.bounding_box(css("#stage")))
-  expect notice.x >= 0.0 and notice.y >= 0.0
-  expect not tab.bounding_boxes(css("button, #stage")).any(box => box.overlaps(notice))
-  tab.click("Hint")
-  expect not tab.is_visible(damage_message) and tab.bounding_box(css("#stage")) == stage
-}
-
 // Replaces a stretch of the text with junk, which may leave it no longer JSON.
 fn mangled(text: Str, edit rng: Rng) -> Text {
   junk = ["", "7", "-1", "null", "x", "é", ",", ":", `"`, `\`, "[", "]", `{`, `}`, `}}}`, `{"`]

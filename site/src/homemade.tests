@@ -18,7 +18,7 @@ test "the sample is ready, and its answer is what was painted" {
   expect repainted(made.draft, made.puzzle.solution) == sample_draft()
 }
 
-test "each of the ticket's changes to the sample fails its check" {
+test "a small change to the sample fails the check that it breaks" {
   expect fault_of(Draft(4)) == :too_few_pairs
   expect fault_after(it => it.paint(:left, Cell(2, 1), none)) == :broken_half(1, :left)
   expect fault_after(it => it.paint(:left, Cell(1, 0), none)) == :alike_halves(0)

@@ -3,8 +3,11 @@ import test_tabs { BrowserTab, css, open_tab }
 import ./drafts { ambiguous_draft, sample_code, sample_keys, titled_address, typed }
 import ./grid
 import ./link
+import ./measuring { sideways_phone }
 import ./outline
-import ./playing { advice, gauges, heading, listed_titles, medals, picture, press_keys }
+import ./playing {
+  advice, gauges, heading, listed_titles, medals, open_by_touch, picture, press_keys,
+}
 import ./storing { damage_message, saved_text, store_text }
 
 with test_tabs
@@ -134,4 +137,15 @@ test "a record with no title, or one that can't be read, is listed with its meda
   tab.reload()
   expect listed_titles(tab) == ["A homemade puzzle"] and tab.count(css(".damage")) == 0
   expect medals(tab) == "homemade: star"
+}
+
+test "the heading keeps the spaces inside a title" {
+  set_time_limit(120s)
+  tab = open_by_touch(sideways_phone, "/")
+  widths = ["a b", "a     b"].map(title => {
+    tab.visit(titled_address(title))
+    tab.bounding_box(css(".masthead h2")).width
+  })
+
+  expect widths[1] > widths[0]
 }

@@ -1,8 +1,15 @@
-// Painting, Undo and the saved draft.
+// Painting with the mouse and by touch, Undo and the saved draft.
 import test_tabs { BrowserTab, css, open_tab }
-import ./drafts { sample_painting }
-import ./painting { click_square, draft_key, grids, open_maker, paint, point_at_square }
-import ./playing { advice }
+import ./drafts { large_painting, sample_painting }
+import ./measuring {
+  expect_all_in_view, expect_apart_in_window, maker_parts, sideways_phone, upright_phone,
+}
+import ./painting {
+  click_square, draft_key, expect_hints_paint, grids, middle_of, open_maker, paint, pin_at,
+  point_at_square,
+}
+import ./paints { Paint }
+import ./playing { advice, open_by_touch }
 
 with test_tabs
 
@@ -87,4 +94,69 @@ test "painting goes on when its saves are refused" {
   for column in 2..=4 { click_square(tab, :left, 1, column) }
   tab.click("Undo")
   expect grids(tab) == ("AAA. .... .... ....", blank)
+}
+
+// Drags a finger from each square to the next that's beside it, and lifts it to reach any other.
+fn drag_finger(tab: BrowserTab, side: Side, cells: [Cell]) {
+  for index, cell in cells {
+    (x, y) = middle_of(tab, side, cell.y + 1, cell.x + 1)
+    if index > 0 and grid.is_connected(cells[index - 1..index + 1]) {
+      tab.finger_move(css("#stage"), x, y)
+      continue
+    }
+
+    if index > 0 { tab.finger_up() }
+    tab.finger_down(css("#stage"), x, y)
+  }
+
+  tab.finger_up()
+}
+
+test "the large painting can be made, tied and finished with the mouse" {
+  set_time_limit(240s)
+  tab = open_maker()
+  tab.click("6 by 6")
+  paint(tab, large_painting)
+  tab.click("Tie them for me")
+  expect advice(tab).starts_with("The draft is ready!") and grids(tab) == large_painting
+  tab.click("Finish")
+  expect_hints_paint(tab.value("Link"), large_painting)
+}
+
+test "so can it by touch, with no scrolling" {
+  set_time_limit(240s)
+  window = each(upright_phone, sideways_phone)
+  tab = open_by_touch(window, "/")
+  for label in ["Puzzles", "Make a puzzle", "6 by 6"] { tab.tap(label) }
+  for pair, color in Paint.all {
+    tab.tap(color.title)
+    drag_finger(tab, :left, grid.drawn(large_painting.0, mark: "ABCDEF"[pair]))
+    drag_finger(tab, :right, grid.drawn(large_painting.1, mark: "ABCDEF"[pair]))
+  }
+
+  tab.tap("Pin")
+  for _ in 0..2 { drag_finger(tab, :left, [Cell(1, 1)]) }
+  expect pin_at(tab, :left, :amber) == "2,2 right"
+  tab.tap("Tie them for me")
+  expect advice(tab).starts_with("The draft is ready!") and grids(tab) == large_painting
+  expect_all_in_view(tab, maker_parts, window)
+  tab.tap("Finish")
+  tab.tap("Copy")
+  expect_apart_in_window(tab, "dialog h2, textarea, dialog footer > *", window)
+  expect_hints_paint(tab.value("Link"), large_painting)
+}
+
+test "a second finger doesn't paint, and a stroke that's interrupted is one step" {
+  set_time_limit(120s)
+  tab = open_by_touch(upright_phone, "/?make")
+  tab.finger_down(css("#stage"), 0.0, 0.0)
+  tab.finger_down(css("#stage"), 3.0, 3.0, finger: 2)
+  tab.finger_move(css("#stage"), 2.0, 3.0, finger: 2)
+  tab.finger_up(finger: 2)
+  tab.finger_move(css("#stage"), 2.0, 0.0)
+  tab.cancel_touch()
+  drag_finger(tab, :left, [Cell(0, 2)])
+  expect grids(tab).0 == "AAA. .... A... ...."
+  for _ in 0..2 { tab.tap("Undo") }
+  expect tab.is_disabled("Clear")
 }

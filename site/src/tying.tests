@@ -9,7 +9,7 @@ fn outcome_for(painting: Draft, seed: Int = 0) -> Outcome {
   tie_up(painting, edit rng, () => true)
 }
 
-test "the ticket's large painting is tied, with varied ties and pointers" (seed: u32) {
+test "the large painting is tied, with varied ties and pointers" (seed: u32) {
   set_time_limit(120s)
   :tied(made) = outcome_for(painted(large_painting.0, large_painting.1), seed: seed)
     else panic("it should be tied")
