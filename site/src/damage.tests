@@ -1,14 +1,14 @@
 // Saved progress that has been damaged or edited by hand.
 import json
 import random { Rng }
-import test_tabs { BrowserTab, css }
+import test_tabs { BrowserTab, css, open_blank_tab }
 import ./drafts { sample_draft }
 import ./painting { store_draft }
 import ./playing { gauges, listed_titles, medals, open_muted, press_keys, solve_first_lesson }
 import ./progress { Progress, Record }
 import ./storing {
-  damage_message, erase_progress, fields, has_lost_field, kept_aside, played_records, saved_text,
-  store_text,
+  amber_in_place, damage_message, erase_progress, far_off_the_grid, fields, has_lost_field,
+  kept_aside, played_records, saved_text, store_text, stored_progress,
 }
 
 with test_tabs
@@ -167,10 +167,19 @@ test "tabs that are open on damaged progress share what's rescued" {
 
 test "a frozen tab catches up with its own rescued record before it moves" {
   tab = open_muted()
-  amber_down = `{"placement":[{"pin":{"x":0,"y":0},"turn":1},null]}`
-  store_text(tab, `{"records":{"2":7,"1":` + amber_down + `}}`, is_heard: false)
+  trays_alone = `"1":{"placement":[` + amber_in_place + `,null]}`
+  damaged = `{"records":{` + each(`"2":7,`, "") + trays_alone + `}}`
+  store_text(tab, damaged, is_heard: false)
   press_keys(tab, "b left down r enter")
-  expect gauges(tab) == "7 of 7, 8 of 8"
+  expect gauges(tab) == "7 of 7, 8 of 8" and kept_aside(tab) == damaged
+}
+
+test "a rescued pair that doesn't fit is left on the shelf" {
+  places = "{amber_in_place},{each(amber_in_place, far_off_the_grid)},{amber_in_place}"
+  tab = open_blank_tab()
+  store_text(tab, `{"records":{"1":{"placement":[` + places + `]}}}`)
+  tab.visit("/")
+  expect gauges(tab) == "4 of 7, 3 of 8" and tab.is_visible(damage_message)
 }
 
 // Replaces a stretch of the text with junk, which may leave it no longer JSON.
@@ -184,26 +193,42 @@ fn mangled(text: Str, edit rng: Rng) -> Text {
 // When a tab comes across the damage. One that was frozen has also missed the saves before it.
 type Meeting = on_opening | while_open | after_freezing
 
+// The played records are saved, and then replaced by this text.
+fn meet_damage(tab: BrowserTab, damaged: Str, meeting: Meeting) {
+  erase_progress(tab)
+  tab.reload()
+  is_heard = meeting == :while_open
+  store_text(tab, text_of(played_records()), is_heard: is_heard)
+  store_text(tab, damaged, is_heard: is_heard)
+  if meeting == :on_opening { tab.reload() }
+}
+
+fn text_of(records: [(Text, Record)]) -> Text {
+  json.encode(Progress { records: Map.of(records, entry => entry) })
+}
+
+// What's saved now has each of the played records that's whole in this text.
+fn expect_whole_records_kept(tab: BrowserTab, text: Str) {
+  kept = stored_progress(tab)
+  for (code, record) in played_records() {
+    is_whole = text.contains("\"{code}\":{json.encode(record)}")
+    if is_whole { expect kept.records.get(code) == record }
+  }
+}
+
 test "damage to one record never costs another puzzle its medal, trays or notes" {
   set_time_limit(480s)
   meeting = Meeting.all[each(0..Meeting.all.size)]
   var rng = random.new(Int(meeting))
   (tab, records) = (open_muted(), played_records())
   for _ in 0..30 {
-    store_text(tab, none)
-    tab.reload()
     var members = records.map(((code, record)) => "\"{code}\":{json.encode(record)}")
-    is_heard = meeting == :while_open
-    store_text(tab, `{"records":{` + members.join(",") + `}}`, is_heard: is_heard)
     victim = rng.below(members.size)
     members[victim] = mangled(members[victim], edit rng)
-    store_text(tab, `{"records":{` + members.join(",") + `}}`, is_heard: is_heard)
-    if meeting == :on_opening { tab.reload() }
+    damaged = `{"records":{` + members.join(",") + `}}`
+    meet_damage(tab, damaged, meeting)
     tab.click("Hint")
-    kept = json.decode<Progress>(saved_text(tab))
-    for index, (code, record) in records {
-      expect index == victim or kept.records.get(code) == record
-    }
+    expect_whole_records_kept(tab, damaged)
   }
 }
 
@@ -229,28 +254,17 @@ fn with_field_spoiled(text: Str, field: Str) -> List<Text> {
 
 // The page meets this damage and makes a move, which has to save every record that's still whole.
 fn expect_survives(tab: BrowserTab, damaged: Str, meeting: Meeting, must_notice: Bool) {
-  records = played_records()
-  erase_progress(tab)
-  tab.reload()
-  is_heard = meeting == :while_open
-  store_text(tab, text_of(records), is_heard: is_heard)
-  store_text(tab, damaged, is_heard: is_heard)
-  if meeting == :on_opening { tab.reload() }
+  meet_damage(tab, damaged, meeting)
   tab.press("a")
   if must_notice { expect tab.is_visible(damage_message) }
   tab.press("r")
   if must_notice { expect kept_aside(tab) == damaged }
-  kept = json.decode<Progress>(saved_text(tab))
-  for (code, record) in records {
-    is_whole = damaged.contains("\"{code}\":{json.encode(record)}")
-    if is_whole or (must_notice and meeting == :while_open) {
-      expect kept.records.get(code) == record
-    }
-  }
-}
+  expect_whole_records_kept(tab, damaged)
 
-fn text_of(records: [(Text, Record)]) -> Text {
-  json.encode(Progress { records: Map.of(records, entry => entry) })
+  // A tab that had read the records goes on with its own copies.
+  if must_notice and meeting == :while_open {
+    expect_whole_records_kept(tab, text_of(played_records()))
+  }
 }
 
 test "damage to any field is noticed, and costs no record that's whole or was read before" {

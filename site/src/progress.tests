@@ -1,6 +1,6 @@
 import test_tabs { css, open_blank_tab, open_tab }
 import ./playing { gauges, medals, press_keys, solve_first_lesson }
-import ./storing { store_text }
+import ./storing { amber_in_place, damage_message, far_off_the_grid, first_lesson_with, store_text }
 
 with test_tabs
 
@@ -35,12 +35,11 @@ test "a medal outlasts other tabs' moves, and the next visit opens the next less
 }
 
 test "a saved pair that doesn't fit is left on the shelf" {
-  good = `{"pin":{"x":0,"y":0},"turn":1}`
-  bad = each(good, `{"pin":{"x":-9223372036854775808,"y":0},"turn":0}`)
+  bad = each(amber_in_place, far_off_the_grid)
   tab = open_blank_tab()
-  store_text(tab, `{"records":{"1":{"placement":[` + "{good},{bad},{good}" + `]}}}`)
+  store_text(tab, first_lesson_with("{amber_in_place},{bad},{amber_in_place}"))
   tab.visit("/")
-  expect gauges(tab) == "4 of 7, 3 of 8"
+  expect gauges(tab) == "4 of 7, 3 of 8" and not tab.is_visible(damage_message)
 }
 
 test "a hint in one tab costs the star in another" {

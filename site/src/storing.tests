@@ -34,6 +34,17 @@ pub fn erase_progress(tab: BrowserTab) {
   }
 }
 
+// Where lesson 1's answer has Amber, as it's saved.
+pub const amber_in_place = `{"pin":{"x":0,"y":0},"turn":1}`
+
+pub const far_off_the_grid = `{"pin":{"x":-9223372036854775808,"y":0},"turn":0}`
+
+// Text that isn't damaged, in which lesson 1's pairs have these places.
+pub fn first_lesson_with(places: Str) -> Text {
+  rest = `"tried":[],"hints_taken":0,"medal":"unsolved","is_own":false,"title_code":""`
+  `{"records":{"1":{"placement":[` + places + "]," + rest + `}}}`
+}
+
 // Each of these has trays and notes, and the first two have a star.
 pub fn played_records() -> List<(Text, Record)> {
   var records = List<(Text, Record)>()

@@ -2,7 +2,7 @@
 import random
 import test_tabs { BrowserTab, css }
 import ./playing { advice, gauges, open_muted, press_keys }
-import ./storing { store_text, stored_text }
+import ./storing { amber_in_place, first_lesson_with, kept_aside, store_text, stored_text }
 
 with test_tabs
 
@@ -37,13 +37,11 @@ test "moves that are shared among tabs come to the same as they do in one" {
   }
 }
 
-const amber_down = `{"records":{"1":{"placement":[{"pin":{"x":0,"y":0},"turn":1},null]}}}`
-
 test "a tab that missed another's save catches up before it moves" {
   tab = open_muted()
-  store_text(tab, amber_down, is_heard: false)
+  store_text(tab, first_lesson_with("{amber_in_place},null"), is_heard: false)
   play(tab, :place_blue)
-  expect gauges(tab) == "7 of 7, 8 of 8"
+  expect gauges(tab) == "7 of 7, 8 of 8" and kept_aside(tab) is none
 }
 
 test "Undo can't bring back trays from before another tab's move" {
