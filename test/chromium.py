@@ -89,7 +89,7 @@ class Tab:
         return self.evaluate(
             f"document.querySelector({json.dumps(selector)}).getBoundingClientRect().toJSON()")
 
-    def point(self, step, x, y):
+    def point(self, step, x, y, button="left"):
         """The step is "down", "move" or "up", for the finger or else the mouse."""
         if self.by_touch:
             kind = {"down": "touchStart", "move": "touchMove", "up": "touchEnd"}[step]
@@ -97,7 +97,7 @@ class Tab:
             self.call("Input.dispatchTouchEvent", type=kind, touchPoints=fingers)
         else:
             kind = {"down": "mousePressed", "move": "mouseMoved", "up": "mouseReleased"}[step]
-            self.call("Input.dispatchMouseEvent", type=kind, x=x, y=y, button="left", clickCount=1)
+            self.call("Input.dispatchMouseEvent", type=kind, x=x, y=y, button=button, clickCount=1)
 
     def press(self, key):
         for kind in ["keyDown", "keyUp"]:

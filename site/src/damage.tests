@@ -110,6 +110,18 @@ test "if nothing can be read, everything starts afresh, and the page says so" {
   expect kept_aside(tab) == `{"records":`
 }
 
+test "a second damaged text is kept aside too, under a number" {
+  tab = open_muted()
+  for damaged in ["?", "!"] {
+    store_text(tab, damaged)
+    tab.reload()
+    tab.click("Hint")
+  }
+
+  expect kept_aside(tab) == "?" and kept_aside(tab, number: 2) == "!"
+  expect not tab.is_visible(damage_message)
+}
+
 test "Hint works with the largest count that can be saved" {
   tab = open_muted()
   solve_first_lesson(tab)

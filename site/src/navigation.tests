@@ -1,5 +1,5 @@
 import test_tabs { css, open_blank_tab, open_tab, role }
-import ./playing { gauges, heading, medals, press_keys, solve_first_lesson }
+import ./playing { gauges, heading, medals, open_muted, press_keys, solve_first_lesson }
 
 with test_tabs
 
@@ -61,4 +61,28 @@ test "today's puzzle goes by the player's own date, and shows its medal" {
   expect heading(tab) == "Daily puzzle, 2027-02-28"
   for _ in 0..4 { tab.click("Hint") }
   expect medals(tab) == "today: tick"
+}
+
+test "a daily puzzle leads to a tricky one" {
+  set_time_limit(120s)
+  tab = open_muted(address: "/?puzzle=2027-01-09")
+  for _ in 0..4 { tab.click("Hint") }
+  tab.click("Next puzzle")
+  expect heading(tab).starts_with("Tricky no. ")
+}
+
+test "once the whole course is solved, the page opens on its last lesson" {
+  set_time_limit(120s)
+  tab = open_muted()
+  for lesson in 1..=12 {
+    tab.visit("/?puzzle={lesson}")
+    while tab.is_enabled("Hint") { tab.click("Hint") }
+  }
+
+  tab.visit("/")
+  expect heading(tab) == "12. All at Once" and gauges(tab) == "26 of 26, 26 of 26"
+}
+
+test "an address that names both the maker and a puzzle opens the puzzle" {
+  expect heading(open_tab("/?make&puzzle=3")) == "3. Gears"
 }

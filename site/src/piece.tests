@@ -1,6 +1,8 @@
 import test_tabs { BrowserTab, css, open_tab, wait }
+import ./drafts { sample_draft }
 import ./measuring { way }
-import ./playing { picture, press_keys }
+import ./painting { open_draft }
+import ./playing { open_muted, picture, press_keys }
 
 with test_tabs
 
@@ -51,4 +53,36 @@ test "on a phone, a pointer stands clear of its pin, and the letter stays put" {
     expect max(beyond_x, beyond_y) >= 5.0 and min(tip.width, tip.height) >= 8.0
     expect tab.bounding_box(css(".half-left .initial")) == letter
   }
+}
+
+// The angle that the pointer in this part of the page is drawn at.
+fn degrees(tab: BrowserTab, part: Str) -> Int {
+  style = tab.attribute(css("{part} .turning:has(.pointer)"), "style") else panic("it has no style")
+  angle = style.cut(':').1 else panic("it has no angle")
+  angle.cut_text("deg").0.trim().to_int() else panic("that isn't a number")
+}
+
+// Turns a pair whose partner turns the other way, past a full circle and back.
+fn expect_quarter_turns(tab: BrowserTab, piece: Str, partner: Str) {
+  for key in "r r r r r shift+r shift+r shift+r shift+r shift+r shift+r".words() {
+    before = (degrees(tab, piece), degrees(tab, partner))
+    tab.press(key)
+    step = if key == "r" { 90 } else { -90 }
+    expect (degrees(tab, piece), degrees(tab, partner)) == (before.0 + step, before.1 - step)
+  }
+}
+
+test "a half never spins the long way round" {
+  tab = open_muted()
+  tab.press("a")
+  expect_quarter_turns(tab, ".half-left", ".half-right")
+
+  // Its face and its thick edge have gone with its pointer.
+  expect tab.count(css(".half-left .turning[style*=' -90deg']")) == 3
+}
+
+test "nor does a pointer in the maker" {
+  tab = open_draft(sample_draft())
+  tab.press("c")
+  expect_quarter_turns(tab, ".pins-left .pin-coral", ".pins-right .pin-coral")
 }

@@ -51,6 +51,11 @@ pub fn gauges(tab: BrowserTab) -> Text {
   tab.texts(css(".gauge")).map(text => text.cut_text(" squares").0).join(", ")
 }
 
+// The gauges and then the cards' answers, as in "4 of 7, 3 of 8 ←↓↺???".
+pub fn trays_and_notes(tab: BrowserTab) -> Text {
+  "{gauges(tab)} {tab.texts(css(".answer")).join("")}"
+}
+
 // What one tray looks like on the screen, with a word for each row. A square has the initial of the
 // piece that's drawn over it, or `-` if there's none, and `.` isn't part of the tray.
 pub fn picture(tab: BrowserTab, side: Str, size: Int = 3) -> Text {

@@ -19,8 +19,10 @@ pub fn stored_progress(tab: BrowserTab) -> Progress {
   json.decode<Progress>(stored_text(tab) else return Progress {})
 }
 
-// The first damaged text that the page kept aside.
-pub fn kept_aside(tab: BrowserTab) -> Text? { tab.stored(:local, "{progress_key}.unread") }
+// A damaged text that the page kept aside. All but the first have a number.
+pub fn kept_aside(tab: BrowserTab, number: Int = 1) -> Text? {
+  tab.stored(:local, "{progress_key}.unread{if number == 1 { "" } else { ".{number}" }}")
+}
 
 // Writes as another tab would. A tab that's frozen doesn't hear of it.
 pub fn store_text(tab: BrowserTab, text: Str?, is_heard: Bool = true) {

@@ -1,7 +1,7 @@
 // One puzzle that's open in several tabs is one game.
 import random
 import test_tabs { BrowserTab, css }
-import ./playing { advice, gauges, open_muted, press_keys }
+import ./playing { advice, gauges, open_muted, press_keys, trays_and_notes }
 import ./storing { amber_in_place, first_lesson_with, kept_aside, store_text, stored_text }
 
 with test_tabs
@@ -19,8 +19,6 @@ fn play(tab: BrowserTab, move: Move) {
     :reload => tab.reload()
   }
 }
-
-fn trays_and_notes(tab: BrowserTab) -> Text { "{gauges(tab)} {tab.texts(css(".answer")).join("")}" }
 
 // Tabs are slow to open, so this draws a few long games and not many short ones.
 test "moves that are shared among tabs come to the same as they do in one" {

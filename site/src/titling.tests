@@ -1,11 +1,12 @@
 // Giving a finished puzzle a title.
 import test_tabs { BrowserTab, css, open_tab }
 import ./drafts { sample_code, sample_draft, sample_keys, sample_painting, titled_address }
-import ./painting { draft_key, finish, grids, make_sample, open_draft, open_maker }
+import ./painting { draft_key, finish, grids, make_sample, open_draft, open_maker, store_draft }
 import ./playing {
-  advice, gauges, heading, listed_titles, medals, open_elsewhere, press_button, press_keys, tab_to,
+  advice, gauges, heading, listed_titles, medals, open_elsewhere, open_muted, press_button,
+  press_keys, tab_to,
 }
-import ./storing { saved_text, store_text }
+import ./storing { damage_message, saved_text, store_text }
 
 with test_tabs
 
@@ -152,4 +153,27 @@ test "the help mentions titles" {
   tab = open_maker()
   tab.click("Help")
   expect tab.has_text(css("dialog ol"), "Give it a title of up to 24 characters")
+}
+
+test "Puzzles lists the newest first, and neither playing nor damage changes the order" {
+  set_time_limit(120s)
+  older = "/?puzzle=made-wS8bIj8XZIdxowFVYbF00CdzXmH7UO2ed5j26Aw6uHRgJK1VR9TNxJA"
+  newest_first: List<Text> = ["Tea", "A homemade puzzle"]
+  tab = open_muted(address: older)
+  tab.click("Hint")
+  tab.visit("/?make")
+  store_draft(tab, sample_draft())
+  tab.click("Finish")
+  tab.type("Title", "Tea")
+  tab.click("Close")
+  expect listed_titles(tab) == newest_first
+  tab.visit(older)
+  tab.click("Hint")
+  expect listed_titles(tab) == newest_first
+  store_text(tab, "{saved_text(tab)},")
+  tab.visit("/?puzzle=1")
+  expect tab.is_visible(damage_message) and listed_titles(tab) == newest_first
+  tab.click("Hint")
+  tab.reload()
+  expect listed_titles(tab) == newest_first
 }

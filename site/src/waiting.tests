@@ -6,6 +6,7 @@ import ./drafts { sample_code, sample_draft, titled_address }
 import ./painting { open_draft }
 import ./playing {
   advice, gauges, listed_titles, medals, open_muted, press_keys, solve_first_lesson,
+  trays_and_notes,
 }
 import ./progress { Medal }
 import ./storing { kept_aside, saved_text, store_text, stored_progress }
@@ -74,6 +75,25 @@ test "if both tabs played one puzzle, the better medal stands, and they share on
   second.click("Start over")
   choose_lesson(first, 1)
   expect gauges(first) == "0 of 7, 0 of 8"
+}
+
+test "if both tabs played one puzzle, it gets the notes of both, and the trays that were waiting" {
+  set_time_limit(120s)
+  first = open_muted()
+  first.set_storage_full(true)
+  press_keys(first, "a left up r enter")
+  expect is_failing(first)
+  first.set_storage_full(false)
+  second = open_muted()
+  press_keys(second, "b left down r enter")
+  expect trays_and_notes(second) == "3 of 7, 5 of 8 ???←↓↺"
+  press_keys(first, "b escape")
+  for _ in 0..2 {
+    for tab in [first, second] {
+      expect trays_and_notes(tab) == "4 of 7, 3 of 8 ←↓↺←↓↺"
+      tab.reload()
+    }
+  }
 }
 
 test "damage that comes while a tab is waiting costs no medal, and is kept aside" {
