@@ -10,6 +10,7 @@ import ./maker { Maker }
 import ./navigation
 import ./picker { Picker }
 import ./play
+import ./saving
 import ./shelf { Shelf }
 import ./sound
 import ./stage { Stage }
@@ -44,7 +45,7 @@ view Masthead() {
 
   <header class="masthead">
     <h1>"Two Trays " <em>"at Once"</em></h1>
-    if play.is_damaged {
+    if saving.is_damaged {
       <p class="damage" role="alert">"Some saved progress couldn't be read"</p>
     }
     <h2 class="puzzle-title" dir="auto">

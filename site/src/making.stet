@@ -7,7 +7,7 @@ import ./draft { Color, Draft, Plan }
 import ./grid { Cell }
 import ./homemade { Homemade }
 import ./kit { Side }
-import ./play
+import ./saving
 import ./titles { Title }
 import ./tying { Setback }
 
@@ -162,13 +162,13 @@ pub var finished: Homemade? = none
 pub fn finish() {
   @slot.read_again()
   :ready(made) = @verdict else return
-  play.mark_own(made)
-  @finished = made.titled(play.saved.title(made.key()))
+  saving.mark_own(made)
+  @finished = made.titled(saving.saved.title(made.key()))
 }
 
 pub fn set_title(title: Title?) {
   made = @finished else return
-  play.set_title(made, title)
+  saving.set_title(made, title)
   @finished = made.titled(title)
 }
 

@@ -5,6 +5,7 @@ import ./catalog { LessonNumber, Level, Name }
 import ./gestures
 import ./making
 import ./play
+import ./saving
 import ./strokes
 
 pub const maker_address: Href = "?make"
@@ -27,7 +28,7 @@ task follow_address {
       toasts.show("That link doesn’t name a puzzle, so here’s another.")
     }
 
-    router.replace(address_of(:lesson(play.saved.next_lesson())))
+    router.replace(address_of(:lesson(saving.saved.next_lesson())))
     return
   }
 

@@ -8,10 +8,11 @@ import ./grid { Cell }
 import ./navigation
 import ./outline
 import ./play
+import ./saving
 
 pub view Picker(on.close) {
   var today = locale.local_date(Clock.now())
-  live homemade = play.saved.homemade()
+  live homemade = saving.saved.homemade()
 
   <dialog.Dialog class="picker" aria-label="Choose a puzzle" on.close={on.close()}>
     <h2>"The course"</h2>
@@ -91,7 +92,7 @@ view Tile(name: Name, size: Int, trays: (List<Cell>, List<Cell>), ...a) {
 }
 
 view Medal(name: Name) {
-  match play.saved.medal(name) {
+  match saving.saved.medal(name) {
     :unsolved => {}
     :solved => <span class="medal" role="img" aria-label="Solved with hints">"✓"</span>
     :solved_by_maker => <span class="medal" role="img" aria-label="Solved by its maker">"✓"</span>
