@@ -222,9 +222,9 @@ fn text_of(records: [(Text, Record)]) -> Text {
 // What's saved now has each of the played records that's whole in this text.
 fn expect_whole_records_kept(tab: BrowserTab, text: Str) {
   kept = stored_progress(tab)
-  for (code, record) in played_records() {
-    is_whole = text.contains("\"{code}\":{json.encode(record)}")
-    if is_whole { expect kept.records.get(code) == record }
+  for (key, record) in played_records() {
+    is_whole = text.contains("\"{key}\":{json.encode(record)}")
+    if is_whole { expect kept.records.get(key) == record }
   }
 }
 
@@ -234,7 +234,7 @@ test "damage to one record never costs another puzzle its medal, trays or notes"
   var rng = random.new(Int(meeting))
   (tab, records) = (open_muted(), played_records())
   for _ in 0..30 {
-    var members = records.map(((code, record)) => "\"{code}\":{json.encode(record)}")
+    var members = records.map(((key, record)) => "\"{key}\":{json.encode(record)}")
     victim = rng.below(members.size)
     members[victim] = mangled(members[victim], edit rng)
     damaged = `{"records":{` + members.join(",") + `}}`

@@ -55,7 +55,7 @@ test "hints finish the puzzle from any record that can be read" (
   set_time_limit(120s)
   name = Name.lesson(number)
   var saved = Progress {}
-  saved.keep(name.code(), record)
+  saved.keep(name.key(), record)
   var played = saved.resume(name)
   for _ in 0..2 * played.board.placement.size {
     before = played.hints_taken
@@ -64,6 +64,6 @@ test "hints finish the puzzle from any record that can be read" (
   }
 
   expect played.board.is_solved()
-  saved.keep(name.code(), Record.of(played))
+  saved.keep(name.key(), Record.of(played))
   expect json.try_decode<Progress>(json.encode(saved)) == saved
 }

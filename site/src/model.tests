@@ -192,7 +192,7 @@ fn play(move: Move, name: Name, edit real: Game, edit model: Model) {
 
 fn reloaded(real: Game, name: Name) -> Game {
   var saved = Progress {}
-  saved.keep(name.code(), Record.of(real))
+  saved.keep(name.key(), Record.of(real))
   (json.try_decode<Progress>(json.encode(saved)) else panic("it should read back")).resume(name)
 }
 

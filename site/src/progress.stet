@@ -26,7 +26,8 @@ pub data Record {
 
 Record is Json
 
-// There's a record for each puzzle that has been touched, under its name's key.
+// There's a record for each puzzle that has been touched, under its `Name.key`. That isn't its
+// `Name.code`, which has a title in it, and would give a puzzle a new record with each one.
 pub data Progress { records: Map<Text, Record> = Map() }
 Progress is Json
 
@@ -47,10 +48,10 @@ pub fn Record.of(current: Game) -> Record {
   }
 }
 
-pub fn Progress.keep(edit self, code: Str, take record: Record) {
-  spec saved = (old @records).get(code) else Record {}
+pub fn Progress.keep(edit self, key: Str, take record: Record) {
+  spec saved = (old @records).get(key) else Record {}
   spec played = old record
-  claim @records.get(code) is some(kept)
+  claim @records.get(key) is some(kept)
     and kept.placement == played.placement
     and (every trial: Trial {
       kept.tried.has(trial) == (saved.tried.has(trial) or played.tried.has(trial))
@@ -69,28 +70,28 @@ pub fn Progress.keep(edit self, code: Str, take record: Record) {
           or (kept.is_own and played.medal != :unsolved)))
 
   claim every other: Text {
-    other == code or @records.get(other) == (old @records).get(other)
+    other == key or @records.get(other) == (old @records).get(other)
   }
 
   // Nobody wins a star after a hint, even one that was taken in another tab.
   claim if saved.hints_taken > 0 and saved.medal != :solved_unaided {
-    @records.get(code)?.medal != :solved_unaided
+    @records.get(key)?.medal != :solved_unaided
   }
 
   // Nor does anyone win one for a puzzle that they've made.
   claim if saved.is_own and saved.medal != :solved_unaided {
-    @records.get(code)?.medal != :solved_unaided
+    @records.get(key)?.medal != :solved_unaided
   }
 
   // A tie that was found in any tab stays found.
-  claim every trial in saved.tried { @records.get(code) is some(kept) and kept.tried.has(trial) }
+  claim every trial in saved.tried { @records.get(key) is some(kept) and kept.tried.has(trial) }
 
   // Playing again, here or in another tab, never costs a medal.
   claim every other, before in old @records {
     @records.get(other) is some(after) and Int(after.medal) >= Int(before.medal)
   }
 
-  earlier = @records.get(code) else Record {}
+  earlier = @records.get(key) else Record {}
   record.tried = earlier.tried + record.tried.filter(trial => not earlier.tried.has(trial))
   record.hints_taken = max(record.hints_taken, earlier.hints_taken)
   record.is_own = record.is_own or earlier.is_own
@@ -98,39 +99,39 @@ pub fn Progress.keep(edit self, code: Str, take record: Record) {
   if record.is_own and record.medal != :unsolved { record.medal = :solved_by_maker }
   if record.hints_taken > 0 and record.medal == :solved_unaided { record.medal = :solved }
   if Int(earlier.medal) > Int(record.medal) { record.medal = earlier.medal }
-  @records[code] = record
+  @records[key] = record
 }
 
 // Notes that a puzzle was made here. `unplayed` is its record if it hasn't one yet.
-pub fn Progress.mark_own(edit self, code: Str, unplayed: Record) {
-  claim @records.get(code) == Record { ..((old @records).get(code) else unplayed), is_own: true }
+pub fn Progress.mark_own(edit self, key: Str, unplayed: Record) {
+  claim @records.get(key) == Record { ..((old @records).get(key) else unplayed), is_own: true }
   claim every other: Text {
-    other == code or @records.get(other) == (old @records).get(other)
+    other == key or @records.get(other) == (old @records).get(other)
   }
 
-  @records.get_or_insert(code, unplayed).is_own = true
+  @records.get_or_insert(key, unplayed).is_own = true
 }
 
 // Lists a puzzle by this title, or by none. One that has no record isn't listed.
-pub fn Progress.set_title(edit self, code: Str, title: Title?) {
-  claim @records.has(code) == (old @records).has(code)
-  claim if @records.has(code) { @title(code) == title }
+pub fn Progress.set_title(edit self, key: Str, title: Title?) {
+  claim @records.has(key) == (old @records).has(key)
+  claim if @records.has(key) { @title(key) == title }
 
   // A title never costs or wins anything, here or in another puzzle.
-  claim if (old @records).get(code) is some(before) {
-    @records.get(code) is some(after) and after == Record { ..before, title_code: after.title_code }
+  claim if (old @records).get(key) is some(before) {
+    @records.get(key) is some(after) and after == Record { ..before, title_code: after.title_code }
   }
 
   claim every other: Text {
-    other == code or @records.get(other) == (old @records).get(other)
+    other == key or @records.get(other) == (old @records).get(other)
   }
 
   proof link.title_reads_back(title)
-  if edit @records.get(code) is some(record) { record.title_code = link.write_title(title) }
+  if edit @records.get(key) is some(record) { record.title_code = link.write_title(title) }
 }
 
-pub fn Progress.title(self, code: Str) -> Title? {
-  link.read_title(try @records.get(code)?.title_code)
+pub fn Progress.title(self, key: Str) -> Title? {
+  link.read_title(try @records.get(key)?.title_code)
 }
 
 // The puzzles whose trays, and whose titles, have changed in a tab since it was last able to save.
@@ -139,19 +140,19 @@ pub data Waiting { trays: Set<Text> = Set(), titles: Set<Text> = Set() }
 // Adds to a tab's own copy the records that other tabs have saved, or that were rescued from
 // damage. Their trays and titles stand, unless this tab has its own waiting to be saved.
 pub fn Progress.take_in(edit self, stored: Progress, waiting: Waiting) {
-  claim every code: Text {
-    stored.records.has(code) or @records.get(code) == (old @records).get(code)
+  claim every key: Text {
+    stored.records.has(key) or @records.get(key) == (old @records).get(key)
   }
 
-  claim every code, theirs in stored.records {
-    @records.get(code) is some(kept)
-      and combines(kept, (old @records).get(code) else theirs, theirs, waiting, code)
+  claim every key, theirs in stored.records {
+    @records.get(key) is some(kept)
+      and combines(kept, (old @records).get(key) else theirs, theirs, waiting, key)
   }
 
   // Nobody loses a medal, whichever tab won it.
   claim keeps_medals(old self, self) and keeps_medals(stored, self)
 
-  for code, theirs in stored.records {
+  for key, theirs in stored.records {
     invariant every other: Text {
       if stored.records.get(other) is some(done) and not _rest.has(other) {
         @records.get(other) is some(kept)
@@ -161,9 +162,9 @@ pub fn Progress.take_in(edit self, stored: Progress, waiting: Waiting) {
       }
     }
 
-    edit record = @records.get_or_insert(code, theirs)
-    if not waiting.trays.has(code) { record.placement = theirs.placement }
-    if not waiting.titles.has(code) { record.title_code = theirs.title_code }
+    edit record = @records.get_or_insert(key, theirs)
+    if not waiting.trays.has(key) { record.placement = theirs.placement }
+    if not waiting.titles.has(key) { record.title_code = theirs.title_code }
     record.tried = theirs.tried + record.tried.filter(trial => not theirs.tried.has(trial))
     record.hints_taken = max(record.hints_taken, theirs.hints_taken)
     record.is_own = record.is_own or theirs.is_own
@@ -171,9 +172,9 @@ pub fn Progress.take_in(edit self, stored: Progress, waiting: Waiting) {
   }
 }
 
-spec fn combines(kept: Record, own: Record, theirs: Record, waiting: Waiting, code: Str) -> Bool {
-  kept.placement == (if waiting.trays.has(code) { own } else { theirs }).placement
-    and kept.title_code == (if waiting.titles.has(code) { own } else { theirs }).title_code
+spec fn combines(kept: Record, own: Record, theirs: Record, waiting: Waiting, key: Str) -> Bool {
+  kept.placement == (if waiting.trays.has(key) { own } else { theirs }).placement
+    and kept.title_code == (if waiting.titles.has(key) { own } else { theirs }).title_code
     and Int(kept.medal) == max(Int(own.medal), Int(theirs.medal))
     and kept.hints_taken == max(own.hints_taken, theirs.hints_taken)
     and kept.is_own == (own.is_own or theirs.is_own)
@@ -183,8 +184,8 @@ spec fn combines(kept: Record, own: Record, theirs: Record, waiting: Waiting, co
 }
 
 spec fn keeps_medals(before: Progress, after: Progress) -> Bool {
-  every code, earlier in before.records {
-    after.records.get(code) is some(later) and Int(later.medal) >= Int(earlier.medal)
+  every key, earlier in before.records {
+    after.records.get(key) is some(later) and Int(later.medal) >= Int(earlier.medal)
   }
 }
 
@@ -197,7 +198,7 @@ pub fn Progress.medal(self, name: Name) -> Medal { @records.get(name.key())?.med
 
 // The homemade puzzles that were finished or played here, with the newest first.
 pub fn Progress.homemade(self) -> List<Homemade> {
-  @records.keys().filter_map(code => Homemade.from_key(code)?.titled(@title(code))).reversed()
+  @records.keys().filter_map(key => Homemade.from_key(key)?.titled(@title(key))).reversed()
 }
 
 // The first lesson that hasn't been solved, or the last if they all have.

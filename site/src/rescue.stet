@@ -43,13 +43,15 @@ pub fn readable_records(text: Str, known: Progress = Progress {}) -> Progress {
     if byte == '{' { opened.push(at) }
     if byte != '}' { continue }
     start = opened.pop() else continue
-    code = last_label(text[..start]) else continue
-    name = Name.parse(code) else continue
+    key = last_label(text[..start]) else continue
+
+    // A key is a code with no title, so it names its puzzle too.
+    name = Name.parse(key) else continue
     braces = text[start..at + 1]
     record = json.try_decode<Record>(braces) else continue
-    if known.records.has(code) and not is_whole(record, braces) { continue }
-    if found.records.get(code) is some(rival) and not is_likelier(record, rival, name) { continue }
-    found.records[code] = record
+    if known.records.has(key) and not is_whole(record, braces) { continue }
+    if found.records.get(key) is some(rival) and not is_likelier(record, rival, name) { continue }
+    found.records[key] = record
   }
 
   found

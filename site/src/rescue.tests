@@ -24,9 +24,9 @@ test "text that's cut short gives just the records that are whole" {
   text = json.encode(saved)
   for end in 0..text.size {
     found = readable_records(text[..end])
-    for code, record in saved.records {
-      is_whole = text[..end].contains("\"{code}\":{json.encode(record)}")
-      expect found.records.get(code) == if is_whole { some(record) } else { none }
+    for key, record in saved.records {
+      is_whole = text[..end].contains("\"{key}\":{json.encode(record)}")
+      expect found.records.get(key) == if is_whole { some(record) } else { none }
     }
   }
 }
@@ -37,7 +37,7 @@ test "no change to one character costs more than one record" {
   junk = each("", "7", "x", "é", ",", ":", `"`, `\`, "[", "]", `{`, `}`)
   for at in 0..text.size {
     found = readable_records("{text[..at]}{junk}{text[at + 1..]}")
-    expect saved.records.count((code, record) => found.records.get(code) != record) <= 1
+    expect saved.records.count((key, record) => found.records.get(key) != record) <= 1
   }
 }
 

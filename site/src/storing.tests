@@ -50,14 +50,14 @@ pub fn first_lesson_with(places: Str) -> Text {
 // Each of these has trays and notes, and the first two have a star.
 pub fn played_records() -> List<(Text, Record)> {
   var records = List<(Text, Record)>()
-  for index, code in ["2", "gentle-7", "2027-02-28", "3"] {
-    var played = Game((Name.parse(code) else panic("it should be a name")).puzzle())
+  for index, key in ["2", "gentle-7", "2027-02-28", "3"] {
+    var played = Game((Name.parse(key) else panic("it should be a name")).puzzle())
     played.pick_up(0, :left)
     played.turn(1)
     played.shelve()
     for _ in 0..=index { _ = played.take_hint() }
     medal: progress.Medal = if index < 2 { :solved_unaided } else { :solved }
-    records.push((code, Record { ..Record.of(played), medal }))
+    records.push((key, Record { ..Record.of(played), medal }))
   }
 
   records

@@ -182,11 +182,11 @@ test "any move with room saves every medal that its tab has won, and undoes no o
     after = stored_progress(tab)
     expect not is_failing(tab)
     for lesson in 1..=3 {
-      (code, name) = ("{lesson}", catalog.Name.lesson(lesson))
+      (key, name) = ("{lesson}", catalog.Name.lesson(lesson))
       if own.medals.get(lesson) is some(won) {
         expect Int(after.medal(name)) == max(Int(won), Int(before.medal(name)))
       } else {
-        expect after.records.get(code) == before.records.get(code)
+        expect after.records.get(key) == before.records.get(key)
       }
     }
 
