@@ -48,21 +48,50 @@ pub fn Record.of(current: Game) -> Record {
   }
 }
 
+// Adds what another copy of this record has, so that nothing is forgotten. Its trays and its title
+// stay as they are, since those can't be added together.
+fn Record.join(edit self, other: Record) {
+  @tried = other.tried + @tried.filter(trial => not other.tried.has(trial))
+  @hints_taken = max(@hints_taken, other.hints_taken)
+  @is_own = @is_own or other.is_own
+  @medal = better(@medal, other.medal)
+}
+
+fn better(first: Medal, second: Medal) -> Medal {
+  if Int(second) > Int(first) { second } else { first }
+}
+
+// What a game's medal comes to, given the hints and the maker's mark in its puzzle's record.
+fn Record.award(self, earned: Medal) -> Medal {
+  if @is_own and earned != :unsolved { return :solved_by_maker }
+  if @hints_taken > 0 and earned == :solved_unaided { :solved } else { earned }
+}
+
+// Puts a move in its puzzle's record. It has the move's trays and the record's title. The move's
+// medal hasn't been won yet, so a hint or a mark in the record can still lower it.
 pub fn Progress.keep(edit self, key: Str, take record: Record) {
   spec saved = (old @records).get(key) else Record {}
   spec played = old record
+  claim @records.get(key)?.placement == played.placement
+  claim @records.get(key)?.title_code == saved.title_code
+  claim @records.get(key)?.hints_taken == max(saved.hints_taken, played.hints_taken)
+  claim @records.get(key)?.is_own == (saved.is_own or played.is_own)
+  claim @records.get(key) is some(kept) and every trial: Trial {
+    kept.tried.has(trial) == (saved.tried.has(trial) or played.tried.has(trial))
+  }
+
+  // It has a medal if either had one.
   claim @records.get(key) is some(kept)
-    and kept.placement == played.placement
-    and (every trial: Trial {
-      kept.tried.has(trial) == (saved.tried.has(trial) or played.tried.has(trial))
-    })
-    and kept.hints_taken == max(saved.hints_taken, played.hints_taken)
     and (kept.medal == :unsolved) == (saved.medal == :unsolved and played.medal == :unsolved)
+
+  // That's a star if one was won before, or is won now with no hint and no maker's mark.
+  claim @records.get(key) is some(kept)
     and (kept.medal == :solved_unaided)
       == (saved.medal == :solved_unaided
         or (played.medal == :solved_unaided and kept.hints_taken == 0 and not kept.is_own))
-    and kept.is_own == (saved.is_own or played.is_own)
-    and kept.title_code == saved.title_code
+
+  // Short of a star, it's the maker's tick if either had that, or if its maker has just solved it.
+  claim @records.get(key) is some(kept)
     and (kept.medal == :solved_by_maker)
       == (kept.medal != :solved_unaided
         and (saved.medal == :solved_by_maker
@@ -87,18 +116,13 @@ pub fn Progress.keep(edit self, key: Str, take record: Record) {
   claim every trial in saved.tried { @records.get(key) is some(kept) and kept.tried.has(trial) }
 
   // Playing again, here or in another tab, never costs a medal.
-  claim every other, before in old @records {
-    @records.get(other) is some(after) and Int(after.medal) >= Int(before.medal)
-  }
+  claim keeps_medals(old self, self)
 
   earlier = @records.get(key) else Record {}
-  record.tried = earlier.tried + record.tried.filter(trial => not earlier.tried.has(trial))
-  record.hints_taken = max(record.hints_taken, earlier.hints_taken)
-  record.is_own = record.is_own or earlier.is_own
+  earned = replace(edit record.medal, :unsolved)
+  record.join(earlier)
   record.title_code = earlier.title_code
-  if record.is_own and record.medal != :unsolved { record.medal = :solved_by_maker }
-  if record.hints_taken > 0 and record.medal == :solved_unaided { record.medal = :solved }
-  if Int(earlier.medal) > Int(record.medal) { record.medal = earlier.medal }
+  record.medal = better(record.medal, record.award(earned))
   @records[key] = record
 }
 
@@ -138,7 +162,8 @@ pub fn Progress.title(self, key: Str) -> Title? {
 pub data Waiting { trays: Set<Text> = Set(), titles: Set<Text> = Set() }
 
 // Adds to a tab's own copy the records that other tabs have saved, or that were rescued from
-// damage. Their trays and titles stand, unless this tab has its own waiting to be saved.
+// damage. Their trays and titles stand, unless this tab has its own waiting to be saved. Both
+// copies' medals have already been won, so nothing lowers either.
 pub fn Progress.take_in(edit self, stored: Progress, waiting: Waiting) {
   claim every key: Text {
     stored.records.has(key) or @records.get(key) == (old @records).get(key)
@@ -165,10 +190,7 @@ pub fn Progress.take_in(edit self, stored: Progress, waiting: Waiting) {
     edit record = @records.get_or_insert(key, theirs)
     if not waiting.trays.has(key) { record.placement = theirs.placement }
     if not waiting.titles.has(key) { record.title_code = theirs.title_code }
-    record.tried = theirs.tried + record.tried.filter(trial => not theirs.tried.has(trial))
-    record.hints_taken = max(record.hints_taken, theirs.hints_taken)
-    record.is_own = record.is_own or theirs.is_own
-    if Int(theirs.medal) > Int(record.medal) { record.medal = theirs.medal }
+    record.join(theirs)
   }
 }
 
