@@ -100,7 +100,7 @@ pub fn ties_for(level: Level) -> List<Tie> {
   for slide in Slide.all {
     for spin in Spin.all {
       if level == :gentle and spin is :rolling | :orbiting { continue }
-      if slide != :shadow or spin != :along { allowed.push(Tie { slide, spin }) }
+      if not ties.only_copies(slide, spin) { allowed.push(Tie { slide, spin }) }
     }
   }
 

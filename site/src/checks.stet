@@ -2,11 +2,7 @@
 // homemade.stet.
 import ./draft { Draft }
 import ./grid { Cell }
-import ./kit { Placement, Side }
-
-const fewest_squares = 3
-const most_squares = 6
-const longest_reach = 2
+import ./kit { Placement, Side, fewest_squares, most_squares }
 
 // These are in the order of the checks.
 pub type Fault =
@@ -105,8 +101,6 @@ pub fn tie_fault(made: Draft, pair: Int) -> Fault? {
 
 fn pin_fault(made: Draft, pair: Int, side: Side, pin: Cell) -> Fault? {
   if made.color_at(side, pin) != pair { return :stray_pin(pair, side) }
-  is_near = made.half(pair, side)
-    .all(cell => max((cell.x - pin.x).abs(), (cell.y - pin.y).abs()) <= longest_reach)
-
+  is_near = made.half(pair, side).all(cell => kit.is_in_reach(pin, cell))
   if is_near { none } else { :long_reach(pair, side) }
 }

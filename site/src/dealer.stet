@@ -2,16 +2,10 @@
 // says, and grows a piece round every pin until both trays are full.
 import random { Rng }
 import ./grid { Cell, Pose }
-import ./kit { Kit, Pair }
+import ./kit { Kit, Pair, fewest_squares, most_squares }
 import ./puzzle { Puzzle }
 import ./solver
 import ./ties { Tie }
-
-const fewest_squares = 3
-const most_squares = 6
-
-// No square is further than this from its pin, so that a piece stays near its tray as it turns.
-const longest_reach = 2
 
 // There's a pair for each tie.
 pub data Recipe { size: Int, left: List<Cell>, right: List<Cell>, ties: List<Tie> }
@@ -101,6 +95,6 @@ fn next_growths(patches: [List<Cell>], unclaimed: [Cell]) -> List<(Int, Cell)> {
 
 // A patch's first square is its pin.
 fn can_join(patch: [Cell], cell: Cell) -> Bool {
-  max((cell.x - patch[0].x).abs(), (cell.y - patch[0].y).abs()) <= longest_reach
+  kit.is_in_reach(patch[0], cell)
     and patch.any(other => (cell.x - other.x).abs() + (cell.y - other.y).abs() == 1)
 }

@@ -25,7 +25,9 @@ pub fn Plan.tie(self) -> Tie? {
   Tie { slide: try @slide, spin: try @spin }
 }
 
-pub fn Plan.is_contrary(self) -> Bool { @slide != :shadow or @spin != :along }
+pub fn Plan.is_contrary(self) -> Bool {
+  not (@slide is some(slide) and @spin is some(spin) and ties.only_copies(slide, spin))
+}
 
 // Whatever the size, `squares` has both of the widest grids row by row, with the left one first.
 pub type Draft {

@@ -10,6 +10,17 @@ pub table Side | noun: Str {
 
 pub data Pair { piece: Shape, partner: Shape, tie: Tie }
 
+// The limits on a half, whether it's dealt or homemade.
+pub const fewest_squares = 3
+pub const most_squares = 6
+
+// No square is further than this from its pin, so that a piece stays near its tray as it turns.
+const longest_reach = 2
+
+pub fn is_in_reach(pin: Cell, cell: Cell) -> Bool {
+  max((cell.x - pin.x).abs(), (cell.y - pin.y).abs()) <= longest_reach
+}
+
 // Two trays, and the pairs to put in them. A pair is known by its position in `pairs`.
 pub data Kit { size: Int, left: List<Cell>, right: List<Cell>, pairs: List<Pair> }
 

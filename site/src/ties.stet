@@ -25,8 +25,10 @@ pub table Spin | meaning: Str {
 
 Spin is Json
 
+pub data Tie { slide: Slide, spin: Spin } where not only_copies(slide, spin)
+
 // A partner that copied both steps and turns wouldn't be contrary, so there's no such tie.
-pub data Tie { slide: Slide, spin: Spin } where slide != :shadow or spin != :along
+pub fn only_copies(slide: Slide, spin: Spin) -> Bool { slide == :shadow and spin == :along }
 
 // Where the partner is when the piece is at `pose`.
 pub fn Tie.follow(self, pose: Pose, size: Int) -> Pose {
