@@ -8,7 +8,7 @@ import ./mascot { Mood, Pat }
 import ./outline
 import ./paints
 import ./pairs { Thread }
-import ./piece { Initial, Pin, Slab }
+import ./piece { Initial, Pin, Slab, winding }
 import ./stage { Table, Tray }
 import ./strokes
 
@@ -114,12 +114,7 @@ view Pins(side: Side) {
 
 // Ties can put several pins on one square. They then shrink, and each stands in its own part of it.
 view PlacedPin(pair: Int, pose: Pose, is_crowded: Bool) {
-  var quarters = Int(pose.turn)
-  task wind {
-    restart on pose.turn
-
-    @quarters = grid.wound_to(@quarters, pose.turn)
-  }
+  live angle = winding(pose.turn)
 
   place = Point { x: F64(pair % 3 - 1) * 0.3, y: F64(pair / 3) * 0.5 - 0.2 }
   point = Point.of(pose.pin).plus(if is_crowded { place } else { Point {} })
@@ -130,6 +125,6 @@ view PlacedPin(pair: Int, pose: Pose, is_crowded: Bool) {
     style.color={paints.of(pair).color}
     style.translate="{point.x}px {point.y}px"
   >
-    <Pin pair={pair} quarters={@quarters}/>
+    <Pin pair={pair} quarters={@angle.quarters}/>
   </g>
 }

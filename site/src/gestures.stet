@@ -1,8 +1,8 @@
 // Follows a mouse or a finger. A press becomes a drag once it moves, and is a tap if it never does.
-import page
 import ./kit { Side }
 import ./layout { Point }
 import ./play
+import ./pointing { on_stage }
 
 // A press may wobble by this many pixels and still be a tap.
 const tap_slack = 6.0
@@ -151,13 +151,3 @@ fn pin_point(pair: Int, side: Side) -> Point? {
 }
 
 fn in_window(event: PointerEvent) -> Point { Point { x: event.client_x, y: event.client_y } }
-
-// Where the pointer is, on a stage whose grids have `size` squares each way.
-pub fn on_stage(event: PointerEvent, size: Int) -> Point? {
-  box = try page.rect("#stage")
-  scale = layout.width(size) / box.width
-  Point {
-    x: layout.corner + (event.client_x - box.x) * scale,
-    y: layout.corner + (event.client_y - box.y) * scale,
-  }
-}

@@ -4,7 +4,7 @@ import ./grid { Pose }
 import ./kit { Side }
 import ./layout { Point }
 import ./paints
-import ./piece { Piece }
+import ./piece { Piece, winding }
 import ./play
 
 live parts = play.current.kit()
@@ -39,19 +39,12 @@ view Pair(pair: Int, pose: Pose) {
 
 view Half(pair: Int, side: Side, pose: Pose) {
   live half = @parts.half_pose(pair, side, pose)
-
-  // This counts on past a full turn, so that the drawing never spins the long way round.
-  var quarters = Int(@half.turn)
-  task wind {
-    restart on @half.turn
-
-    @quarters = grid.wound_to(@quarters, @half.turn)
-  }
+  live angle = winding(@half.turn)
 
   point = pin_point(pair, side, pose)
 
   <g class="half half-{side.name}" style.translate="{point.x}px {point.y}px">
-    <Piece pair={pair} shape={@parts.pairs[pair].shape(side)} quarters={@quarters}/>
+    <Piece pair={pair} shape={@parts.pairs[pair].shape(side)} quarters={@angle.quarters}/>
     if play.current.is_holding(pair) {
       for cell in play.current.clashes(side) key "{cell.x},{cell.y},{@half.turn}" {
         <Clash at={Point.of(cell.minus(@half.pin))}/>

@@ -1,6 +1,18 @@
-import ./grid { Cell }
+import ./grid { Cell, Turn }
 import ./outline
 import ./paints
+
+// The quarter turns to draw something at. They count on past a full turn, so that the drawing never
+// spins the long way round.
+pub helper winding(turn: Turn) {
+  pub var quarters = Int(turn)
+
+  task wind {
+    restart on turn
+
+    @quarters = grid.wound_to(@quarters, turn)
+  }
+}
 
 // One half of a pair, with its pin at the origin.
 pub view Piece(pair: Int, shape: [Cell], quarters: Int = 0) {

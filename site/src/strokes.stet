@@ -1,10 +1,10 @@
 // Follows a mouse or a finger over the maker's grids.
 import ./cursor
-import ./gestures
 import ./grid { Cell }
 import ./kit { Side }
 import ./layout { Point }
 import ./making
+import ./pointing { on_stage }
 
 // A quick drag is reported at points that are far apart. The line between them is looked at this
 // many times for each square of its length.
@@ -19,7 +19,7 @@ live size = making.current.size
 // A second finger is ignored. The same pointer can only press again if its release was lost.
 pub fn press(event: PointerEvent) {
   if event.button != 0 or (@stroke is some(begun) and begun.pointer != event.id) { return }
-  point = gestures.on_stage(event, @size) else return
+  point = on_stage(event, @size) else return
 
   // Nobody should paint on a draft that they can't see.
   if making.is_showing_another { return making.show_draft() }
@@ -33,7 +33,7 @@ pub fn press(event: PointerEvent) {
 
 pub fn move(event: PointerEvent) {
   if @stroke is some(begun) and begun.pointer == event.id {
-    point = gestures.on_stage(event, @size) else return
+    point = on_stage(event, @size) else return
     making.continue_stroke(squares_along(begun.last, point))
     @stroke = Stroke { ..begun, last: point }
   }
