@@ -10,7 +10,7 @@ import ./tying { Setback }
 
 pub fn about(current: Game, hint: Hint?) -> Text {
   if current.hand is some(held) {
-    fit = verdict(current.clashes(:left).is_empty(), current.clashes(:right).is_empty())
+    fit = about_fit(current.clashes(:left).is_empty(), current.clashes(:right).is_empty())
     has_turned = current.tried.any(trial => trial.motion == :turn)
     tip = if has_turned or current.hand_fits() { "" } else { " Tap it to turn it." }
     return "{paints.of(held.pair).title}: {fit}{tip}"
@@ -38,7 +38,7 @@ fn explanation(hint: Hint) -> Text {
   }
 }
 
-table verdict(piece_fits: Bool, partner_fits: Bool) -> Str {
+table about_fit(piece_fits: Bool, partner_fits: Bool) -> Str {
   true  | true  => "both halves fit."
   true  | false => "the piece fits, but its partner doesn’t."
   false | true  => "the partner fits, but its piece doesn’t."

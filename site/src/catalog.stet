@@ -90,8 +90,8 @@ fn lesson_recipe(lesson: course.Lesson) -> Recipe {
 
 fn random_recipe(level: Level, edit rng: Rng) -> Recipe {
   chosen = rng.sample(Tray.all.filter(tray => tray.size() == level.size), 2)
-  links = rng.sample(ties_for(level), level.pairs)
-  Recipe { size: level.size, left: chosen[0].cells(), right: chosen[1].cells(), ties: links }
+  drawn_ties = rng.sample(ties_for(level), level.pairs)
+  Recipe { size: level.size, left: chosen[0].cells(), right: chosen[1].cells(), ties: drawn_ties }
 }
 
 // A gentle puzzle has no partner that tumbles or swings.

@@ -4,8 +4,8 @@ import ./trays { Tray }
 
 pub data Lesson { title: Text, trays: (Tray, Tray), ties: List<Tie> }
 
-fn lesson(title: Str, trays: (Tray, Tray), links: [(Slide, Spin)]) -> Lesson {
-  Lesson { title, trays, ties: links.map(((slide, spin)) => Tie { slide, spin }) }
+fn lesson(title: Str, trays: (Tray, Tray), steps_and_turns: [(Slide, Spin)]) -> Lesson {
+  Lesson { title, trays, ties: steps_and_turns.map(((slide, spin)) => Tie { slide, spin }) }
 }
 
 pub const lessons: List<Lesson> = [

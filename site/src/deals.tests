@@ -12,12 +12,12 @@ import ./puzzle { Puzzle }
 // tie and turn. Between them, those settle every shape and pose.
 fn describe(name: Name) -> Text {
   dealt = name.puzzle()
-  links = List.filled_by(dealt.solution.size, pair => {
+  ties = List.filled_by(dealt.solution.size, pair => {
     tie = dealt.kit.pairs[pair].tie
     "{tie.slide.name}/{tie.spin.name}/{dealt.solution[pair]?.turn else -1}"
   })
 
-  "{drawing(dealt, :left)} | {drawing(dealt, :right)} | {links.join(" ")}"
+  "{drawing(dealt, :left)} | {drawing(dealt, :right)} | {ties.join(" ")}"
 }
 
 fn drawing(dealt: Puzzle, side: Side) -> Text {
