@@ -109,7 +109,9 @@ pub fn medals(tab: BrowserTab) -> Text {
   tab.click("Puzzles")
   for (puzzle, tile) in tiles {
     medal = css("{tile} .medal")
-    for sign in tab.texts(medal) { shown.push("{puzzle}: {medal_word(sign, tab.name_of(medal))}") }
+    for sign in tab.texts(medal) {
+      shown.push("{puzzle}: {medal_word(sign, tab.name_of(medal))}")
+    }
   }
 
   expect tab.count(css(".medal")) == shown.size
