@@ -12,6 +12,10 @@
   --font-size: 15px;
   --card: light-dark(#fffdf8, #2b2527);
   --paper: light-dark(#f8efdf, #1f1a1c);
+
+  /* These are drawn on bright paint, so they're the same in light and dark. */
+  --dark-ink: #33232b;
+  --warning-red: #b3132b;
 }
 
 body {
@@ -60,18 +64,22 @@ body {
   padding: 0.15rem 0.6rem;
   border-radius: var(--radius);
   background: #ffbe3d;
-  color: #33232b;
+  color: var(--dark-ink);
   font-weight: 600;
   line-height: 1.15;
 }
 
 .masthead:has(.damage) h1 { opacity: 0; }
 
+/* A button that stands up from the paper, unless it has become the main one. */
+.raised:not(.primary) { background: var(--card); box-shadow: 0 1px 3px rgb(60 30 10 / 0.2); }
+
 /* A held pair passes under these. Those that have no background get one, so they can be read. */
 .damage, .menu, .gauge, .advice, .pair-card, .cluster { z-index: 2; }
 .menu, .gauge, .cluster { border-radius: var(--radius); background: var(--paper); }
 .gauge { box-shadow: 0 0 0 0.2rem var(--paper); }
 
+/* A phone that's upright, or any window as narrow. */
 @media (width < 44rem) {
   .workshop { gap: 0.6rem; padding: 0.5rem 0.4rem 0.75rem; }
   .masthead { grid-template-columns: minmax(0, 1fr) auto; gap: 0; }
@@ -82,8 +90,13 @@ body {
   .damage { font-size: 0.8rem; }
 }
 
+/* The upright layout was drawn for 375 pixels, which is just over 23.4rem. Narrower phones need
+   these tightened. A condition can't be given a name, so the maker's rules for it are here too. */
 @media (width < 23.4rem) {
   .damage { padding-inline: 0.3rem; font-size: 0.7rem; }
+  .actions .group .ghost svg { display: none; }
+  .actions .group button { padding-inline: 0.35rem; }
+  .palette .tools button { padding-inline: 0.5rem; }
 }
 
 /* On a phone on its side, the shelf stands beside the trays. */

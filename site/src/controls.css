@@ -51,7 +51,6 @@
 /* These take each other's place, and mustn't slide another button under the pointer as they do. */
 .next, .hand { width: min(30rem, 100%); }
 .hand > * { flex: 1; }
-.hand > :not(.primary) { background: var(--card); box-shadow: 0 1px 3px rgb(60 30 10 / 0.2); }
 
 @media (width < 44rem) {
   .standing { grid-template-columns: 1fr 1fr; }

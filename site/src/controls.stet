@@ -68,16 +68,16 @@ view HandControls() {
   fits = play.current.hand_fits()
 
   <div class="cluster hand" role="group" aria-label="The pair in your hand">
-    <Control order={:turn(-1)} disabled={is_empty_handed}>
+    <Control class="raised" order={:turn(-1)} disabled={is_empty_handed}>
       <Icon name={icons.rotate_ccw}/>"Turn left"
     </Control>
-    <Control order={:turn(1)} disabled={is_empty_handed}>
+    <Control class="raised" order={:turn(1)} disabled={is_empty_handed}>
       <Icon name={icons.rotate_cw}/>"Turn right"
     </Control>
-    <Control order={:set_down} class.primary={fits} disabled={is_empty_handed}>
+    <Control class="raised" order={:set_down} class.primary={fits} disabled={is_empty_handed}>
       <Icon name={icons.check}/>"Set down"
     </Control>
-    <Control order={:shelve} disabled={is_empty_handed}>
+    <Control class="raised" order={:shelve} disabled={is_empty_handed}>
       <Icon name={icons.arrow_down_to_line}/>"Shelve"
     </Control>
   </div>

@@ -9,7 +9,7 @@
 
 .fault {
   fill: none;
-  stroke: #b3132b;
+  stroke: var(--warning-red);
   stroke-width: 0.1;
   stroke-dasharray: 0.18 0.2;
   stroke-linecap: round;
@@ -19,5 +19,5 @@
 .placed-pin { transition: translate 0.14s ease-out; }
 .crowded { scale: 0.7; }
 
-.cursor { fill: none; stroke: #33232b; stroke-width: 0.08; filter: drop-shadow(0 0 0.03px white) drop-shadow(0 0 0.03px white); }
+.cursor { fill: none; stroke: var(--dark-ink); stroke-width: 0.08; filter: drop-shadow(0 0 0.03px white) drop-shadow(0 0 0.03px white); }
 .easel:not(:focus) .cursor { opacity: 0.35; }

@@ -6,7 +6,6 @@
 
 .actions { display: flex; flex-wrap: wrap; justify-content: center; gap: 0.4rem 2rem; }
 .group { display: flex; align-items: center; justify-content: center; gap: 0.4rem; }
-.last-steps > :not(.primary) { background: var(--card); box-shadow: 0 1px 3px rgb(60 30 10 / 0.2); }
 
 @media (width < 44rem) {
   .verdict { height: 4.4rem; }
@@ -18,11 +17,6 @@
   .group button { padding-inline: 0.5rem; }
   .last-steps { gap: 0.4rem; }
   .last-steps > * { flex: 1; height: 3rem; }
-}
-
-@media (width < 23.4rem) {
-  .group .ghost :global(svg) { display: none; }
-  .group button { padding-inline: 0.35rem; }
 }
 
 @media (width >= 40rem) and (height < 30rem) {

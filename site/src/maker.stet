@@ -65,7 +65,7 @@ view Actions() {
       </button>
     </div>
     <div class="group last-steps">
-      <button type="button" disabled={not making.can_tie} on.click={making.tie_up()}>
+      <button type="button" class="raised" disabled={not making.can_tie} on.click={making.tie_up()}>
         <Icon name={icons.wand_sparkles}/>"Tie them for me"
       </button>
       <button

@@ -4,8 +4,8 @@
 .paw { fill: #c9703f; }
 .limb { fill: none; stroke: #c9703f; stroke-width: 8; stroke-linecap: round; stroke-linejoin: round; }
 .eye { fill: white; }
-.pupil { fill: #33232b; transition: translate 0.14s; }
-.mouth { fill: none; stroke: #33232b; stroke-width: 2.5; stroke-linecap: round; stroke-linejoin: round; }
+.pupil { fill: var(--dark-ink); transition: translate 0.14s; }
+.mouth { fill: none; stroke: var(--dark-ink); stroke-width: 2.5; stroke-linecap: round; stroke-linejoin: round; }
 .mood-delighted .mouth { fill: #8a2a3a; }
 
 .patting { transform-origin: -33px -64px; animation: pat 0.26s ease-out infinite alternate; }

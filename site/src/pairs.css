@@ -5,7 +5,7 @@
 .refused .half { animation: shake 0.32s; }
 
 .clash { animation: appear 0.12s 0.12s backwards; }
-.clash circle { fill: #b3132b; }
+.clash circle { fill: var(--warning-red); }
 .clash path { stroke: white; stroke-width: 0.05; stroke-linecap: round; }
 
 .thread {

@@ -31,7 +31,7 @@
   inset: -0.45rem -0.3rem auto auto;
   width: 1.3rem;
   border-radius: 50%;
-  background: #b3132b;
+  background: var(--warning-red);
   color: white;
   font-weight: 700;
   line-height: 1.3rem;
@@ -39,12 +39,12 @@
 }
 
 .tools { display: flex; justify-content: center; gap: 0.4rem; }
-.tools button { background: var(--card); box-shadow: 0 1px 3px rgb(60 30 10 / 0.2); }
 .tools button[aria-pressed=true] { background: var(--foreground); color: var(--card); }
 
 .tie { display: grid; grid-template-columns: repeat(2, minmax(0, 13.5rem)); gap: 0.4rem; }
 .tie select { width: 100%; border: 2px solid var(--paint); background-color: var(--card); }
 
+/* Wherever width or height is short, the color cards are smaller. */
 @media (width < 56rem), (height < 30rem) {
   .colors { gap: 0.4rem; }
   .color-card { gap: 0.15rem 0.35rem; padding: 0.3rem 0; border-radius: 0.8rem; }
@@ -53,6 +53,7 @@
   .tie-words { font-size: 0.62rem; }
 }
 
+/* On a phone, either way up, the cards also take two rows, and the tie goes under the tools. */
 @media (width < 44rem), (width >= 40rem) and (height < 30rem) {
   .colors { grid-template-columns: repeat(3, minmax(0, 1fr)); }
   .tools { display: grid; grid-template-columns: 1fr 1fr auto; width: 100%; }
@@ -60,10 +61,12 @@
   .tie select { padding-inline: 0.35rem 1.6rem; font-size: 0.8rem; }
 }
 
-@media (width < 23.4rem), (40rem <= width < 44rem) and (height < 30rem) {
-  .tools button { padding-inline: 0.5rem; }
-}
-
+/* On a phone on its side, it stands beside the grids, in the shelf's place. */
 @media (width >= 40rem) and (height < 30rem) {
   .palette { grid-area: shelf; align-content: center; gap: 0.45rem; }
+}
+
+/* On a small phone on its side, that place is too narrow for the tools' usual padding. */
+@media (40rem <= width < 44rem) and (height < 30rem) {
+  .tools button { padding-inline: 0.5rem; }
 }

@@ -17,6 +17,7 @@ pub view Palette() {
       <ToolButton tool={:pin}><Icon name={icons.map_pin}/>"Pin"</ToolButton>
       <button
         type="button"
+        class="raised"
         disabled={making.chosen_plan.pose is none}
         on.click={making.turn_pointer(1)}
       >
@@ -55,7 +56,12 @@ view ColorCard(pair: Color) {
 }
 
 view ToolButton(tool: Tool, children: view()) {
-  <button type="button" aria-pressed={making.tool == tool} on.click={making.choose_tool(tool)}>
+  <button
+    type="button"
+    class="raised"
+    aria-pressed={making.tool == tool}
+    on.click={making.choose_tool(tool)}
+  >
     children()
   </button>
 }

@@ -35,7 +35,7 @@ footer { position: sticky; bottom: 0; margin: 0.75rem -0.5rem 0; padding: 0.6rem
   width: 1.4rem;
   border-radius: 50%;
   background: #5bd394;
-  color: #33232b;
+  color: var(--dark-ink);
   line-height: 1.4rem;
   text-align: center;
 }

@@ -16,7 +16,7 @@
 
 /* Its pale edge sets it off from the felt and from a dark card. */
 .pointer {
-  fill: #33232b;
+  fill: var(--dark-ink);
   stroke: #fffaf0;
   stroke-width: 0.05;
   stroke-linejoin: round;
@@ -24,7 +24,7 @@
 }
 
 .initial {
-  fill: #33232b;
+  fill: var(--dark-ink);
   font-size: 14px;
   font-weight: 700;
   text-anchor: middle;
